@@ -1,0 +1,61 @@
+// How the wheel's timing is judged against the band's beat. Times are in milliseconds.
+import ./sounds { Cue }
+import ./wheel
+
+// A big drum is on the beat if it's at most this far from it.
+pub const leeway = 90
+
+// How long a beat lasts, from 150 to 60 beats a minute.
+pub type BeatLength = Int where 400 <= it <= 1000
+
+pub type Mark = on_beat | early | late | missed
+
+pub type Heading = forward | backward
+
+pub table Heading.sign(self) -> Int {
+  :forward  => 1
+  :backward => -1
+}
+
+pub fn mark_for(lateness: Int) -> Mark {
+  claim (result == :on_beat) == (-leeway <= lateness <= leeway)
+  claim (result == :early) == (lateness < -leeway)
+  claim (result == :late) == (lateness > leeway)
+
+  if lateness.abs() <= leeway { :on_beat } else if lateness < 0 { :early } else { :late }
+}
+
+// Each beat answers for the half beat on either side of it, so each big hit belongs to one beat.
+fn belongs_to(cue: Cue, beat_at: Int, beat: BeatLength) -> Bool {
+  claim result
+    == (cue.sound is :drum(slot) and slot % 2 == 0 and -beat <= 2 * (cue.at - beat_at) < beat)
+
+  :drum(slot) = cue.sound else return false
+  wheel.is_big(slot) and -beat <= 2 * (cue.at - beat_at) < beat
+}
+
+// Judges the band's beat at `beat_at`. It needs just one big hit, so that neither racing nor
+// rocking a drum to and fro over the top can pass for keeping time.
+pub fn judge_beat(cues: [Cue], beat_at: Int, beat: BeatLength) -> Mark {
+  spec candidates = cues.filter(cue => belongs_to(cue, beat_at, beat))
+  claim result == if candidates.size == 1 { mark_for(candidates[0].at - beat_at) } else { :missed }
+
+  // Nobody gets the credit for a beat on which no drum sounded.
+  claim if result == :on_beat {
+    any cue in cues {
+      cue.is_hit() and beat_at - leeway <= cue.at <= beat_at + leeway
+    }
+  }
+
+  [hit] = cues.filter(cue => belongs_to(cue, beat_at, beat)) else return :missed
+  mark_for(hit.at - beat_at)
+}
+
+// How far the wheel is behind the nearest beat, if it rolls on from here at the band's tempo. It's
+// negative if the wheel is ahead.
+pub fn lateness(turn: Int, heading: Heading, now: Int, beat: BeatLength) -> Int {
+  claim -beat <= 2 * result <= beat
+
+  wheel_time = (turn * heading.sign() * beat).floor_div(wheel.beat_ticks)
+  (now - wheel_time + beat / 2).floor_mod(beat) - beat / 2
+}

@@ -1,0 +1,34 @@
+import ./sounds { Note }
+import ./wheel { Slot }
+
+fn hit(slot: Slot, at: Int) -> Cue { Cue { at, sound: :drum(slot) } }
+
+test "a big drum is on the beat up to 90 ms from it" {
+  marks = [909, 910, 1000, 1090, 1091].map(at => judge_beat([hit(2, at)], 1000, 500))
+  expect marks == [:early, :on_beat, :on_beat, :on_beat, :late]
+}
+
+test "silence, a small drum or the band's own click is a miss" {
+  expect judge_beat([], 1000, 500) == :missed
+  expect judge_beat([hit(1, 1000)], 1000, 500) == :missed
+  click = Cue { at: 1000, sound: :note(Note { instrument: :click }) }
+  expect judge_beat([click], 1000, 500) == :missed
+}
+
+test "two big drums to a beat are a miss, even if one is dead on" {
+  expect judge_beat([hit(0, 1000), hit(2, 1240)], 1000, 500) == :missed
+  expect judge_beat([hit(0, 990), hit(0, 1010)], 1000, 500) == :missed
+}
+
+test "a hit midway between two beats belongs to the later one" {
+  expect judge_beat([hit(0, 1250)], 1000, 500) == :missed
+  expect judge_beat([hit(0, 1250)], 1500, 500) == :early
+}
+
+test "lateness is measured to the nearest beat, whichever way the wheel rolls" {
+  expect lateness(40_000, :forward, 1000, 500) == 0
+  expect lateness(38_000, :forward, 1000, 500) == 50
+  expect lateness(42_000, :forward, 3000, 500) == -50
+  expect lateness(42_000, :backward, 1000, 500) == 50
+  expect lateness(-2_000, :backward, 1000, 500) == -50
+}
