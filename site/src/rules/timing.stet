@@ -5,8 +5,9 @@ import ./wheel
 // A big drum is on the beat if it's at most this far from it.
 pub const leeway = 90
 
-// How long a beat lasts, from 150 to 60 beats a minute.
-pub type BeatLength = Int where 400 <= it <= 1000
+// How long a beat lasts, from 150 to 60 beats a minute. A sixteenth note is a whole number of
+// steps.
+pub type BeatLength = Int where 400 <= it <= 1000 and it % 20 == 0
 
 pub type Mark = on_beat | early | late | missed
 
