@@ -5,13 +5,13 @@ import ./track { Track }
 import ./wheel { beat_ticks }
 
 // These are changes of pace in a beat. A full lean can just climb a wall.
-const lean_force = 0.75
-const gravity = 0.62
+const lean_force = 0.68
+const gravity = 0.58
 const rolling_drag = 0.05
 
 // Near the band's tempo, the drummer feels the beat and settles toward it. That's enough to hold
 // the groove on the flat, but not on a ramp.
-const tempo_pull = 1.5
+const tempo_pull = 1.6
 const beat_pull = 0.11
 
 const top_pace = 2.2
@@ -60,7 +60,7 @@ fn Cage.roll(edit self, track: Track, behind: F64, beats: F64) -> Int {
 // The pull toward the band's tempo and beat. It fades out at a crawl and at a gallop.
 fn Cage.pocket(self, behind: F64) -> F64 {
   too_slow = 1.0 - @pace.abs()
-  grip = ((0.75 - too_slow.abs()) / 0.4).clamp(0.0, 1.0)
+  grip = ((0.7 - too_slow.abs()) / 0.4).clamp(0.0, 1.0)
   pull = tempo_pull * too_slow + beat_pull * (tau * behind).sin() + rolling_drag
   grip * pull * F64(@heading().sign())
 }

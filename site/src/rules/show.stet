@@ -1,0 +1,178 @@
+// One run of a course, from the first click to the last chord.
+import ./band { Band, Lineup }
+import ./cage { Cage, Push }
+import ./courses { Course }
+import ./fill { Landing }
+import ./sounds { Note }
+import ./tape { Tape, step_ms }
+import ./timing { Mark }
+import ./track { Track }
+import ./tune { Tune, click }
+import ./wheel { peg_ticks }
+
+// The first two bars aren't judged, to leave time to get rolling.
+pub const intro_beats = 8
+
+// A show that hasn't reached the finish by now is ended anyway.
+pub const curfew_ms = 240_000
+
+const applause_ms = 3_000
+
+// Once this is set, nothing more is judged, and the band ends on the next bar line.
+pub data Ending { last_chord_at: Int, is_finished: Bool }
+
+pub type Show {
+  pub readonly course: Course,
+  pub readonly track: Track,
+  pub readonly tune: Tune,
+  pub readonly tape: Tape,
+  pub readonly cage: Cage,
+  pub readonly band: Band,
+  pub readonly points: Int = 0,
+  pub readonly ending: Ending? = none,
+
+  // These let a playback draw any moment: the cage at each step, and the band in each bar.
+  pub readonly past_cages: List<Cage>,
+  pub readonly lineups: List<Lineup> = [1],
+  pub readonly landings: List<Landing> = [],
+
+  // Only new ground earns points, so that there's nothing to gain by rolling to and fro.
+  furthest: Int = 0,
+  took_off: Int = 0,
+}
+
+pub fn Show.new(course: Course) -> Show {
+  track = course.track()
+  cage = Cage { distance: track.start() }
+
+  // The wheel starts with the kick drum just short of the top.
+  tape = Tape(-peg_ticks / 2)
+  var show = Show {
+    course,
+    track,
+    tune: course.tune(),
+    tape,
+    cage,
+    band: Band(),
+    past_cages: [cage],
+  }
+
+  show.play_band()
+  show
+}
+
+pub fn Show.now(self) -> Int { @tape.now() }
+
+pub fn Show.is_over(self) -> Bool {
+  @ending is some(ending) and @now() >= ending.last_chord_at + applause_ms
+}
+
+// How many milliseconds the wheel is behind the beat, or ahead of it if that's negative.
+pub fn Show.lateness(self) -> Int {
+  timing.lateness(@tape.turn(), @cage.heading(), @now(), @tune.beat)
+}
+
+// Takes every step that's due by `time`, with the drummer leaning one way throughout.
+pub fn Show.advance_to(edit self, time: Int, push: Push) {
+  while @now() + step_ms <= time and not @is_over() { @step(push) }
+}
+
+pub fn Show.step(edit self, push: Push) {
+  // The tape only ever grows, so a playback has all that was heard along the way.
+  claim @now() == old @now() + step_ms and @tape.cues.starts_with(old @tape.cues)
+
+  // The band changes at a bar line that finds the wheel on the ground, and only by recent timing.
+  claim if @now() % @tune.bar() == 0 and @cage.flight is none and old @ending is none {
+    @band.lineup == lineup_after(old @band.lineup, @band.groove())
+  } else {
+    @band.lineup == old @band.lineup
+  }
+
+  @move_cage(if @ending is none { push } else { :upright })
+
+  // The band waits for a landing before it judges a flight.
+  if @ending is none and @cage.flight is none {
+    @judge_beats()
+    if @now() % @tune.bar() == 0 { @band.review() }
+    @end_if_due()
+  }
+
+  if @now() % @tune.bar() == 0 { @lineups.push(@band.lineup) }
+  @play_band()
+  @past_cages.push(@cage)
+}
+
+spec fn lineup_after(lineup: Int, on_time: Int) -> Int {
+  if on_time >= 7 { min(lineup + 1, 6) } else if on_time <= 4 { max(lineup - 1, 1) } else { lineup }
+}
+
+fn Show.move_cage(edit self, push: Push) {
+  (beat, flight) = (F64(@tune.beat), @cage.flight)
+  (behind, beats) = (F64(@lateness()) / beat, F64(step_ms) / beat)
+  if @ending is some(ending) and @now() >= ending.last_chord_at { @cage.brake(beats) }
+  @tape.roll(@cage.advance(@track, push, behind, beats))
+  @furthest = max(@furthest, @cage.distance)
+
+  if flight is none and @cage.flight is not none { @took_off = @now() }
+  if flight is not none and @cage.flight is none and @ending is none { @land() }
+}
+
+fn Show.is_on_new_ground(self) -> Bool { @cage.distance == @furthest }
+
+fn Show.land(edit self) {
+  (took_off, at) = (@took_off, @now())
+  mark = timing.mark_for(@lateness())
+  hits = @tape.cues.count(cue => cue.is_hit() and cue.at > took_off)
+  extra_hits = fill.extra_hits(hits, at - took_off, @tune.beat)
+  points = if @is_on_new_ground() { fill.fill_points(mark, extra_hits, @band.lineup) } else { 0 }
+
+  @landings.push(Landing { took_off, at, mark, extra_hits, points })
+  @points += points
+  @tape.add(Note { instrument: if mark == :on_beat { :cheer } else { :groan } })
+  if mark != :on_beat { @cage.stumble() }
+}
+
+// The time of the beat that the band's mark number `index` is for.
+pub fn Show.time_of_mark(self, index: Int) -> Int { (intro_beats + index) * @tune.beat }
+
+// Judges each beat whose time is up. After a flight, that's several at once.
+fn Show.judge_beats(edit self) {
+  while @time_of_mark(@band.marks.size) + @tune.beat / 2 <= @now() {
+    mark = @mark_at(@time_of_mark(@band.marks.size))
+    @band.hear(mark)
+    if @is_on_new_ground() { @points += fill.beat_points(mark, @band.lineup) }
+  }
+}
+
+// A beat that was spent in the air, even in part, stands or falls with the landing.
+fn Show.mark_at(self, beat_at: Int) -> Mark {
+  if @landings.last() is some(landing) and landing.at >= beat_at - @tune.beat / 2 {
+    return landing.mark
+  }
+
+  timing.judge_beat(@tape.cues, beat_at, @tune.beat)
+}
+
+fn Show.end_if_due(edit self) {
+  is_finished = @cage.distance >= @track.finish()
+  if is_finished or @now() >= curfew_ms {
+    @ending = Ending { last_chord_at: @now().ceil_div(@tune.bar()) * @tune.bar(), is_finished }
+  }
+}
+
+fn Show.play_band(edit self) {
+  for note in @notes_due() { @tape.add(note) }
+}
+
+fn Show.notes_due(self) -> List<Note> {
+  (now, sixteenth) = (@now(), @tune.beat / 4)
+  if @ending is some(ending) and now >= ending.last_chord_at {
+    if now > ending.last_chord_at { return [] }
+    crowd = Note { instrument: if ending.is_finished { :cheer } else { :groan } }
+    return @tune.last_chord(@band.lineup) + [crowd]
+  }
+
+  if now % sixteenth != 0 { return [] }
+  notes = @tune.notes_at(now / sixteenth, @band.lineup)
+  if now % @tune.beat == 0 { notes + [click(now / @tune.beat)] } else { notes }
+}

@@ -1,0 +1,141 @@
+import ./roadie
+import ./sounds
+
+fn driven(course: Course, until: Int = 999_000) -> Show {
+  var show = Show(course)
+  roadie.drive_to(edit show, until)
+  show
+}
+
+fn slots_hit(show: Show) -> List<Int> {
+  show.tape.cues.filter_map(cue => if cue.sound is :drum(slot) { Int(slot) } else { none })
+}
+
+fn drive_to_takeoff(edit show: Show) {
+  while show.cage.flight is none { show.step(roadie.choose_push(show)) }
+}
+
+fn fly(edit show: Show, push: Push) {
+  while show.cage.flight is not none { show.step(push) }
+}
+
+test "each course can be finished without missing a beat, and with the whole band" {
+  show = driven(each(Course.all))
+  expect show.is_over() and show.ending?.is_finished == some(true)
+  expect show.band.marks.size > 100 and show.band.marks.all(mark => mark == :on_beat)
+  expect show.lineups[..9] == [1, 1, 1, 1, 2, 3, 4, 5, 6]
+  expect show.landings.size >= 2 and show.landings.all(it => it.is_clean() and it.extra_hits > 9)
+  expect show.past_cages.size == show.tape.turns.size
+}
+
+test "neither coasting nor racing keeps the band" {
+  var show = Show(each(Course.all))
+  top_pace = each(0.6, 9.0)
+  while not show.is_over() {
+    show.step(if show.cage.pace < top_pace { :forward } else { :upright })
+  }
+
+  expect show.band.marks.count(mark => mark == :on_beat) * 100 < show.band.marks.size * 85
+  expect show.lineups.last() != some(6)
+}
+
+test "leaning forward plays the pattern, and leaning back plays it in reverse" {
+  var forward = Show(:soundcheck), backward = Show(:soundcheck)
+  forward.advance_to(3_500, :forward)
+  backward.advance_to(3_500, :back)
+  expect slots_hit(forward)[..10] == [0, 1, 2, 3, 4, 5, 6, 7, 0, 1]
+  expect slots_hit(backward)[..10] == [7, 6, 5, 4, 3, 2, 1, 0, 7, 6]
+}
+
+test "a kept beat earns ten points for each member" {
+  // By 12.3 s, beats 8 to 15 were played with one member, 16 to 19 with two, and 20 with three.
+  expect driven(:soundcheck, until: 12_300).points == 8 * 10 + 4 * 20 + 30
+}
+
+test "the band leaves one by one when the drummer loses the beat, and then isn't heard" {
+  var show = driven(:soundcheck, until: 12_000)
+  expect show.band.lineup == 3
+  while show.now() < 24_000 {
+    show.step(if show.cage.pace > 0.0 { :back } else { :upright })
+  }
+
+  expect show.lineups[5..9] == [3, 3, 2, 1]
+  late_notes = show.tape.cues.filter_map(cue => {
+    if cue.at >= 19_200 and cue.sound is :note(note) { note.instrument } else { none }
+  })
+
+  expect Set.of(late_notes) == Set.of([sounds.Instrument.bass, sounds.Instrument.click])
+}
+
+test "a flight with no spin lands on the beat, but is no fill" {
+  var show = Show(:soundcheck)
+  drive_to_takeoff(edit show)
+  fly(edit show, :upright)
+  expect show.landings.map(it => (it.mark, it.extra_hits, it.points)) == [(:on_beat, 0, 0)]
+}
+
+test "the beats in the air wait for the landing, and stand or fall with it" {
+  var outcomes = Set<Bool>()
+  for let_go in 0..12 {
+    var show = Show(:soundcheck)
+    drive_to_takeoff(edit show)
+    (marks_before, points_before) = (show.band.marks.size, show.points)
+    show.advance_to(show.now() + 3_000 + 50 * let_go, :forward)
+    expect show.band.marks.size == marks_before and show.points == points_before
+
+    fly(edit show, :upright)
+    landing = show.landings[0]
+    outcomes.add(landing.is_clean())
+    expect landing.is_clean() == (show.lateness().abs() <= 90) and landing.extra_hits > 15
+    expect show.band.marks[marks_before..] == List.filled(6, landing.mark)
+    earned = if landing.is_clean() { 60 * (landing.extra_hits + 6) } else { 0 }
+    expect show.points == points_before + earned
+    expect (show.cage.pace < 0.5) == not landing.is_clean()
+  }
+
+  expect outcomes.size == 2
+}
+
+test "ground that has been covered earns nothing more" {
+  var show = driven(:soundcheck, until: 12_000)
+  while show.cage.pace > -0.6 { show.step(:back) }
+  (marks_before, points_before) = (show.band.marks.size, show.points)
+  show.advance_to(22_000, :upright)
+  expect show.band.marks[marks_before..].has(:on_beat) and show.points == points_before
+}
+
+test "a show that goes nowhere ends at the curfew" {
+  var show = Show(:soundcheck)
+  show.advance_to(999_000, :upright)
+  expect show.now() == 243_000 and show.ending?.is_finished == some(false)
+  expect show.tape.hits().is_empty() and show.points == 0 and show.band.lineup == 1
+}
+
+test "frames of any length make the same show" (frames: List<u8>, push: Push) {
+  var choppy = Show(:encore), smooth = Show(:encore), time = 0
+  for frame in frames {
+    time += frame
+    choppy.advance_to(time, push)
+  }
+
+  smooth.advance_to(time, push)
+  expect choppy.tape == smooth.tape
+}
+
+test "however it's played, no drum is skipped or doubled" (
+  course: Course,
+  leans: List<(Push, u8)>,
+) {
+  var show = Show(course)
+  for (push, length) in leans { show.advance_to(show.now() + 10 * Int(length), push) }
+
+  // `next` is the drum that's due if the wheel goes forward. The one before it is due going back.
+  var next = 0
+  for hit in show.tape.hits() {
+    step = hit.at / step_ms
+    is_forward = show.tape.turns[step] > show.tape.turns[step - 1]
+    if not is_forward { next = (next + 7) % 8 }
+    expect hit.sound == :drum(next)
+    if is_forward { next = (next + 1) % 8 }
+  }
+}
