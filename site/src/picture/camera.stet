@@ -1,0 +1,25 @@
+// Where the stage falls in the window.
+import ../rules/show { Show }
+import ../rules/snapshot { Snapshot }
+import ../rules/tape { step_ms }
+
+// `x` and `y` are the point of the stage that's at the window's anchor. `scale` is how many pixels
+// there are to a unit of the stage.
+pub data Camera { width: F64, height: F64, scale: F64, x: F64, y: F64 }
+
+pub fn Camera.new(show: Show, shot: Snapshot, width: F64, height: F64) -> Camera {
+  // It follows the wheel's recent height, and pulls back as that rises to keep the floor in view.
+  step = shot.time.to_int_clamped(0, show.now()) / step_ms
+  heights = List.filled_by(16, i => show.track.at(show.past_cages[max(0, step - 9 * i)].distance).y)
+  rise = heights.sum() / 16.0
+  scale = min(height / 620.0, width / 520.0) / (1.0 + rise / 800.0)
+  Camera { width, height, scale, x: shot.hub.x, y: 0.62 * rise }
+}
+
+// The wheel stays left of the middle, so that there's time to see what's coming.
+pub fn Camera.screen_x(self, x: F64) -> F64 { 0.32 * @width + (x - @x) * @scale }
+pub fn Camera.screen_y(self, y: F64) -> F64 { 0.57 * @height - (y - @y) * @scale }
+
+pub fn Camera.can_see(self, x: F64, margin: F64) -> Bool {
+  -margin * @scale < @screen_x(x) < @width + margin * @scale
+}

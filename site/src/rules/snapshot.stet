@@ -1,0 +1,76 @@
+// How things stood at one moment of a show. The page draws only these, so a playback looks just as
+// the show did.
+import ./band { Lineup }
+import ./cage { Cage }
+import ./show { Show }
+import ./tape { step_ms }
+import ./timing
+import ./track { Point }
+import ./wheel { Slot, drum_count }
+
+// A hit is forgotten after this long, by when its drum has stopped glowing.
+const afterglow_ms = 700
+
+pub data RecentHit { slot: Slot, age: F64 }
+
+// `beats` is the time in the band's beats, and `hits` has the latest last.
+pub data Snapshot {
+  time: F64,
+  beats: F64,
+  cage: Cage,
+  hub: Point,
+  turn: Int,
+  lateness: Int,
+  lineup: Lineup,
+  hits: List<RecentHit>,
+}
+
+pub fn Snapshot.new(show: Show, time: F64) -> Snapshot {
+  now = time.to_int_clamped(0, show.now())
+  (step, next) = (now / step_ms, min(now + step_ms, show.now()) / step_ms)
+
+  // A frame falls between two steps, and the motion would judder if it were rounded to one.
+  into = now % step_ms
+  cage = show.past_cages[step]
+  distance = between(cage.distance, show.past_cages[next].distance, into)
+  turn = between(show.tape.turns[step], show.tape.turns[next], into)
+
+  Snapshot {
+    time,
+    beats: time / F64(show.tune.beat),
+    cage,
+    hub: show.track.at(distance),
+    turn,
+    lateness: timing.lateness(turn, cage.heading(), now, show.tune.beat),
+    lineup: show.lineups[now / show.tune.bar()],
+    hits: hits_before(show, now),
+  }
+}
+
+fn between(from: Int, to: Int, into: Int) -> Int { from + (to - from) * into / step_ms }
+
+fn hits_before(show: Show, now: Int) -> List<RecentHit> {
+  cues = show.tape.cues
+  first = cues.partition_point(cue => cue.at <= now - afterglow_ms)
+  end = cues.partition_point(cue => cue.at <= now)
+  cues[first..end].filter_map(cue => {
+    if cue.sound is :drum(slot) { RecentHit { slot, age: F64(now - cue.at) } } else { none }
+  })
+}
+
+// Where a drum is, in laps clockwise from the top.
+pub fn Snapshot.place_of(self, slot: Slot) -> F64 {
+  F64(@turn) / F64(wheel.lap_ticks) - F64(slot) / F64(drum_count)
+}
+
+// This is 1 as a drum sounds, and fades to 0.
+pub fn Snapshot.glow_of(self, slot: Slot) -> F64 {
+  hit = @hits.last_where(it => it.slot == slot) else return 0.0
+  (-hit.age / 160.0).exp()
+}
+
+// This is 1 on each of the band's beats, and fades before the next.
+pub fn Snapshot.pulse(self) -> F64 { (-4.0 * @beats.floor_mod(1.0)).exp() }
+
+// How excited the stadium is, from 0 with only the bassist to 1 with the whole band.
+pub fn Snapshot.fever(self) -> F64 { F64(@lineup - 1) / F64(band.full_size - 1) }

@@ -1,0 +1,21 @@
+import ./roadie
+
+test "the drum that sounds is the one that's drawn at the top" {
+  var show = Show(:encore)
+  roadie.drive_to(edit show, 40_000)
+  expect show.landings.size == 2
+  for hit in show.tape.hits() {
+    :drum(slot) = hit.sound else panic("a hit is a drum")
+    shot = Snapshot(show, F64(hit.at))
+    expect (shot.place_of(slot) - shot.place_of(slot).round()).abs() < 0.01
+    expect shot.glow_of(slot) == 1.0 and shot.hits.count(it => it.age == 0.0) == 1
+  }
+}
+
+test "looking back at a moment shows what was seen at the time" {
+  var show = Show(:soundcheck)
+  roadie.drive_to(edit show, 13_000)
+  then = Snapshot(show, 12_993.0)
+  roadie.drive_to(edit show, 30_000)
+  expect Snapshot(show, 12_993.0) == then and then.lineup == 3
+}
