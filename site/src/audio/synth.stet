@@ -1,0 +1,35 @@
+// Turns any sound into samples. The page has no recordings.
+import ../rules/sounds { Sound, drum_in }
+import ./drums
+import ./signal { with_reverb }
+import ./voices
+
+pub fn render(sound: Sound) -> List<F64> {
+  match sound {
+    :drum(slot) => match drum_in(slot) {
+      :kick | :bass_drum => drums.drum(drum_in(slot))
+      else => with_reverb(drums.drum(drum_in(slot)), 0.3)
+    }
+    :note(note) => match note.instrument {
+      :click => drums.sticks(note.pitch)
+      :cheer => with_reverb(voices.crowd(800.0, 1_500.0, 2.4), 0.6)
+      :groan => with_reverb(voices.crowd(650.0, 260.0, 1.3), 0.6)
+      :bass => voices.play(note)
+      else => with_reverb(voices.play(note), 0.5)
+    }
+  }
+}
+
+// Where a sound stands, from -1 on the left to 1 on the right.
+pub fn pan(sound: Sound) -> F64 {
+  match sound {
+    :drum(slot) => [0.0, 0.3, 0.0, -0.3, 0.0, -0.2, 0.0, 0.3][slot]
+    :note(note) => match note.instrument {
+      :guitar => -0.5
+      :organ => 0.45
+      :horns => -0.25
+      :choir => 0.2
+      else => 0.0
+    }
+  }
+}
