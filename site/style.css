@@ -2,6 +2,15 @@
 
 @palette { color: #ffd84d; gray: cool }
 
+:root {
+  --radius: 0.7rem;
+  --gold: #ffd84d;
+  --green: #5cf2a0;
+  --red: #ff6b85;
+  --quiet: #b9b2d8;
+  --glass: #0b0718b8;
+}
+
 body { margin: 0; background: #05030b; overflow: hidden }
 
 main {
@@ -12,3 +21,14 @@ main {
 }
 
 canvas { position: absolute; inset: 0; width: 100%; height: 100% }
+
+.panel {
+  border: 1px solid #ffffff1f;
+  border-radius: 1.25rem;
+  background: #0b0718ea;
+  box-shadow: 0 1rem 3rem #0008;
+}
+
+.corner { position: absolute; top: 1rem; right: 1rem; z-index: 1; display: flex; gap: 0.5rem }
+.corner button { background: var(--glass) }
+dialog { width: 18rem }

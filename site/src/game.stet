@@ -1,4 +1,6 @@
-// The show that's on, and its clock.
+// The show that's on, its clock, and what the page is doing with it.
+import ./controls
+import ./rules/courses { Course }
 import ./rules/roadie
 import ./rules/show { Show }
 import ./rules/snapshot { Snapshot }
@@ -7,6 +9,12 @@ import ./rules/tape { step_ms }
 // A stall of the page counts for no more than this, so the wheel can't run far unattended.
 const longest_frame = 250.0
 
+// In the lobby, the roadie rides the chosen course in silence.
+pub type Phase = lobby | rolling | paused
+pub type Driver = player | roadie
+
+pub var phase = Phase.lobby
+pub var driver = Driver.roadie
 pub var show = Show(:soundcheck)
 
 // How many milliseconds into the show the picture is.
@@ -14,8 +22,47 @@ pub var time = 0.0
 
 pub live shot = Snapshot(@show, @time)
 
+pub fn open_lobby(course: Course) {
+  begin(course, :roadie)
+  @phase = :lobby
+}
+
+pub fn start(new_driver: Driver) {
+  begin(@show.course, new_driver)
+  @phase = :rolling
+}
+
+fn begin(course: Course, new_driver: Driver) {
+  (@show, @driver, @time) = (Show(course), new_driver, 0.0)
+}
+
+pub fn pause() {
+  if @phase == :rolling { @phase = :paused }
+}
+
+pub fn resume() {
+  if @phase == :paused { @phase = :rolling }
+}
+
+// A key that's let go in another window is never reported.
+task pause_when_away {
+  loop {
+    await Window.wait_for(["blur", "visibilitychange"])
+    controls.release_all()
+    pause()
+  }
+}
+
 pub fn pass_time(frame: F64) {
+  if @phase == :paused { return }
   @time += min(frame, longest_frame)
-  roadie.drive_to(edit @show, @time.to_int_clamped() + step_ms)
-  if @show.is_over() { (@show, @time) = (Show(@show.course), 0.0) }
+
+  // The show is kept a step ahead of the picture, which is drawn between two steps.
+  until = @time.to_int_clamped() + step_ms
+  match @driver {
+    :player => @show.advance_to(until, controls.push)
+    :roadie => roadie.drive_to(edit @show, until)
+  }
+
+  if @show.is_over() { open_lobby(@show.course) }
 }

@@ -1,0 +1,64 @@
+import test_tabs { BrowserTab, css, open_tab }
+
+with test_tabs
+
+fn start_show() -> BrowserTab {
+  tab = open_tab("/")
+  tab.click("Start the show")
+  tab
+}
+
+fn leaning(tab: BrowserTab) -> List<Text> { tab.texts(css(".pad[aria-pressed=true]")) }
+
+test "the latest key wins, and letting it go hands back to the one before" {
+  tab = start_show()
+  expect leaning(tab).is_empty()
+  tab.key_down("right")
+  expect leaning(tab) == ["Lean forward"]
+  tab.key_down("a")
+  expect leaning(tab) == ["Lean back"]
+  tab.key_up("a")
+  expect leaning(tab) == ["Lean forward"]
+  tab.key_up("right")
+  expect leaning(tab).is_empty()
+}
+
+test "two fingers can take turns, and a touch that's interrupted lets go" {
+  tab = start_show()
+  tab.finger_down("Lean forward", 40.0, 40.0)
+  tab.finger_down("Lean back", 40.0, 40.0, finger: 2)
+  expect leaning(tab) == ["Lean back"]
+  tab.finger_up(finger: 2)
+  expect leaning(tab) == ["Lean forward"]
+  tab.cancel_touch()
+  expect leaning(tab).is_empty()
+}
+
+test "a pointer that slides off a pad lets go when it's lifted" {
+  tab = start_show()
+  tab.point_at("Lean forward", 40.0, 40.0)
+  tab.pointer_down()
+  tab.point_at("Lean forward", -300.0, -300.0)
+  expect leaning(tab) == ["Lean forward"]
+  tab.pointer_up()
+  expect leaning(tab).is_empty()
+}
+
+test "a key that's let go during a pause doesn't stay down" {
+  tab = start_show()
+  tab.key_down("right")
+  tab.press("escape")
+  expect tab.is_visible("Paused")
+  tab.key_up("right")
+  tab.press("escape")
+  expect not tab.is_visible("Paused") and leaning(tab).is_empty()
+}
+
+test "leaving the tab pauses the show, and lets go of the keys" {
+  tab = start_show()
+  tab.key_down("right")
+  tab.hide()
+  tab.show()
+  tab.click("Carry on")
+  expect leaning(tab).is_empty()
+}

@@ -1,0 +1,39 @@
+// The first screen, where a course is chosen.
+import icons { Icon }
+import ./game
+import ./rules/courses { Course }
+
+pub view Lobby() {
+  <section class="panel lobby" aria-label="Choose a course">
+    <h1><small>"The Rolling"</small>" Drum Cage"</h1>
+    <p>
+      "Each drum sounds as it passes the top, so your speed is the tempo. "
+      "Stay on the beat, and the band will join you."
+    </p>
+    <div class="courses">
+      for course in Course.all { <CourseButton course={course}/> }
+    </div>
+    <div class="row">
+      <button class="primary" autofocus on.click={game.start(:player)}>
+        <Icon name={icons.play}/>"Start the show"
+      </button>
+      <button class="ghost" on.click={game.start(:roadie)}>"Watch the roadie"</button>
+    </div>
+    <p class="keys">
+      "Lean with " <kbd>"←"</kbd> " " <kbd>"→"</kbd> " or the two pads. Turn your sound on."
+    </p>
+  </section>
+}
+
+view CourseButton(course: Course) {
+  <button
+    class="plain course"
+    aria-label={course.title}
+    aria-pressed={game.show.course == course}
+    on.click={game.open_lobby(course)}
+  >
+    <strong>{course.title}</strong>
+    <span class="tempo">"{course.tune().beats_a_minute()} bpm"</span>
+    <span class="blurb">{course.blurb}</span>
+  </button>
+}

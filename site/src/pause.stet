@@ -1,0 +1,13 @@
+import widgets/dialog
+import ./game
+
+pub view PauseMenu() {
+  <dialog.Dialog aria-label="Paused" on.close={game.resume()}>
+    <div class="stack">
+      <h2>"Paused"</h2>
+      <button class="primary" autofocus on.click={game.resume()}>"Carry on"</button>
+      <button on.click={game.start(game.driver)}>"Start over"</button>
+      <button on.click={game.open_lobby(game.show.course)}>"Choose a course"</button>
+    </div>
+  </dialog.Dialog>
+}
