@@ -1,26 +1,40 @@
 import icons { Icon }
+import storage
 import widgets/shortcuts
+import ./audio/speaker { Speaker, WebAudio }
 import ./controls { LeanPads }
 import ./game
 import ./lobby { Lobby }
 import ./pause { PauseMenu }
 import ./stage { Stage }
 
-type Action = pause
+with Speaker = WebAudio {}
+
+type Action = pause | mute
+
+live muted = storage.slot("muted", false)
+
+task follow_mute {
+  restart on @muted.value
+
+  Speaker.set_muted(@muted.value)
+}
+
+fn toggle_mute() { @muted.set(not @muted.value) }
 
 live is_on_stage = game.phase is :rolling | :paused
 
-live commands: List<shortcuts.Command<Action>> = if game.phase == :rolling {
-  [shortcuts.Command { id: :pause, label: "Pause", keys: "escape" }]
-} else {
-  []
-}
+const commands = [
+  shortcuts.Command { id: Action.pause, label: "Pause", keys: "escape" },
+  shortcuts.Command { id: Action.mute, label: "Mute", keys: "m" },
+]
 
 var listener = shortcuts.Listener()
 
 fn key_down(event: KeyEvent) {
-  match @listener.press(event, @commands) {
+  match @listener.press(event, commands) {
     some(:pause) => game.pause()
+    some(:mute) => toggle_mute()
     none => if game.phase == :rolling { controls.key_down(event) }
   }
 }
@@ -29,6 +43,9 @@ view Page() {
   <main class="dark" on.keydown={key_down(event)} on.keyup={controls.key_up(event)}>
     <Stage/>
     <div class="corner">
+      <button class="icon" aria-label="Mute" aria-pressed={@muted.value} on.click={toggle_mute()}>
+        <Icon name={if @muted.value { icons.volume_x } else { icons.volume_2 }}/>
+      </button>
       if @is_on_stage {
         <button class="icon" aria-label="Pause" on.click={game.pause()}>
           <Icon name={icons.pause}/>

@@ -1,6 +1,8 @@
 // The show that's on, its clock, and what the page is doing with it.
+import ./audio/speaker { Speaker }
 import ./controls
 import ./rules/courses { Course }
+import ./rules/playhead { Playhead }
 import ./rules/roadie
 import ./rules/show { Show }
 import ./rules/snapshot { Snapshot }
@@ -19,6 +21,7 @@ pub var show = Show(:soundcheck)
 
 // How many milliseconds into the show the picture is.
 pub var time = 0.0
+var playhead = Playhead(@show.tape, 0)
 
 pub live shot = Snapshot(@show, @time)
 
@@ -29,11 +32,16 @@ pub fn open_lobby(course: Course) {
 
 pub fn start(new_driver: Driver) {
   begin(@show.course, new_driver)
-  @phase = :rolling
+  Speaker.wake()
+
+  // The pause before the first click gives the sound card time to start.
+  (@phase, @time) = (:rolling, -400.0)
 }
 
 fn begin(course: Course, new_driver: Driver) {
   (@show, @driver, @time) = (Show(course), new_driver, 0.0)
+  @playhead = Playhead(@show.tape, 0)
+  Speaker.hush()
 }
 
 pub fn pause() {
@@ -41,7 +49,20 @@ pub fn pause() {
 }
 
 pub fn resume() {
-  if @phase == :paused { @phase = :rolling }
+  if @phase != :paused { return }
+  Speaker.wake()
+  @phase = :rolling
+}
+
+live course = @show.course
+
+task prepare_sounds {
+  restart on @course
+
+  for sound in @course.tune().repertoire() {
+    await sleep(15ms)
+    Speaker.prepare(sound)
+  }
 }
 
 // A key that's let go in another window is never reported.
@@ -64,5 +85,6 @@ pub fn pass_time(frame: F64) {
     :roadie => roadie.drive_to(edit @show, until)
   }
 
+  if @phase == :rolling { Speaker.play(@playhead.read(@show.tape, until), until) }
   if @show.is_over() { open_lobby(@show.course) }
 }

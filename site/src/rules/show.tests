@@ -26,6 +26,8 @@ test "each course can be finished without missing a beat, and with the whole ban
   expect show.lineups[..9] == [1, 1, 1, 1, 2, 3, 4, 5, 6]
   expect show.landings.size >= 2 and show.landings.all(it => it.is_clean() and it.extra_hits > 9)
   expect show.past_cages.size == show.tape.turns.size
+  prepared = Set.of(show.tune.repertoire())
+  expect show.tape.cues.all(cue => prepared.has(cue.sound))
 }
 
 test "neither coasting nor racing keeps the band" {

@@ -1,7 +1,8 @@
 // What the band plays.
-import ./band { Lineup, Member, members_of }
-import ./sounds { Note }
+import ./band { Lineup, Member, full_size, members_of }
+import ./sounds { Note, Sound }
 import ./timing { BeatLength }
+import ./wheel
 
 pub const minor = [0, 2, 3, 5, 7, 8, 10]
 pub const dorian = [0, 2, 3, 5, 7, 9, 10]
@@ -41,6 +42,19 @@ pub fn Tune.notes_at(self, sixteenth: Size, lineup: Lineup) -> List<Note> {
 // Everyone holds the home chord to end the song.
 pub fn Tune.last_chord(self, lineup: Lineup) -> List<Note> {
   members_of(lineup).flat_map(member => @voice(member, 0, 0, 3 * @beat))
+}
+
+// Every sound that a show of this tune can make, with the first to be needed at the front.
+pub fn Tune.repertoire(self) -> List<Sound> {
+  var notes: List<Note> = [click(0), click(1)]
+  for member in Member.all {
+    for sixteenth in 0..64 { notes.append(@notes_of(member, sixteenth)) }
+  }
+
+  notes.append([Note { instrument: :cheer }, Note { instrument: :groan }] + @last_chord(full_size))
+  var sounds = Set.of(List.filled_by(wheel.drum_count, slot => Sound.drum(slot)))
+  for note in notes { sounds.add(:note(note)) }
+  sounds.keys()
 }
 
 // The bandleader's sticks, which are higher on the first beat of a bar.

@@ -1,0 +1,105 @@
+// Plays cues through the browser's Web Audio. It's behind a port so that a test can listen in.
+import browser
+import ../rules/sounds { Cue, Sound }
+import ./signal { sample_rate }
+import ./sync
+import ./synth
+
+pub port Speaker {
+  // Call this from a click or a key press, since a browser allows no sound before one.
+  wake()
+
+  // Synthesizes a sound ahead of time, so that no frame has to wait for it.
+  prepare(sound: Sound)
+
+  // `now` is where the show's clock stands.
+  play(cues: [Cue], now: Int)
+
+  // Cuts off all that's sounding or about to.
+  hush()
+  set_muted(is_muted: Bool)
+}
+
+// Each sound goes through `bus`, which `hush` swaps for a new one, and then through `volume`.
+data Output { context: AudioContext, bus: GainNode, volume: GainNode }
+
+var output: Output? = none
+var buffers = Map<Sound, AudioBuffer>()
+var offset: Int? = none
+var level = 1.0
+
+pub data WebAudio {}
+
+pub WebAudio is Speaker {
+  fn wake(self) { switch_on() }
+
+  fn prepare(self, sound: Sound) {
+    if window.supports("AudioBuffer") { _ = buffer_for(sound) }
+  }
+
+  fn play(self, cues: [Cue], now: Int) { schedule(cues, now) }
+  fn hush(self) { replace_bus() }
+  fn set_muted(self, is_muted: Bool) {
+    set_level(if is_muted { 0.0 } else { 1.0 })
+  }
+}
+
+fn switch_on() {
+  if @output is none and window.supports("AudioContext") { @output = open_output() }
+  if @output is some(output) { resume(output.context) }
+  @offset = none
+}
+
+action resume(context: AudioContext) {
+  overlap if running
+
+  // If the browser refuses, the show goes on in silence, and the next click asks again.
+  await context.resume() catch _ {}
+}
+
+fn open_output() -> Output {
+  context = AudioContext(latency_hint: :interactive)
+  (bus, volume) = (GainNode(context), GainNode(context, gain: @level))
+  limiter = DynamicsCompressorNode(context, threshold: -5, knee: 3, ratio: 20, attack: 0.001)
+  bus.connect(volume).connect(limiter).connect(context.destination)
+  Output { context, bus, volume }
+}
+
+fn buffer_for(sound: Sound) -> AudioBuffer {
+  if @buffers.get(sound) is some(buffer) { return buffer }
+  samples = synth.render(sound).map(sample => F32(sample))
+  buffer = AudioBuffer(length: samples.size, sample_rate: sample_rate)
+  buffer.copy_to_channel(samples, 0)
+  @buffers[sound] = buffer
+  buffer
+}
+
+fn schedule(cues: [Cue], now: Int) {
+  Output { context, bus, .. } = @output else return
+
+  // The clock of a context that isn't running stands still, so its cues would all come at once.
+  if cues.is_empty() or context.state != :running { return }
+  card_now = (context.current_time * 1000.0).ceil().to_int_clamped()
+  shift = sync.choose_offset(@offset, cues, now, card_now)
+  @offset = shift
+  for cue in cues {
+    source = AudioBufferSourceNode(context, buffer: buffer_for(cue.sound))
+    source.connect(StereoPannerNode(context, pan: synth.pan(cue.sound))).connect(bus)
+    source.start(F64(cue.at + shift) / 1000.0)
+  }
+}
+
+fn replace_bus() {
+  Output { context, bus, volume } = @output else return
+  bus.gain.set_target_at_time(0, context.current_time, 0.015)
+  fresh = GainNode(context)
+  fresh.connect(volume)
+  (@output, @offset) = (Output { context, bus: fresh, volume }, none)
+}
+
+fn set_level(new_level: F64) {
+  @level = new_level
+  if @output is some(output) {
+    output.volume.gain.set_target_at_time(new_level, output.context.current_time, 0.015)
+  }
+}

@@ -1,0 +1,68 @@
+import test_tabs { wait }
+import ./helpers { FakeSpeaker, heard, open_small, slots_in }
+
+with test_tabs, Speaker = FakeSpeaker {}
+
+test "the lobby is silent, and a wheel that stands still plays no drums" {
+  tab = open_small()
+  wait(3s)
+  expect heard().is_empty()
+  tab.click("Start the show")
+  wait(3s)
+  clicks = heard().filter(cue => cue.sound is :note(note) and note.instrument == :click)
+  expect clicks.map(cue => cue.at) == [0, 600, 1_200, 1_800, 2_400]
+  expect slots_in(heard()).is_empty()
+}
+
+test "leaning forward plays the pattern" {
+  tab = open_small()
+  tab.click("Start the show")
+  tab.key_down("right")
+  wait(4s)
+  expect slots_in(heard())[..10] == [0, 1, 2, 3, 4, 5, 6, 7, 0, 1]
+}
+
+test "leaning back plays the pattern in reverse" {
+  tab = open_small()
+  tab.click("Start the show")
+  tab.key_down("left")
+  wait(4s)
+  expect slots_in(heard())[..10] == [7, 6, 5, 4, 3, 2, 1, 0, 7, 6]
+}
+
+test "a pause neither loses a sound nor repeats one" {
+  tab = open_small()
+  tab.click("Watch the roadie")
+  wait(3s)
+  tab.click("Pause")
+  before = heard().size
+  wait(5s)
+  expect heard().size == before
+  tab.click("Carry on")
+  wait(3s)
+
+  var unbroken = Show(:soundcheck)
+  roadie.drive_to(edit unbroken, 9_000)
+  expect heard().size > before + 10 and unbroken.tape.cues.starts_with(heard())
+}
+
+test "starting over goes back to the first click" {
+  tab = open_small()
+  tab.click("Watch the roadie")
+  wait(3s)
+  tab.press("escape")
+  first_try = heard()
+  tab.click("Start over")
+  wait(4s)
+  expect heard()[first_try.size..].starts_with(first_try)
+}
+
+test "muting reaches the speaker, and is remembered" {
+  tab = open_small()
+  tab.press("m")
+  expect Speaker.set_muted.calls.map(call => call.args.is_muted) == [false, true]
+  tab.reload()
+  expect tab.attribute("Mute", "aria-pressed") == "true"
+  tab.click("Mute")
+  expect Speaker.set_muted.calls.map(call => call.args.is_muted) == [false, true, true, false]
+}

@@ -1,0 +1,29 @@
+// What the page tests share.
+import test_tabs { BrowserTab, open_tab }
+import ./audio/speaker { Speaker }
+import ./rules/sounds { Cue, Sound }
+
+pub data FakeSpeaker {}
+
+pub FakeSpeaker is Speaker {
+  fn wake(self) {}
+  fn prepare(self, _sound: Sound) {}
+  fn play(self, _cues: [Cue], _now: Int) {}
+  fn hush(self) {}
+  fn set_muted(self, _is_muted: Bool) {}
+}
+
+// All that the page has sent to the speaker so far.
+pub fn heard() -> List<Cue> { Speaker.play.calls.flat_map(call => call.args.cues) }
+
+pub fn slots_in(cues: [Cue]) -> List<Int> {
+  cues.filter_map(cue => if cue.sound is :drum(slot) { Int(slot) } else { none })
+}
+
+// A small window with few frames makes a whole show quick to test.
+pub fn open_small() -> BrowserTab {
+  tab = open_tab("/")
+  tab.resize(800, 520)
+  tab.set_frame_rate(5)
+  tab
+}
