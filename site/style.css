@@ -3,6 +3,7 @@
 @palette { color: #ffd84d; gray: cool }
 
 :root {
+  --font-size: 16px;
   --radius: 0.7rem;
   --gold: #ffd84d;
   --green: #5cf2a0;

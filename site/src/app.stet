@@ -4,6 +4,7 @@ import widgets/shortcuts
 import ./audio/speaker { Speaker, WebAudio }
 import ./controls { LeanPads }
 import ./game
+import ./hud { CourseMap, Gauge, Headline, Scoreboard }
 import ./lobby { Lobby }
 import ./pause { PauseMenu }
 import ./stage { Stage }
@@ -53,6 +54,12 @@ view Page() {
       }
     </div>
     if game.phase == :lobby { <Lobby/> }
+    if @is_on_stage {
+      <Scoreboard/>
+      <CourseMap/>
+      <Headline/>
+      if game.show.ending is none { <Gauge/> }
+    }
     if @is_on_stage and game.driver == :player { <LeanPads/> }
     if game.phase == :paused { <PauseMenu/> }
   </main>

@@ -54,7 +54,7 @@ pub fn resume() {
   @phase = :rolling
 }
 
-live course = @show.course
+pub live course = @show.course
 
 task prepare_sounds {
   restart on @course

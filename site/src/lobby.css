@@ -12,6 +12,7 @@
 }
 
 h1 {
+  margin: 0;
   font-size: clamp(2.2rem, 4.2vw, 3.5rem);
   font-style: italic;
   font-weight: 900;

@@ -17,7 +17,7 @@ const beat_pull = 0.11
 const top_pace = 2.2
 const top_spin = 3.0
 const spin_response = 3.5
-const air_beat_pull = 0.16
+const air_beat_pull = 0.24
 const lean_response = 9.0
 
 // Which way the player is asking the drummer to lean.

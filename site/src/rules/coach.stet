@@ -1,0 +1,74 @@
+// What the page tells the player while the wheel rolls.
+import ./band { Member }
+import ./show { Show }
+import ./snapshot { Snapshot }
+import ./timing
+import ./wheel { beat_ticks }
+
+// A spinning wheel needs about this long to settle back onto the beat.
+const settling_ticks = 3 * beat_ticks
+
+const news_ms = 2_000
+
+pub table Advice | words: Str {
+  get_rolling    | "Hold → to get rolling"
+  ease_off       | "Too fast! Let go"
+  in_the_pocket  | "In the pocket"
+  in_reverse     | "In the pocket, in reverse"
+  lean_forward   | "Lean forward →"
+  lean_back      | "← Lean back"
+  spin           | "Hold a lean to spin a fill"
+  land           | "Let go, and land on the beat"
+}
+
+pub fn advice(show: Show, shot: Snapshot) -> Advice {
+  cage = shot.cage
+  if cage.flight is some(heading) {
+    is_early = show.track.flight_left(cage.distance, heading.sign()) > settling_ticks
+    return if is_early { :spin } else { :land }
+  }
+
+  if cage.pace.abs() < 0.5 { return :get_rolling }
+  if cage.pace.abs() > 1.5 { return :ease_off }
+  if timing.mark_for(shot.lateness) == :on_beat {
+    return if cage.pace > 0.0 { :in_the_pocket } else { :in_reverse }
+  }
+
+  if drift(shot) < 0 { :lean_forward } else { :lean_back }
+}
+
+// How many milliseconds the wheel is to the right of where the beat wants it.
+pub fn drift(shot: Snapshot) -> Int { -shot.lateness * shot.cage.heading().sign() }
+
+// The drummer's beats a minute, which are negative in reverse.
+pub fn tempo(show: Show, shot: Snapshot) -> Int {
+  (shot.cage.pace * 60_000.0 / F64(show.tune.beat)).round().to_int_clamped()
+}
+
+pub data News { at: Int, words: Text, is_good: Bool }
+
+// The latest landing or change in the band, if it's only just happened. A landing has first call.
+pub fn news(show: Show, now: Int) -> News? {
+  if show.landings.last_where(it => it.at <= now < it.at + news_ms) is some(landing) {
+    words = match landing.mark {
+      :on_beat if landing.points > 0 =>
+        "{landing.extra_hits}-hit fill! +{landing.points.with_commas()}"
+      :on_beat => "Landed on the beat"
+      :early => "Landed early"
+      else => "Landed late"
+    }
+
+    return News { at: landing.at, words, is_good: landing.is_clean() }
+  }
+
+  bar = now / show.tune.bar()
+  at = bar * show.tune.bar()
+  (before, after) = (try show.lineups.get(bar - 1), try show.lineups.get(bar))
+  if before == after or now >= at + news_ms { return none }
+  who = Member.all[max(before, after) - 1].label
+  News {
+    at,
+    words: if after > before { "{who} in!" } else { "{who} out" },
+    is_good: after > before,
+  }
+}

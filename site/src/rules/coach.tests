@@ -1,0 +1,41 @@
+import ./cage { Cage }
+import ./roadie
+
+fn advice_for(pace: F64, lateness: Int) -> Advice {
+  show = Show(:soundcheck)
+  advice(show, Snapshot { ..Snapshot(show, 0.0), cage: Cage { distance: 0, pace }, lateness })
+}
+
+test "the advice is the lean that brings the wheel back to the beat" {
+  expect [-91, 90, 91].map(late => advice_for(1.0, late))
+    == [:lean_back, :in_the_pocket, :lean_forward]
+  expect [-91, 90, 91].map(late => advice_for(-1.0, late))
+    == [:lean_forward, :in_reverse, :lean_back]
+  expect advice_for(0.1, 0) == :get_rolling and advice_for(-2.0, 0) == :ease_off
+}
+
+// This player looks up five times a second, and acts on what was there at the last look.
+test "a slow player who just does as the coach says gets the whole band, and lands each fill" {
+  var show = Show(:soundcheck), seen = Advice.get_rolling
+  while not show.is_over() {
+    push: cage.Push = match seen {
+      :get_rolling | :lean_forward | :spin => :forward
+      :lean_back => :back
+      else => :upright
+    }
+
+    seen = advice(show, Snapshot(show, F64(show.now())))
+    show.advance_to(show.now() + 200, push)
+  }
+
+  expect show.lineups.has(6) and show.landings.all(landing => landing.points > 0)
+}
+
+test "the news names who has come or gone, for two seconds" {
+  var show = Show(:soundcheck)
+  roadie.drive_to(edit show, 12_000)
+  show.advance_to(20_000, :back)
+  words =
+    [0, 9_599, 9_600, 11_599, 11_600, 12_000, 16_800].map(now => news(show, now)?.words else "")
+  expect words == ["", "", "Guitar in!", "Guitar in!", "", "Organ in!", "Organ out"]
+}
