@@ -23,6 +23,11 @@ main {
 
 canvas { position: absolute; inset: 0; width: 100%; height: 100% }
 
+/* On a phone the lobby covers the lower half, so the stage moves up to be seen. */
+@media (max-width: 700px) and (orientation: portrait) {
+  main:has(.lobby) canvas { translate: 0 -30% }
+}
+
 .panel {
   border: 1px solid #ffffff1f;
   border-radius: 1.25rem;

@@ -2,6 +2,7 @@ import icons { Icon }
 import storage
 import widgets/shortcuts
 import ./audio/speaker { Speaker, WebAudio }
+import ./bandstand { Bandstand, Groove }
 import ./controls { LeanPads }
 import ./game
 import ./hud { CourseMap, Gauge, Headline, Scoreboard }
@@ -58,6 +59,8 @@ view Page() {
       <Scoreboard/>
       <CourseMap/>
       <Headline/>
+      <Bandstand/>
+      <Groove/>
       if game.show.ending is none { <Gauge/> }
     }
     if @is_on_stage and game.driver == :player { <LeanPads/> }

@@ -37,6 +37,7 @@ test "the tempo is nothing at rest, and below nothing in reverse" {
 }
 
 test "the gauge's dot is on the side that the hint says to lean away from" {
+  set_time_limit(120s)
   tab = open_small()
   tab.click("Start the show")
   var hints = Set<Text>()

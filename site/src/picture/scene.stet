@@ -4,7 +4,7 @@ import ../rules/show { Show }
 import ../rules/snapshot { Snapshot }
 import ./camera { Camera }
 import ./deck
-import ./paint { Pen }
+import ./paint { Pen, use_fade }
 import ./rig
 import ./stadium
 
@@ -28,6 +28,17 @@ pub fn draw(pen: Pen, show: Show, shot: Snapshot, camera: Camera, sharpness: F64
   deck.draw(pen, show.track, shot, camera, hue)
   pen.translate(shot.hub.x, shot.hub.y)
   rig.draw(pen, shot, hue)
+
+  pen.set_transform(sharpness, 0, 0, sharpness, 0, 0)
+  shade_edges(pen, camera.width, camera.height)
+}
+
+// The figures at the top and the band at the bottom need a dark ground to stand out from.
+fn shade_edges(pen: Pen, width: F64, height: F64) {
+  use_fade(pen, 50.0, "#05030bb0", 110.0, "#05030b00")
+  pen.fill_rect(0, 0, width, 110)
+  use_fade(pen, 0.74 * height, "#05030b00", 0.92 * height, "#05030be8")
+  pen.fill_rect(0, 0.74 * height, width, 0.26 * height)
 }
 
 // There are fireworks for each fill that lands, and for finishing the course.

@@ -1,5 +1,5 @@
 // What the page tells the player while the wheel rolls.
-import ./band { Member }
+import ./band { Band, Member, beats_remembered, enough_to_join, too_few_to_stay }
 import ./show { Show }
 import ./snapshot { Snapshot }
 import ./timing
@@ -71,4 +71,14 @@ pub fn news(show: Show, now: Int) -> News? {
     words: if after > before { "{who} in!" } else { "{who} out" },
     is_good: after > before,
   }
+}
+
+// What the band will do if the recent beats stay as they are.
+pub fn outlook(band: Band) -> Text {
+  if band.lineup > 1 and band.groove() <= too_few_to_stay {
+    return "You're losing the {Member.all[band.lineup - 1].name}!"
+  }
+
+  next = Member.all.get(band.lineup) else return "The whole band is with you"
+  "{enough_to_join} of {beats_remembered} brings in the {next.name}"
 }

@@ -39,3 +39,14 @@ test "the news names who has come or gone, for two seconds" {
     [0, 9_599, 9_600, 11_599, 11_600, 12_000, 16_800].map(now => news(show, now)?.words else "")
   expect words == ["", "", "Guitar in!", "Guitar in!", "", "Organ in!", "Organ out"]
 }
+
+test "the outlook names who is next to join, or to leave" {
+  var band = Band()
+  expect outlook(band) == "7 of 8 brings in the guitar"
+  for _ in 0..8 { band.hear(:on_beat) }
+  for _ in 0..5 { band.review() }
+  for _ in 0..3 { band.hear(:missed) }
+  expect outlook(band) == "The whole band is with you"
+  band.hear(:early)
+  expect outlook(band) == "You're losing the keytar!"
+}
