@@ -18,14 +18,21 @@ main {
   position: fixed;
   inset: 0;
   overflow: hidden;
+  background: #05030b;
   color: #f4f1ff;
 }
 
 canvas { position: absolute; inset: 0; width: 100%; height: 100% }
 
-/* On a phone the lobby covers the lower half, so the stage moves up to be seen. */
+/* On a phone a panel covers the lower part, so the stage moves up to be seen. */
 @media (max-width: 700px) and (orientation: portrait) {
   main:has(.lobby) canvas { translate: 0 -30% }
+  main:has(.results) canvas { translate: 0 -12% }
+  main:has(.results) .band { display: none }
+}
+
+@media (max-height: 680px) {
+  main:has(.results) .band { display: none }
 }
 
 .panel {

@@ -4,6 +4,7 @@ import widgets/shortcuts
 import ./audio/speaker { Speaker, WebAudio }
 import ./bandstand { Bandstand, Groove }
 import ./controls { LeanPads }
+import ./encore { Encore }
 import ./game
 import ./hud { CourseMap, Gauge, Headline, Scoreboard }
 import ./lobby { Lobby }
@@ -64,6 +65,10 @@ view Page() {
       if game.show.ending is none { <Gauge/> }
     }
     if @is_on_stage and game.driver == :player { <LeanPads/> }
+    if game.phase == :encore {
+      <Bandstand/>
+      <Encore/>
+    }
     if game.phase == :paused { <PauseMenu/> }
   </main>
 }

@@ -11,12 +11,17 @@ import ./rules/tape { step_ms }
 // A stall of the page counts for no more than this, so the wheel can't run far unattended.
 const longest_frame = 250.0
 
-// In the lobby, the roadie rides the chosen course in silence.
-pub type Phase = lobby | rolling | paused
+// A playback knows what's coming, so it hands the speaker its cues this much early. Then a slow
+// frame can't move one.
+const read_ahead = 300
+
+// In the lobby, the roadie rides the chosen course in silence. The encore is a show's playback.
+pub type Phase = lobby | rolling | paused | encore
 pub type Driver = player | roadie
 
 pub var phase = Phase.lobby
 pub var driver = Driver.roadie
+pub var is_song_playing = false
 pub var show = Show(:soundcheck)
 
 // How many milliseconds into the show the picture is.
@@ -71,12 +76,20 @@ task pause_when_away {
     await Window.wait_for(["blur", "visibilitychange"])
     controls.release_all()
     pause()
+    if not Window.is_visible() { @is_song_playing = false }
   }
 }
 
 pub fn pass_time(frame: F64) {
-  if @phase == :paused { return }
-  @time += min(frame, longest_frame)
+  match @phase {
+    :lobby | :rolling => roll_on(min(frame, longest_frame))
+    :encore if @is_song_playing => play_on(min(frame, longest_frame))
+    else => {}
+  }
+}
+
+fn roll_on(frame: F64) {
+  @time += frame
 
   // The show is kept a step ahead of the picture, which is drawn between two steps.
   until = @time.to_int_clamped() + step_ms
@@ -86,5 +99,29 @@ pub fn pass_time(frame: F64) {
   }
 
   if @phase == :rolling { Speaker.play(@playhead.read(@show.tape, until), until) }
-  if @show.is_over() { open_lobby(@show.course) }
+  if not @show.is_over() { return }
+  if @phase == :lobby { open_lobby(@show.course) } else { open_encore() }
+}
+
+fn open_encore() {
+  (@phase, @is_song_playing) = (:encore, true)
+  seek(0)
+}
+
+fn play_on(frame: F64) {
+  @time = min(@time + frame, F64(@show.now()))
+  now = @time.to_int_clamped()
+  Speaker.play(@playhead.read(@show.tape, now + read_ahead), now)
+  if now == @show.now() { @is_song_playing = false }
+}
+
+pub fn toggle_song() {
+  if @time >= F64(@show.now()) { seek(0) }
+  @is_song_playing = not @is_song_playing
+  Speaker.wake()
+}
+
+pub fn seek(to: Int) {
+  (@time, @playhead) = (F64(to), Playhead(@show.tape, to))
+  Speaker.hush()
 }

@@ -1,5 +1,5 @@
 // What the page tests share.
-import test_tabs { BrowserTab, open_tab }
+import test_tabs { BrowserTab, css, open_tab, wait }
 import ./audio/speaker { Speaker }
 import ./rules/sounds { Cue, Sound }
 
@@ -26,4 +26,26 @@ pub fn open_small() -> BrowserTab {
   tab.resize(800, 520)
   tab.set_frame_rate(5)
   tab
+}
+
+// Waits for the show to end, and returns what was heard of it.
+pub fn finish_show(tab: BrowserTab) -> List<Cue> {
+  while tab.count(css(".results")) == 0 { wait(2s) }
+
+  // The playback may have begun already, and that's where the cues' times go back.
+  all = heard()
+  for i in 1..all.size {
+    if all[i].at < all[i - 1].at { return all[..i] }
+  }
+
+  all
+}
+
+// Holding one key all the way is the quickest show, at about 43 seconds.
+pub fn race(tab: BrowserTab) -> List<Cue> {
+  tab.click("Start the show")
+  tab.key_down("right")
+  show = finish_show(tab)
+  tab.key_up("right")
+  show
 }

@@ -9,6 +9,8 @@ pub data Landing { took_off: Int, at: Int, mark: Mark, extra_hits: Size, points:
 
 pub fn Landing.is_clean(self) -> Bool { @mark == :on_beat }
 
+pub fn Landing.is_fill(self) -> Bool { @is_clean() and @extra_hits > 0 }
+
 pub fn extra_hits(hits: Size, air_time: Size, beat: BeatLength) -> Size {
   claim result <= hits
 

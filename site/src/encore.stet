@@ -1,0 +1,52 @@
+// The screen after a show, which plays it back and says how it went.
+import icons { Icon }
+import ./game
+import ./rules/band { full_size }
+import ./rules/review { Review, Stars, three_star_percent, two_star_percent, verdict }
+import ./timeline { Timeline }
+
+pub view Encore() {
+  live summary = Review(game.show)
+
+  <Timeline/>
+  <section class="panel results" aria-label="How it went">
+    <p class="kicker">
+      if game.driver == :roadie { "The roadie's song" } else { "Your song" }
+      " · {game.course.title}"
+    </p>
+    <div class="verdict">
+      <h2>{verdict(@summary.stars)}</h2>
+      <StarRow stars={@summary.stars}/>
+    </div>
+    <dl>
+      <Figure label="Points" text={game.show.points.with_commas()}/>
+      <Figure label="On the beat" text="{@summary.percent_on_time}%"/>
+      <Figure label="Biggest band" text="{@summary.biggest_band} of {full_size}"/>
+      <Figure label="Fills landed" text="{@summary.fills_landed} of {@summary.jumps}"/>
+    </dl>
+    match @summary.stars {
+      0 => <p class="hint">"The stadium closed before you reached the flag."</p>
+      1 => <p class="hint">"Keep {two_star_percent}% of the beats for a second star."</p>
+      2 => <p class="hint">"Keep {three_star_percent}% of the beats for the third star."</p>
+      else => {}
+    }
+    <div class="row">
+      <button class="primary" on.click={game.start(:player)}>
+        if game.driver == :roadie { "Your turn" } else { "Roll again" }
+      </button>
+      <button on.click={game.open_lobby(game.course)}>"Courses"</button>
+    </div>
+  </section>
+}
+
+view Figure(label: Str, text: Str) {
+  <div><dt>{label}</dt><dd>{text}</dd></div>
+}
+
+pub view StarRow(stars: Stars) {
+  <span class="stars" role="img" aria-label="{stars} of 3 stars">
+    for star in 0..3 {
+      <span class.earned={star < stars}><Icon name={icons.star}/></span>
+    }
+  </span>
+}

@@ -1,0 +1,100 @@
+import test_tabs { BrowserTab, css, role, wait }
+import ./audio/speaker { Speaker }
+import ./helpers { FakeSpeaker, finish_show, heard, open_small, race }
+import ./rules/sounds { Cue }
+
+with test_tabs, Speaker = FakeSpeaker {}
+
+fn drawn(tab: BrowserTab, selector: Str, name: Str) -> Text {
+  tab.attribute(css(selector), name) else panic("{selector} has no {name}")
+}
+
+fn times_of(cues: [Cue], slot: Int) -> List<Int> {
+  cues.filter(cue => cue.sound == :drum(slot)).map(cue => cue.at)
+}
+
+test "the playback has the same sounds at the same times, even if it's paused" {
+  set_time_limit(180s)
+  tab = open_small()
+  tab.click("Start the show")
+  tab.key_down("left")
+  wait(3s)
+  tab.key_up("left")
+  tab.key_down("right")
+  show = finish_show(tab)
+  expect show.count(cue => cue.is_hit()) > 200
+
+  wait(5s)
+  tab.click("Pause the song")
+  so_far = heard().size
+  wait(3s)
+  expect heard().size == so_far
+  tab.click("Play the song")
+  wait(55s)
+  expect heard() == show + show
+
+  // It stops at the end, and playing it again starts from the top.
+  tab.click("Play the song")
+  wait(2s)
+  again = heard()[2 * show.size..]
+  expect again.size > 5 and show.starts_with(again)
+}
+
+test "the timeline draws each hit that was heard, and the slider plays from where it's put" {
+  set_time_limit(180s)
+  tab = open_small()
+  show = race(tab)
+  tab.click("Pause the song")
+  for slot in 0..8 {
+    ticks = times_of(show, slot).map(at => "M{at} {slot}v1").join("")
+    expect drawn(tab, ".lane:nth-of-type({slot + 1})", "d") == ticks
+  }
+
+  expect tab.texts(css(".hits")) == ["{show.count(cue => cue.is_hit())} hits"]
+
+  // The first beat that's judged is at 4.8 s, and a racer is off it.
+  expect drawn(tab, ".off-beat", "d").starts_with("M4500 8.5h600")
+  expect tab.is_visible(role(:img, "1 of 3 stars")) and tab.is_visible("You made it")
+
+  before = heard().size
+  tab.type("Place in the song", "30")
+  expect tab.texts(css(".clock"))[0].starts_with("0:30 / 0:4")
+  expect drawn(tab, ".cursor", "d") == "M30000 0V12"
+  tab.click("Play the song")
+  wait(2s)
+  expect heard().size > before
+    and show.filter(cue => cue.at >= 30_000).starts_with(heard()[before..])
+
+  tab.hide()
+  tab.show()
+  expect tab.is_visible("Play the song")
+  tab.click("Roll again")
+  expect tab.texts(css(".points")) == ["0"] and tab.is_visible("Lean forward")
+}
+
+test "a flawless show gets full marks" {
+  set_time_limit(180s)
+  tab = open_small()
+  tab.click("Watch the roadie")
+  show = finish_show(tab)
+  expect tab.is_visible("Legendary") and tab.is_visible(role(:img, "3 of 3 stars"))
+
+  // The band grows by one in each of bars 4 to 8, and the two jumps last six beats and eight.
+  steps = "V11.5h2400".repeat(4) + "V11h2400V10.5h2400V10h2400V9.5h2400V9h2400V9h2400"
+  expect drawn(tab, ".lineup", "d").starts_with("M0 12{steps}")
+    and drawn(tab, ".off-beat", "d") == ""
+  var extra_hits = 0
+  for (number, beats) in [(1, 6), (2, 8)] {
+    from = drawn(tab, ".flight:nth-of-type({number})", "x").to_int() else 0
+    length = drawn(tab, ".flight:nth-of-type({number})", "width").to_int() else 0
+    expect (length - 600 * beats).abs() <= 10
+    extra_hits += show.count(cue => cue.is_hit() and from < cue.at <= from + length) - 2 * beats - 1
+  }
+
+  // 111 beats are judged. All but the first 24 are played with the whole band.
+  points = 8 * 10 + 4 * (20 + 30 + 40 + 50) + 87 * 60 + extra_hits * 60
+  expect tab.texts(css(".results dd")) == [points.with_commas(), "100%", "6 of 6", "2 of 2"]
+
+  tab.click("Courses")
+  expect tab.is_visible("Start the show")
+}

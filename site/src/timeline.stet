@@ -1,0 +1,83 @@
+// The whole song at a glance, with the controls for its playback. The drawing's units are
+// milliseconds across and lanes down.
+import icons { Icon }
+import ./game
+import ./picture/paint { color_of }
+import ./rules/review { clock_text }
+import ./rules/show { Show }
+import ./rules/sounds { drum_in }
+import ./rules/wheel { Slot, drum_count }
+
+// There's a lane for each drum, one for missed beats, and three for the band.
+const lane_count = 12
+
+pub view Timeline() {
+  live now = game.time.to_int_clamped(0)
+  live length = game.show.now()
+
+  <section class="panel timeline" aria-label="Playback">
+    <div class="transport">
+      <button
+        class="icon primary"
+        autofocus
+        aria-label={if game.is_song_playing { "Pause the song" } else { "Play the song" }}
+        on.click={game.toggle_song()}
+      >
+        <Icon name={if game.is_song_playing { icons.pause } else { icons.play }}/>
+      </button>
+      <span class="clock">"{clock_text(@now)} / {clock_text(@length)}"</span>
+    </div>
+    <div class="lanes">
+      <svg viewBox="0 0 {@length} {lane_count}" preserveAspectRatio="none" aria-hidden="true">
+        <Lanes/>
+        <path class="cursor" d="M{@now} 0V{lane_count}"/>
+      </svg>
+      <input
+        type="range"
+        aria-label="Place in the song"
+        aria-valuetext={clock_text(@now)}
+        min="0"
+        max={@length / 1_000}
+        value={@now / 1_000}
+        on.input={game.seek(1_000 * value)}
+      />
+    </div>
+    <ul class="legend">
+      <li class="hits">{game.show.tape.hits().size.with_noun("hit", "hits")}</li>
+      <li class="jumps">"Jumps"</li>
+      <li class="misses">"Off the beat"</li>
+      <li class="size">"Band"</li>
+    </ul>
+  </section>
+}
+
+view Lanes() {
+  for landing in game.show.landings key landing.at {
+    <rect class="flight" x={landing.took_off} width={landing.at - landing.took_off} height="8"/>
+  }
+  for slot in 0..drum_count {
+    <path class="lane" d={lane_path(game.show, slot)} stroke={color_of(drum_in(slot))}/>
+  }
+  <path class="off-beat" d={off_beat_path(game.show)}/>
+  <path class="lineup" d={lineup_path(game.show)}/>
+}
+
+fn lane_path(show: Show, slot: Slot) -> Text {
+  show.tape.cues.filter(cue => cue.sound == :drum(slot)).map(cue => "M{cue.at} {slot}v1").join("")
+}
+
+fn off_beat_path(show: Show) -> Text {
+  var path = ""
+  for i, mark in show.band.marks {
+    if mark == :on_beat { continue }
+    path.add("M{show.time_of_mark(i) - show.tune.beat / 2} 8.5h{show.tune.beat}")
+  }
+
+  path
+}
+
+// This steps up half a lane for each member of the band.
+fn lineup_path(show: Show) -> Text {
+  bars = show.lineups.map(lineup => "V{F64(lane_count) - F64(lineup) / 2.0}h{show.tune.bar()}")
+  "M0 {lane_count}{bars.join("")}V{lane_count}z"
+}
