@@ -12,17 +12,11 @@
 
 p, h2, dl, dd { margin: 0 }
 .kicker, dt { font-size: 0.72rem; font-weight: 600; letter-spacing: 0.09em; text-transform: uppercase; color: var(--quiet) }
-.verdict { display: flex; align-items: center; justify-content: space-between; gap: 0.5rem; margin-top: -0.7rem }
+.verdict { display: flex; align-items: center; justify-content: space-between; gap: 0.5rem; margin-top: -0.7rem; font-size: 1.3rem }
 h2 { font-size: 1.7rem; font-style: italic; font-weight: 900; text-transform: uppercase; color: var(--gold); text-shadow: 0.06em 0.06em 0 #d8246f }
 dl { display: grid; grid-template-columns: 1fr 1fr; gap: 0.7rem }
 dd { font-size: 1.45rem; font-weight: 800; line-height: 1.15 }
 .hint { font-size: 0.85rem; color: var(--quiet) }
-
-.stars { display: inline-flex; gap: 0.1em; color: #ffffff45 }
-.verdict .stars { font-size: 1.3rem }
-.stars :global(svg) { display: block; width: 1.1em; height: 1.1em }
-.earned { color: var(--gold) }
-.earned :global(svg) { fill: currentColor }
 
 @media (max-width: 700px) and (orientation: portrait) {
   .results { inset: auto 0.6rem 0.6rem; translate: none; width: auto; gap: 0.7rem; padding: 1rem }

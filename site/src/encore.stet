@@ -1,9 +1,9 @@
 // The screen after a show, which plays it back and says how it went.
-import icons { Icon }
 import ./game
 import ./rules/band { full_size }
-import ./rules/review { Review, Stars, three_star_percent, two_star_percent, verdict }
+import ./rules/review { Review, three_star_percent, two_star_percent, verdict }
 import ./timeline { Timeline }
+import ./trophies { StarRow }
 
 pub view Encore() {
   live summary = Review(game.show)
@@ -19,7 +19,10 @@ pub view Encore() {
       <StarRow stars={@summary.stars}/>
     </div>
     <dl>
-      <Figure label="Points" text={game.show.points.with_commas()}/>
+      <Figure
+        label={if game.is_new_record { "Points: a new best!" } else { "Points" }}
+        text={game.show.points.with_commas()}
+      />
       <Figure label="On the beat" text="{@summary.percent_on_time}%"/>
       <Figure label="Biggest band" text="{@summary.biggest_band} of {full_size}"/>
       <Figure label="Fills landed" text="{@summary.fills_landed} of {@summary.jumps}"/>
@@ -41,12 +44,4 @@ pub view Encore() {
 
 view Figure(label: Str, text: Str) {
   <div><dt>{label}</dt><dd>{text}</dd></div>
-}
-
-pub view StarRow(stars: Stars) {
-  <span class="stars" role="img" aria-label="{stars} of 3 stars">
-    for star in 0..3 {
-      <span class.earned={star < stars}><Icon name={icons.star}/></span>
-    }
-  </span>
 }

@@ -7,6 +7,7 @@ import ./rules/roadie
 import ./rules/show { Show }
 import ./rules/snapshot { Snapshot }
 import ./rules/tape { step_ms }
+import ./trophies
 
 // A stall of the page counts for no more than this, so the wheel can't run far unattended.
 const longest_frame = 250.0
@@ -22,6 +23,7 @@ pub type Driver = player | roadie
 pub var phase = Phase.lobby
 pub var driver = Driver.roadie
 pub var is_song_playing = false
+pub var is_new_record = false
 pub var show = Show(:soundcheck)
 
 // How many milliseconds into the show the picture is.
@@ -104,6 +106,7 @@ fn roll_on(frame: F64) {
 }
 
 fn open_encore() {
+  @is_new_record = @driver == :player and trophies.record(@show)
   (@phase, @is_song_playing) = (:encore, true)
   seek(0)
 }

@@ -41,7 +41,8 @@ p { margin: 0 }
 .course:hover { background: #ffffff0d }
 .course[aria-pressed="true"] { border-color: var(--gold); background: #ffd84d17 }
 .course span { font-size: 0.85rem; color: var(--quiet) }
-.tempo { justify-self: end }
+.tempo, .best { justify-self: end }
+.best { display: flex; align-items: center; gap: 0.4rem }
 
 @media (max-width: 700px) and (orientation: portrait) {
   .lobby { inset: auto 0.6rem 0.6rem; translate: none; width: auto; max-height: 68%; gap: 0.7rem; padding: 1.1rem; font-size: 0.9rem }

@@ -2,6 +2,7 @@
 import icons { Icon }
 import ./game
 import ./rules/courses { Course }
+import ./trophies { StarRow }
 
 pub view Lobby() {
   <section class="panel lobby" aria-label="Choose a course">
@@ -35,5 +36,8 @@ view CourseButton(course: Course) {
     <strong>{course.title}</strong>
     <span class="tempo">"{course.tune().beats_a_minute()} bpm"</span>
     <span class="blurb">{course.blurb}</span>
+    if trophies.best_on(course) is some(best) {
+      <span class="best">{best.points.with_commas()} <StarRow stars={best.stars}/></span>
+    }
   </button>
 }
