@@ -1,9 +1,21 @@
 // The screen after a show, which plays it back and says how it went.
+import worker
+import ./audio/mixdown
 import ./game
 import ./rules/band { full_size }
 import ./rules/review { Review, three_star_percent, two_star_percent, verdict }
 import ./timeline { Timeline }
 import ./trophies { StarRow }
+
+// Mixing takes a moment, so it's done in a worker while the playback goes on. If the worker can't
+// be loaded, the page does it.
+action save_song() {
+  skip if running
+
+  (cues, name) = (game.show.tape.cues, "drum-cage-{game.course.name}.wav")
+  bytes = await worker.run(() => mixdown.song_file(cues)) else mixdown.song_file(cues)
+  Files.download(Files.from_bytes(name, "audio/wav", bytes))
+}
 
 pub view Encore() {
   live summary = Review(game.show)
@@ -37,6 +49,7 @@ pub view Encore() {
       <button class="primary" on.click={game.start(:player)}>
         if game.driver == :roadie { "Your turn" } else { "Roll again" }
       </button>
+      <button aria-busy={save_song.running} on.click={save_song()}>"Save song"</button>
       <button on.click={game.open_lobby(game.course)}>"Courses"</button>
     </div>
   </section>

@@ -1,4 +1,5 @@
 import test_tabs { BrowserTab, css, role, wait }
+import ./audio/mixdown
 import ./audio/speaker { Speaker }
 import ./helpers { FakeSpeaker, finish_show, heard, open_small, race }
 import ./rules/sounds { Cue }
@@ -97,4 +98,15 @@ test "a flawless show gets full marks" {
 
   tab.click("Courses")
   expect tab.is_visible("Start the show")
+}
+
+test "the saved file is the song that was heard, even if the next show starts at once" {
+  set_time_limit(180s)
+  tab = open_small()
+  show = race(tab)
+  tab.click("Save song")
+  tab.click("Roll again")
+  wait(2s)
+  expect tab.downloads().map(file => file.name) == ["drum-cage-soundcheck.wav"]
+  expect tab.downloads()[0].body == mixdown.song_file(show)
 }
