@@ -17,12 +17,12 @@ data Patch {
 }
 
 table patch_of(instrument: Instrument) -> Patch {
-  :bass   => Patch { level: 0.2, cutoff: 200.0, sweep: 1_100.0, decay: 0.14, sustain: 0.55 }
-  :guitar => Patch { level: 0.075, cutoff: 1_100.0, sweep: 2_600.0, decay: 0.12, sustain: 0.4 }
-  :organ  => Patch { level: 0.04, cutoff: 5_000.0, attack: 0.008, vibrato: 0.003 }
+  :bass   => Patch { level: 0.165, cutoff: 200.0, sweep: 1_100.0, decay: 0.14, sustain: 0.55 }
+  :guitar => Patch { level: 0.062, cutoff: 1_100.0, sweep: 2_600.0, decay: 0.12, sustain: 0.4 }
+  :organ  => Patch { level: 0.033, cutoff: 5_000.0, attack: 0.008, vibrato: 0.003 }
   :horns  => Patch { level: 0.075, cutoff: 500.0, sweep: 3_200.0, attack: 0.03, vibrato: 0.003 }
-  :choir  => Patch { level: 0.06, cutoff: 850.0, attack: 0.22, release: 0.12, vibrato: 0.008 }
-  else    => Patch { level: 0.11, cutoff: 1_800.0, sweep: 2_400.0, release: 0.06, vibrato: 0.006 }
+  :choir  => Patch { level: 0.052, cutoff: 850.0, attack: 0.22, release: 0.12, vibrato: 0.008 }
+  else    => Patch { level: 0.078, cutoff: 1_800.0, sweep: 2_400.0, release: 0.06, vibrato: 0.006 }
 }
 
 pub fn play(note: Note) -> List<F64> {
