@@ -63,8 +63,14 @@ view Page() {
       <Bandstand/>
       <Groove/>
       if game.show.ending is none { <Gauge/> }
+      match game.driver {
+        :player => <LeanPads/>
+        :roadie => <div class="stand-in">
+          "The roadie is driving"
+          <button class="primary" on.click={game.start(:player)}>"Your turn"</button>
+        </div>
+      }
     }
-    if @is_on_stage and game.driver == :player { <LeanPads/> }
     if game.phase == :encore {
       <Bandstand/>
       <Encore/>

@@ -66,3 +66,15 @@ test "muting reaches the speaker, and is remembered" {
   tab.click("Mute")
   expect Speaker.set_muted.calls.map(call => call.args.is_muted) == [false, true, true, false]
 }
+
+test "the keys do nothing while the roadie drives, until the player takes a turn" {
+  tab = open_small()
+  tab.click("Watch the roadie")
+  tab.key_down("left")
+  wait(4s)
+  expect slots_in(heard())[..4] == [0, 1, 2, 3]
+  before = heard().size
+  tab.click("Your turn")
+  wait(4s)
+  expect slots_in(heard()[before..])[..4] == [7, 6, 5, 4]
+}

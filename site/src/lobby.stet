@@ -9,7 +9,7 @@ pub view Lobby() {
     <h1><small>"The Rolling"</small>" Drum Cage"</h1>
     <p>
       "Each drum sounds as it passes the top, so your speed is the tempo. "
-      "Stay on the beat, and the band will join you."
+      "Keep the dot in the green to stay on the beat, and the band will join you."
     </p>
     <div class="courses">
       for course in Course.all { <CourseButton course={course}/> }
