@@ -1,11 +1,71 @@
-import test_tabs { css, open_tab, wait }
+import math { tau }
+import test_tabs { BrowserTab, css, open_tab, wait }
+import ./audio/speaker { Speaker }
+import ./helpers { FakeSpeaker, heard, open_small, race, slots_in }
+import ./picture/paint { color_of }
+import ./rules/sounds { drum_in }
 
-test "the wheel is drawn, with its kick drum just short of the top" with test_tabs {
+// In a window of 1000 by 620, the hub is at (320, 353), and the drums are 53 pixels from it.
+fn color_on_wheel(tab: BrowserTab, laps: F64) -> Text {
+  (x, y) = (320.0 + 53.0 * (tau * laps).sin(), 353.0 - 53.0 * (tau * laps).cos())
+  color = tab.color_at(css("canvas"), x, y)
+  "#{color.r.hex(2)}{color.g.hex(2)}{color.b.hex(2)}"
+}
+
+test "the wheel is drawn with its drums in order, and the kick just short of the top"
+    with test_tabs {
   tab = open_tab("/")
-  tab.resize(1000, 620)
-  wait(50ms)
+  tab.resize(1000, 620, pixel_ratio: each(1.0, 2.0))
+  tab.click("Start the show")
+  wait(100ms)
+  for slot in 0..8 {
+    expect color_on_wheel(tab, -(F64(slot) + 0.5) / 8.0) == color_of(drum_in(slot))
+  }
+}
 
-  // The hub is at (320, 353), and the drum is 53 pixels from it, a sixteenth of a lap to the left.
-  color = tab.color_at(css("canvas"), 300.0, 304.0)
-  expect (color.r, color.g, color.b) == (255, 84, 112)
+test "the drum last heard has just passed the top" with test_tabs, Speaker = FakeSpeaker {} {
+  tab = open_small()
+  tab.resize(1000, 620)
+  tab.click("Start the show")
+  (key, way) = each(("right", 1.0), ("left", -1.0))
+  tab.key_down(key)
+  for _ in 0..2 {
+    wait(1_600ms)
+    slot = slots_in(heard()).last() else panic("a drum has sounded by now")
+    colors = List.filled_by(6, i => color_on_wheel(tab, way * F64(i) / 40.0))
+    expect colors.has(color_of(drum_in(slot)))
+  }
+}
+
+fn expect_apart_and_inside(tab: BrowserTab, selectors: [Str], width: Int, height: Int) {
+  boxes = selectors.flat_map(selector => tab.bounding_boxes(css(selector)))
+  for i, box in boxes {
+    expect box.x >= 0.0 and box.x + box.width <= F64(width)
+    expect box.y >= 0.0 and box.y + box.height <= F64(height)
+    expect not boxes[..i].any(other => other.overlaps(box))
+  }
+}
+
+test "every screen fits a phone, either way up" with test_tabs, Speaker = FakeSpeaker {} {
+  set_time_limit(180s)
+  (width, height) = each((360, 680), (740, 360))
+  tab = open_small()
+  tab.resize(width, height)
+  expect_apart_and_inside(tab, [".lobby button", ".keys"], width, height)
+  expect not tab.overflows_horizontally(css(".lobby"))
+
+  tab.click("Start the show")
+  parts = [".scoreboard", ".map", ".corner", ".gauge", ".band", ".groove", ".pad"]
+  expect_apart_and_inside(tab, parts, width, height)
+
+  tab.click("Pause")
+  tab.click("Choose a course")
+  _ = race(tab)
+  expect_apart_and_inside(tab, [".timeline", ".results", ".corner"], width, height)
+  expect not tab.overflows_horizontally(css(".panel"))
+}
+
+test "clicking about at random, with real sound, breaks nothing" with test_tabs {
+  set_time_limit(180s)
+  open_small().run_random_steps(40)
 }
