@@ -26,7 +26,8 @@ canvas { position: absolute; inset: 0; width: 100%; height: 100% }
 
 /* On a phone a panel covers the lower part, so the stage moves up to be seen. */
 @media (max-width: 700px) and (orientation: portrait) {
-  main:has(.lobby) canvas { translate: 0 -30% }
+  main:has(.lobby) canvas { translate: 0 -36% }
+  main:has(.lobby) .gauge { margin-top: -36dvh }
   main:has(.results) canvas { translate: 0 -12% }
   main:has(.results) .band { display: none }
 }
@@ -44,6 +45,5 @@ canvas { position: absolute; inset: 0; width: 100%; height: 100% }
 
 .corner { position: absolute; top: 1rem; right: 1rem; z-index: 1; display: flex; gap: 0.5rem }
 .corner button { background: var(--glass) }
-dialog { width: 18rem }
 
 .stand-in { position: absolute; right: 1.25rem; bottom: 1.25rem; display: grid; gap: 0.4rem; font-size: 0.85rem; color: var(--quiet) }

@@ -55,7 +55,10 @@ view Page() {
         </button>
       }
     </div>
-    if game.phase == :lobby { <Lobby/> }
+    if game.phase == :lobby {
+      <Gauge/>
+      <Lobby/>
+    }
     if @is_on_stage {
       <Scoreboard/>
       <CourseMap/>

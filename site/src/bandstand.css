@@ -9,13 +9,14 @@
   margin: 0;
   padding: 0;
   list-style: none;
+  background: radial-gradient(closest-side, #05030bd0 70%, transparent);
   pointer-events: none;
 }
 
 li { margin: 0; padding: 0 12%; text-align: center; transition: opacity 0.4s, filter 0.4s, translate 0.4s }
 li.playing { background: radial-gradient(closest-side, color-mix(in srgb, currentColor 30%, transparent), transparent) }
 li:not(.playing) { --pulse: 0; opacity: 0.3; filter: grayscale(1) brightness(0.8); translate: 0 6px }
-.name { font-size: 0.72rem; font-weight: 700; letter-spacing: 0.06em; text-transform: uppercase }
+.name { font-size: 0.72rem; font-weight: 700; letter-spacing: 0.06em; text-transform: uppercase; text-shadow: 0 0 4px #000, 0 0 4px #000 }
 
 .bass { color: #4dd8ff; --skin: #a86b45; --hair: #4b3a66 }
 .guitar { color: #ff6b85; --skin: #f2c6a0; --hair: #e8c15a }

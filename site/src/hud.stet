@@ -41,7 +41,7 @@ pub view Gauge() {
     style.left="{stage.camera.screen_x(game.shot.hub.x)}px"
     style.top="{stage.camera.screen_y(game.shot.hub.y + wheel_radius + 20.0)}px"
   >
-    <p>{@advice.words}</p>
+    if game.phase != :lobby { <p>{@advice.words}</p> }
     <svg viewBox="-54 -5 108 10" aria-hidden="true">
       <rect class="scale" x="-52" y="-2" width="104" height="4" rx="2"/>
       <rect

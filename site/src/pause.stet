@@ -2,8 +2,8 @@ import widgets/dialog
 import ./game
 
 pub view PauseMenu() {
-  <dialog.Dialog aria-label="Paused" on.close={game.resume()}>
-    <div class="stack">
+  <dialog.Dialog class="pause" aria-label="Paused" on.close={game.resume()}>
+    <div class="menu">
       <h2>"Paused"</h2>
       <button class="primary" autofocus on.click={game.resume()}>"Carry on"</button>
       <button on.click={game.start(game.driver)}>"Start over"</button>

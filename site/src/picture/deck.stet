@@ -64,12 +64,13 @@ fn draw_scaffold(pen: Pen, track: Track, first: Int, last: Int, hue: Int) {
   for i in first..last {
     if i % 5 != 0 { continue }
     (here, next) = (track.points[i], track.points[min(i + 5, last)])
-    if here.is_gap or here.y < 4.0 or here.slope.cos() < 0.3 { continue }
+    is_in_air = here.is_gap and track.points[i - 1].is_gap
+    if is_in_air or here.y < 4.0 or here.slope.cos() < 0.3 { continue }
     ((x, top), (next_x, next_top)) = (here.ground(depth: thickness), next.ground(depth: thickness))
     pen.move_to(x, floor)
     pen.line_to(x, top)
     var y = floor
-    while y + 50.0 < min(top, next_top) {
+    while not here.is_gap and y + 50.0 < min(top, next_top) {
       pen.move_to(x, y)
       pen.line_to(next_x, y + 50.0)
       pen.line_to(x, y + 50.0)

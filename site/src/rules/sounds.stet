@@ -2,16 +2,7 @@
 import ./wheel { Slot }
 
 // The drums, in their order round the rim.
-pub table Drum | label: Str {
-  kick         | "Kick"
-  hat          | "Hi-hat"
-  snare        | "Snare"
-  ride         | "Ride"
-  bass_drum    | "Bass drum"
-  tom          | "Tom"
-  clap         | "Clap"
-  open_hat     | "Open hat"
-}
+pub type Drum = kick | hat | snare | ride | bass_drum | tom | clap | open_hat
 
 pub fn drum_in(slot: Slot) -> Drum { Drum.all[slot] }
 

@@ -1,0 +1,4 @@
+.pause { width: 18rem; border: 1px solid #ffffff1f; background: #0b0718 }
+.menu { display: grid; gap: 0.6rem }
+h2 { margin: 0 0 0.3rem; font-size: 1.7rem; font-style: italic; font-weight: 900; text-align: center; text-transform: uppercase }
+button { width: 100%; min-height: 2.6rem }
