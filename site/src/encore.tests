@@ -57,6 +57,10 @@ test "the timeline draws each hit that was heard, and the slider plays from wher
   expect drawn(tab, ".off-beat", "d").starts_with("M4500 8.5h600")
   expect tab.is_visible(role(:img, "1 of 3 stars")) and tab.is_visible("You made it")
 
+  // The crowd cheers each fill that lands, and once more at the finish. A racer misses some.
+  fills = show.count(cue => cue.sound is :note(note) and note.instrument == :cheer) - 1
+  expect fills < 2 and tab.texts(css(".results dd"))[3] == "{fills} of 2"
+
   before = heard().size
   tab.type("Place in the song", "30")
   expect tab.texts(css(".clock"))[0].starts_with("0:30 / 0:4")

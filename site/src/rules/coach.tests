@@ -50,3 +50,22 @@ test "the outlook names who is next to join, or to leave" {
   band.hear(:early)
   expect outlook(band) == "You're losing the keytar!"
 }
+
+test "the news says how a landing went" {
+  var headlines = Set<Text>()
+  for let_go in 0..12 {
+    var show = Show(:soundcheck)
+    while show.cage.flight is none { show.step(roadie.choose_push(show)) }
+    show.advance_to(show.now() + 3_000 + 50 * let_go, :forward)
+    while show.cage.flight is not none { show.step(:upright) }
+
+    hits = show.landings[0].extra_hits
+    fill = "{hits}-hit fill! +{(60 * hits).with_commas()}"
+    late = show.lateness()
+    expected = if late < -90 { "Landed early" } else if late > 90 { "Landed late" } else { fill }
+    expect news(show, show.now())?.words == expected
+    headlines.add(expected)
+  }
+
+  expect headlines.has("Landed early") and headlines.has("Landed late") and headlines.size > 2
+}

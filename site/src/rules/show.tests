@@ -93,6 +93,10 @@ test "the beats in the air wait for the landing, and stand or fall with it" {
     earned = if landing.is_clean() { 60 * (landing.extra_hits + 6) } else { 0 }
     expect show.points == points_before + earned
     expect (show.cage.pace < 0.5) == not landing.is_clean()
+
+    // The beat that it lands in was partly spent in the air too.
+    while show.band.marks.size < marks_before + 7 { show.step(:upright) }
+    expect show.band.marks.last() == landing.mark
   }
 
   expect outcomes.size == 2
@@ -104,6 +108,17 @@ test "ground that has been covered earns nothing more" {
   (marks_before, points_before) = (show.band.marks.size, show.points)
   show.advance_to(22_000, :upright)
   expect show.band.marks[marks_before..].has(:on_beat) and show.points == points_before
+}
+
+test "a jump pays for only its first fill" {
+  var show = driven(:soundcheck, until: 30_000)
+  while show.landings.size < 2 {
+    show.step(if show.cage.pace > -1.0 { :back } else { :upright })
+  }
+
+  while show.landings.size < 3 { show.step(roadie.choose_push(show)) }
+  expect show.landings[0].points > 0
+  expect show.landings[2].is_fill() and show.landings[2].points == 0
 }
 
 test "a show that goes nowhere ends at the curfew" {
