@@ -1,6 +1,7 @@
 import icons { Icon }
 import storage
 import widgets/shortcuts
+import widgets/tooltips
 import ./audio/speaker { Speaker, WebAudio }
 import ./bandstand { Bandstand, Groove }
 import ./controls { LeanPads }
@@ -46,11 +47,11 @@ view Page() {
   <main class="dark" on.keydown={key_down(event)} on.keyup={controls.key_up(event)}>
     <Stage/>
     <div class="corner">
-      <button class="icon" aria-label="Mute" aria-pressed={@muted.value} on.click={toggle_mute()}>
+      <button class="icon" aria-label="Mute" data-tip="Mute" data-tip-keys="M" aria-pressed={@muted.value} on.click={toggle_mute()}>
         <Icon name={if @muted.value { icons.volume_x } else { icons.volume_2 }}/>
       </button>
       if @is_on_stage {
-        <button class="icon" aria-label="Pause" on.click={game.pause()}>
+        <button class="icon" aria-label="Pause" data-tip="Pause" data-tip-keys="Esc" on.click={game.pause()}>
           <Icon name={icons.pause}/>
         </button>
       }
@@ -79,5 +80,6 @@ view Page() {
       <Encore/>
     }
     if game.phase == :paused { <PauseMenu/> }
+    <tooltips.Tooltips/>
   </main>
 }

@@ -1,4 +1,4 @@
-import test_tabs { wait }
+import test_tabs { role, wait }
 import ./helpers { FakeSpeaker, heard, open_small, slots_in }
 
 with test_tabs, Speaker = FakeSpeaker {}
@@ -59,6 +59,9 @@ test "starting over goes back to the first click" {
 
 test "muting reaches the speaker, and is remembered" {
   tab = open_small()
+  tab.hover("Mute")
+  wait(1s)
+  expect tab.texts(role(:tooltip))[0].ends_with("M")
   tab.press("m")
   expect Speaker.set_muted.calls.map(call => call.args.is_muted) == [false, true]
   tab.reload()
