@@ -47,11 +47,24 @@ view Page() {
   <main class="dark" on.keydown={key_down(event)} on.keyup={controls.key_up(event)}>
     <Stage/>
     <div class="corner">
-      <button class="icon" aria-label="Mute" data-tip="Mute" data-tip-keys="M" aria-pressed={@muted.value} on.click={toggle_mute()}>
+      <button
+        class="icon"
+        aria-label="Mute"
+        data-tip="Mute"
+        data-tip-keys="M"
+        aria-pressed={@muted.value}
+        on.click={toggle_mute()}
+      >
         <Icon name={if @muted.value { icons.volume_x } else { icons.volume_2 }}/>
       </button>
       if @is_on_stage {
-        <button class="icon" aria-label="Pause" data-tip="Pause" data-tip-keys="Esc" on.click={game.pause()}>
+        <button
+          class="icon"
+          aria-label="Pause"
+          data-tip="Pause"
+          data-tip-keys="Esc"
+          on.click={game.pause()}
+        >
           <Icon name={icons.pause}/>
         </button>
       }
