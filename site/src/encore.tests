@@ -114,3 +114,23 @@ test "the saved file is the song that was heard, even if the next show starts at
   expect tab.downloads().map(file => file.name) == ["drum-cage-soundcheck.wav"]
   expect tab.downloads()[0].body == mixdown.song_file(show)
 }
+
+test "a playback keeps the speaker a slow frame ahead, and a seek cuts off what it was given" {
+  set_time_limit(180s)
+  tab = open_small()
+  show = race(tab)
+  (before, hushes) = (heard().size, Speaker.hush.calls.size)
+  tab.type("Place in the song", "20")
+  expect Speaker.hush.calls.size == hushes + 1
+
+  // Whatever would fall due in a frame of 250 ms has been handed over before that frame begins.
+  for _ in 0..10 {
+    wait(200ms)
+    now = Speaker.play.calls.last()?.args.now else panic("the song is playing")
+    due = show.filter(cue => 20_000 <= cue.at <= now + 250)
+    expect due.size > 0 and heard()[before..].starts_with(due)
+  }
+
+  tab.click(each("Roll again", "Courses"))
+  expect Speaker.hush.calls.size == hushes + 2
+}

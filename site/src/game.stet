@@ -46,6 +46,8 @@ pub fn start(new_driver: Driver) {
 }
 
 fn begin(course: Course, new_driver: Driver) {
+  claim Speaker.hush called
+
   (@show, @driver, @time) = (Show(course), new_driver, 0.0)
   @playhead = Playhead(@show.tape, 0)
   Speaker.hush()
@@ -125,6 +127,9 @@ pub fn toggle_song() {
 }
 
 pub fn seek(to: Int) {
+  // Otherwise the sounds from the old place would play over the new one.
+  claim Speaker.hush called
+
   (@time, @playhead) = (F64(to), Playhead(@show.tape, to))
   Speaker.hush()
 }

@@ -81,3 +81,17 @@ test "the keys do nothing while the roadie drives, until the player takes a turn
   wait(4s)
   expect slots_in(heard()[before..])[..4] == [7, 6, 5, 4]
 }
+
+test "a stall moves the show on by just a quarter of a second, and loses no sound" {
+  tab = open_small()
+  tab.click("Watch the roadie")
+  wait(2s)
+  tab.set_frame_rate(1)
+  wait(5s)
+  times = Speaker.play.calls.map(call => call.args.now)
+  expect List.filled_by(times.size - 1, i => times[i + 1] - times[i]).max() == 250
+
+  var unbroken = Show(:soundcheck)
+  roadie.drive_to(edit unbroken, times[times.size - 1])
+  expect heard() == unbroken.tape.cues
+}
