@@ -1,0 +1,94 @@
+// What must come out of the sound card. Each check gets a fresh page, in the studio of studio.js.
+
+const unevenFrames = [16, 40, 36, 8, 40, 32]
+
+// A sound that's cut off fades, and can't be measured after this long.
+const fadeTime = 160
+
+// Rounding to 16 bits moves a sample by less than this. Every sound peaks at over 0.04.
+const tolerance = 0.001
+
+function expect(isTrue, complaint) {
+  if (!isTrue) throw new Error(complaint)
+}
+
+function between(samples, from, to) {
+  return samples.subarray(from * samplesAMs, to * samplesAMs)
+}
+
+function dot(a, b) {
+  return a.reduce((sum, sample, i) => sum + sample * (b[i] ?? 0), 0)
+}
+
+// When the song began in a recording, given that it was within 800 ms of `earliest`.
+function findStart(recording, song, earliest) {
+  const opening = between(song, 0, 300)
+  const likeness = Array.from({ length: 800 }, (_, delay) => {
+    return dot(opening, between(recording, earliest + delay, Infinity))
+  })
+  return earliest + likeness.indexOf(Math.max(...likeness))
+}
+
+// From `from` to `to`, the recording has the song that began at `start`, sample for sample, and
+// nothing else. A sound that's missing, doubled or a millisecond out of place fails this.
+function expectSong(recording, song, start, from, to) {
+  const heard = between(recording, from, to)
+  const wanted = between(song, from - start, to - start)
+
+  // The file was turned down to fit its loudest sample.
+  const gain = dot(heard, wanted) / dot(wanted, wanted)
+  expect(gain > 0.99, `the recording has only ${gain} of the song's level`)
+  const wrong = heard.findIndex((sample, i) => Math.abs(sample - gain * (wanted[i] ?? 0)) > tolerance)
+  expect(wrong < 0, `the sound is wrong ${from - start + wrong / samplesAMs} ms into the song`)
+}
+
+function expectSilence(recording, from, to) {
+  const loud = between(recording, from, to).findIndex(sample => Math.abs(sample) > tolerance)
+  expect(loud < 0, `there's a sound ${loud / samplesAMs} ms into what should be silence`)
+}
+
+// Plays the quickest show, and stops at the frame in which its playback begins.
+async function race(frames) {
+  await click("Start the show")
+  holdKey("ArrowRight")
+  await playUntil(() => control("Pause the song"), frames)
+}
+
+const checks = {
+  async "a show and its playback both sound just like the saved song"() {
+    await race(unevenFrames)
+    const [showEnd, song] = [now, await savedSong()]
+    await playUntil(() => control("Play the song"), unevenFrames)
+
+    const recording = await card.finish()
+    for (const [from, to] of [[0, showEnd], [showEnd, now]]) {
+      const start = findStart(recording, song, from)
+      expectSong(recording, song, start, start, to)
+    }
+  },
+
+  async "a seek cuts off the old place, and muting silences the new one"() {
+    await race([240])
+    const song = await savedSong()
+    await playFor(5_000, unevenFrames)
+    await slide("Place in the song", 0)
+    const sought = now
+    await playFor(3_000, unevenFrames)
+    await click("Mute")
+    const muted = now
+    await playFor(2_000, unevenFrames)
+    await click("Mute")
+    const unmuted = now
+    await playFor(2_000, unevenFrames)
+    await click("Courses")
+    const left = now
+    await playFor(2_000, unevenFrames)
+
+    const recording = await card.finish()
+    const start = findStart(recording, song, sought)
+    expectSong(recording, song, start, sought + fadeTime, muted)
+    expectSilence(recording, muted + fadeTime, unmuted)
+    expectSong(recording, song, start, unmuted + fadeTime, left)
+    expectSilence(recording, left + fadeTime, now)
+  },
+}

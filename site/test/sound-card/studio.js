@@ -1,0 +1,114 @@
+// This runs before the page, and takes over its frames and its sound card. Both clocks move only
+// when a check moves them, so a slow machine gets the same answers. Times are in milliseconds.
+
+const samplesAMs = 32
+const longestRecording = 120_000
+
+let now = 0
+let card = null
+
+// Chromium's own Web Audio, rendering to memory. Like a real card, it's suspended until resumed.
+window.AudioContext = class extends OfflineAudioContext {
+  state = "suspended"
+
+  constructor() {
+    super(1, longestRecording * samplesAMs, 1000 * samplesAMs)
+    card = this
+  }
+
+  async resume() {
+    this.state = "running"
+  }
+
+  async playUntil(time) {
+    // It stops at the end of the block of 4 ms that has this time in it.
+    const stopped = this.suspend((time - 1) / 1000)
+    if (this.rendering) await super.resume()
+    else this.rendering = this.startRendering()
+    await stopped
+  }
+
+  // Ends the recording, and gives all its samples.
+  async finish() {
+    await super.resume()
+    return (await this.rendering).getChannelData(0)
+  }
+}
+
+// The saved song has no limiter and no stereo, so these two pass their sound straight through.
+window.DynamicsCompressorNode = window.StereoPannerNode = class extends GainNode {}
+
+const frameCallbacks = new Map()
+let lastFrameId = 0
+window.requestAnimationFrame = callback => {
+  frameCallbacks.set(++lastFrameId, callback)
+  return lastFrameId
+}
+window.cancelAnimationFrame = id => frameCallbacks.delete(id)
+
+// A frame's length is a multiple of 4.
+async function frame(length) {
+  now += length
+  if (length > 0) await card.playUntil(now)
+  const callbacks = [...frameCallbacks.values()]
+  frameCallbacks.clear()
+  for (const callback of callbacks) callback(now)
+  await scheduler.postTask(() => {})
+}
+
+// These two go round and round a list of frames' lengths.
+async function playUntil(isDone, lengths) {
+  for (let i = 0; !isDone(); i++) await frame(lengths[i % lengths.length])
+}
+
+async function playFor(time, lengths) {
+  const end = now + time
+  await playUntil(() => now >= end, lengths)
+}
+
+// Waits for something that takes real time, with both of the page's clocks standing still.
+async function waitFor(what, find) {
+  const deadline = Date.now() + 60_000
+  while (!find()) {
+    if (Date.now() > deadline) throw new Error(`never found ${what}`)
+    await new Promise(resolve => setTimeout(resolve, 10))
+    await frame(0)
+  }
+  return find()
+}
+
+function control(label) {
+  return [...document.querySelectorAll("button, input")]
+    .find(element => (element.ariaLabel ?? element.textContent.trim()) === label)
+}
+
+async function click(label) {
+  const button = await waitFor(label, () => control(label))
+  button.click()
+  await frame(0)
+}
+
+async function slide(label, value) {
+  control(label).value = value
+  control(label).dispatchEvent(new Event("input", { bubbles: true }))
+  await frame(0)
+}
+
+function holdKey(code) {
+  const event = new KeyboardEvent("keydown", { code, key: code, bubbles: true })
+  document.querySelector("main").dispatchEvent(event)
+}
+
+let savedFile = null
+const createObjectURL = URL.createObjectURL
+URL.createObjectURL = blob => {
+  savedFile = blob
+  return createObjectURL(blob)
+}
+
+// The samples of the saved song. encore.tests checks that this file is a mix of the show's tape.
+async function savedSong() {
+  await click("Save song")
+  const file = await waitFor("the saved song", () => savedFile)
+  return Float32Array.from(new Int16Array(await file.arrayBuffer(), 44), sample => sample / 32_000)
+}
