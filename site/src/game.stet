@@ -102,7 +102,10 @@ fn roll_on(frame: F64) {
     :roadie => roadie.drive_to(edit @show, until)
   }
 
-  if @phase == :rolling { Speaker.play(@playhead.read(@show.tape, until), until) }
+  if @phase == :rolling {
+    Speaker.play(@playhead.read(@show.tape, until), :show, until)
+  }
+
   if not @show.is_over() { return }
   if @phase == :lobby { open_lobby(@show.course) } else { open_encore() }
 }
@@ -116,7 +119,7 @@ fn open_encore() {
 fn play_on(frame: F64) {
   @time = min(@time + frame, F64(@show.now()))
   now = @time.to_int_clamped()
-  Speaker.play(@playhead.read(@show.tape, now + read_ahead), now)
+  Speaker.play(@playhead.read(@show.tape, now + read_ahead), :playback, now)
   if now == @show.now() { @is_song_playing = false }
 }
 

@@ -1,6 +1,7 @@
 // What the page tests share.
 import test_tabs { BrowserTab, css, open_tab, wait }
 import ./audio/speaker { Speaker }
+import ./audio/sync { Feed }
 import ./rules/sounds { Cue, Sound }
 
 pub data FakeSpeaker {}
@@ -8,7 +9,7 @@ pub data FakeSpeaker {}
 pub FakeSpeaker is Speaker {
   fn wake(self) {}
   fn prepare(self, _sound: Sound) {}
-  fn play(self, _cues: [Cue], _now: Int) {}
+  fn play(self, _cues: [Cue], _feed: Feed, _now: Int) {}
   fn hush(self) {}
   fn set_muted(self, _is_muted: Bool) {}
 }

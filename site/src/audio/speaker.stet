@@ -2,7 +2,7 @@
 import browser
 import ../rules/sounds { Cue, Sound }
 import ./signal { sample_rate }
-import ./sync
+import ./sync { Feed, Sync }
 import ./synth
 
 pub port Speaker {
@@ -13,7 +13,7 @@ pub port Speaker {
   prepare(sound: Sound)
 
   // `now` is where the show's clock stands.
-  play(cues: [Cue], now: Int)
+  play(cues: [Cue], feed: Feed, now: Int)
 
   // Cuts off all that's sounding or about to.
   hush()
@@ -25,7 +25,7 @@ data Output { context: AudioContext, bus: GainNode, volume: GainNode }
 
 var output: Output? = none
 var buffers = Map<Sound, AudioBuffer>()
-var offset: Int? = none
+var clocks = Sync()
 var level = 1.0
 
 pub data WebAudio {}
@@ -37,7 +37,7 @@ pub WebAudio is Speaker {
     if window.supports("AudioBuffer") { _ = buffer_for(sound) }
   }
 
-  fn play(self, cues: [Cue], now: Int) { schedule(cues, now) }
+  fn play(self, cues: [Cue], feed: Feed, now: Int) { schedule(cues, feed, now) }
   fn hush(self) { replace_bus() }
   fn set_muted(self, is_muted: Bool) {
     set_level(if is_muted { 0.0 } else { 1.0 })
@@ -47,7 +47,7 @@ pub WebAudio is Speaker {
 fn switch_on() {
   if @output is none and window.supports("AudioContext") { @output = open_output() }
   if @output is some(output) { resume(output.context) }
-  @offset = none
+  @clocks.interrupt()
 }
 
 action resume(context: AudioContext) {
@@ -74,18 +74,16 @@ fn buffer_for(sound: Sound) -> AudioBuffer {
   buffer
 }
 
-fn schedule(cues: [Cue], now: Int) {
+fn schedule(cues: [Cue], feed: Feed, now: Int) {
   Output { context, bus, .. } = @output else return
 
   // The clock of a context that isn't running stands still, so its cues would all come at once.
   if cues.is_empty() or context.state != :running { return }
   card_now = (context.current_time * 1000.0).ceil().to_int_clamped()
-  shift = sync.choose_offset(@offset, cues, now, card_now)
-  @offset = shift
-  for cue in cues {
+  for cue in @clocks.place(cues, feed, now, card_now) {
     source = AudioBufferSourceNode(context, buffer: buffer_for(cue.sound))
     source.connect(StereoPannerNode(context, pan: synth.pan(cue.sound))).connect(bus)
-    source.start(F64(cue.at + shift) / 1000.0)
+    source.start(F64(cue.at) / 1000.0)
   }
 }
 
@@ -94,7 +92,7 @@ fn replace_bus() {
   bus.gain.set_target_at_time(0, context.current_time, 0.015)
   fresh = GainNode(context)
   fresh.connect(volume)
-  (@output, @offset) = (Output { context, bus: fresh, volume }, none)
+  (@output, @clocks) = (Output { context, bus: fresh, volume }, Sync())
 }
 
 fn set_level(new_level: F64) {

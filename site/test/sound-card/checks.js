@@ -1,6 +1,7 @@
 // What must come out of the sound card. Each check gets a fresh page, in the studio of studio.js.
 
 const unevenFrames = [16, 40, 36, 8, 40, 32]
+const stallingFrames = [248, 16, 16, 200, 248, 16, 40, 16, 16, 132]
 
 // A sound that's cut off fades, and can't be measured after this long.
 const fadeTime = 160
@@ -57,14 +58,49 @@ async function race(frames) {
 const checks = {
   async "a show and its playback both sound just like the saved song"() {
     await race(unevenFrames)
-    const [showEnd, song] = [now, await savedSong()]
+    const showEnd = now
     await playUntil(() => control("Play the song"), unevenFrames)
 
-    const recording = await card.finish()
+    const [song, recording] = [await savedSong(), await card.finish()]
     for (const [from, to] of [[0, showEnd], [showEnd, now]]) {
       const start = findStart(recording, song, from)
       expectSong(recording, song, start, start, to)
     }
+  },
+
+  async "stalls lose no sound of a show, swap none, and move none in its playback"() {
+    await race(stallingFrames)
+    const [showEnd, live] = [now, starts.splice(0)]
+    await playUntil(() => control("Play the song"), stallingFrames)
+
+    expect(live.length === starts.length, `the show had ${live.length} of ${starts.length} sounds`)
+    for (const [i, sound] of live.entries()) {
+      expect(sound.buffer === starts[i].buffer, `sound ${i} isn't the playback's`)
+      expect(sound.at >= sound.given, `sound ${i} was put in the past`)
+      const order = sounds => Math.sign(sounds[i].at - (sounds[i - 1]?.at ?? 0))
+      expect(order(live) === order(starts), `sound ${i} was out of order`)
+    }
+
+    const [song, recording] = [await savedSong(), await card.finish()]
+    const start = findStart(recording, song, showEnd)
+    expectSong(recording, song, start, start, now)
+  },
+
+  async "a card that was suspended picks up the song, and doesn't play what it missed"() {
+    await race([240])
+    card.state = "suspended"
+    const suspended = now
+    await playFor(2_000, unevenFrames)
+    card.state = "running"
+    const resumed = now
+    await playFor(6_000, unevenFrames)
+
+    // The notes that it missed have died away within three seconds.
+    const [song, recording] = [await savedSong(), await card.finish()]
+    expectSilence(recording, suspended + fadeTime, resumed)
+    const rest = between(song, 5_000, Infinity)
+    const start = findStart(recording, rest, suspended + 5_000)
+    expectSong(recording, rest, start, start, now)
   },
 
   async "a seek cuts off the old place, and muting silences the new one"() {

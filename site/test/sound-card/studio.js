@@ -38,6 +38,14 @@ window.AudioContext = class extends OfflineAudioContext {
 // The saved song has no limiter and no stereo, so these two pass their sound straight through.
 window.DynamicsCompressorNode = window.StereoPannerNode = class extends GainNode {}
 
+// Each sound that the page has handed over: its buffer, when it's to start, and when it was given.
+const starts = []
+const startSource = AudioBufferSourceNode.prototype.start
+AudioBufferSourceNode.prototype.start = function (when = 0, ...rest) {
+  starts.push({ buffer: this.buffer, at: Math.round(when * 1000), given: now })
+  startSource.call(this, when, ...rest)
+}
+
 const frameCallbacks = new Map()
 let lastFrameId = 0
 window.requestAnimationFrame = callback => {
