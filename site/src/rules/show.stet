@@ -3,9 +3,9 @@ import ./band { Band, Lineup }
 import ./cage { Cage, Push }
 import ./courses { Course }
 import ./fill { Landing }
-import ./sounds { Note }
+import ./sounds { Cue, Note }
 import ./tape { Tape, step_ms }
-import ./timing { Mark }
+import ./timing { BeatLength, Mark }
 import ./track { Track }
 import ./tune { Tune, click }
 import ./wheel { peg_ticks }
@@ -39,6 +39,49 @@ pub type Show {
   // Only new ground earns points, so that there's nothing to gain by rolling to and fro.
   furthest: Int = 0,
   took_off: Int = 0,
+}
+  // Each mark is the one that its beat deserves, by the tape and the landings.
+  claim every i, mark in @band.marks {
+    mark == mark_deserved(@tape.cues, @landings, (8 + i) * @tune.beat, @tune.beat)
+  }
+  // No beat is judged while a drum or a landing could still change its mark.
+  claim every i in 0..@band.marks.size { deadline(i, @tune.beat) <= @tape.now() }
+  claim if @cage.flight is not none {
+    every i in 0..@band.marks.size { deadline(i, @tune.beat) < @took_off }
+  }
+
+// When the time is up for the beat that mark number `index` is for.
+spec fn deadline(index: Int, beat: BeatLength) -> Int { (8 + index) * beat + beat / 2 }
+
+// A flight that comes within half a beat decides a beat. If there's none, its one big drum does.
+spec fn mark_deserved(cues: [Cue], landings: [Landing], beat_at: Int, beat: BeatLength) -> Mark {
+  (from, to) = (beat_at - beat / 2, beat_at + beat / 2)
+  flights = landings.filter(landing => landing.took_off <= to and landing.at >= from)
+  if flights.last() is some(landing) { return landing.mark }
+
+  hits = big_hits(cues, from, to)
+  if hits.size != 1 { return :missed }
+  if hits[0].at < beat_at - 90 {
+    :early
+  } else if hits[0].at > beat_at + 90 {
+    :late
+  } else {
+    :on_beat
+  }
+}
+
+spec fn big_hits(cues: [Cue], from: Int, to: Int) -> [Cue] {
+  cues.filter(cue => cue.sound is :drum(slot) and slot % 2 == 0 and from <= cue.at < to)
+}
+
+// What sounds after a beat's time is up can't change its mark.
+proof fn later_cues_are_ignored(before: [Cue], after: [Cue], now: Int) {
+  require after.starts_with(before) and after[before.size..].all(cue => cue.at >= now)
+  claim every from: Int {
+    every to in 0..=now { big_hits(after, from, to) == big_hits(before, from, to) }
+  }
+
+  prove after == before + after[before.size..]
 }
 
 pub fn Show.new(course: Course) -> Show {
@@ -88,6 +131,14 @@ pub fn Show.step(edit self, push: Push) {
     @band.lineup == old @band.lineup
   }
 
+  // On the ground, no beat is left waiting for its mark. In the air or after the end, none gets
+  // one.
+  claim if @cage.flight is none and old @ending is none {
+    @now() < deadline(@band.marks.size, @tune.beat)
+  } else {
+    @band.marks == old @band.marks
+  }
+
   @move_cage(if @ending is none { push } else { :upright })
 
   // The band waits for a landing before it judges a flight.
@@ -111,15 +162,18 @@ fn Show.move_cage(edit self, push: Push) {
   (behind, beats) = (F64(@lateness()) / beat, F64(step_ms) / beat)
   if @ending is some(ending) and @now() >= ending.last_chord_at { @cage.brake(beats) }
   @tape.roll(@cage.advance(@track, push, behind, beats))
+  proof later_cues_are_ignored(old @tape.cues, @tape.cues, @tape.now())
   @furthest = max(@furthest, @cage.distance)
 
-  if flight is none and @cage.flight is not none { @took_off = @now() }
+  if flight is none and @cage.flight is not none { @took_off = @tape.now() }
   if flight is not none and @cage.flight is none and @ending is none { @land() }
 }
 
 fn Show.is_on_new_ground(self) -> Bool { @cage.distance == @furthest }
 
 fn Show.land(edit self) {
+  proved require every i in 0..@band.marks.size { deadline(i, @tune.beat) < @took_off }
+
   (took_off, at) = (@took_off, @now())
   mark = timing.mark_for(@lateness())
   hits = @tape.cues.count(cue => cue.is_hit() and cue.at > took_off)
@@ -137,6 +191,8 @@ pub fn Show.time_of_mark(self, index: Int) -> Int { (intro_beats + index) * @tun
 
 // Judges each beat whose time is up. After a flight, that's several at once.
 fn Show.judge_beats(edit self) {
+  proved require @cage.flight is none
+
   while @time_of_mark(@band.marks.size) + @tune.beat / 2 <= @now() {
     mark = @mark_at(@time_of_mark(@band.marks.size))
     @band.hear(mark)
@@ -146,10 +202,13 @@ fn Show.judge_beats(edit self) {
 
 // A beat that was spent in the air, even in part, stands or falls with the landing.
 fn Show.mark_at(self, beat_at: Int) -> Mark {
-  if @landings.last() is some(landing) and landing.at >= beat_at - @tune.beat / 2 {
-    return landing.mark
-  }
+  claim result == mark_deserved(@tape.cues, @landings, beat_at, @tune.beat)
 
+  flights = @landings.filter(landing => {
+    landing.took_off <= beat_at + @tune.beat / 2 and landing.at >= beat_at - @tune.beat / 2
+  })
+
+  if flights.last() is some(landing) { return landing.mark }
   timing.judge_beat(@tape.cues, beat_at, @tune.beat)
 }
 
