@@ -40,6 +40,9 @@ pub fn Cage.heading(self) -> Heading {
 // Moves on by a small part of a beat, and returns how many ticks the wheel turned. `behind` is how
 // many beats it's behind the band, from -0.5 to 0.5.
 pub fn Cage.advance(edit self, track: Track, push: Push, behind: F64, beats: F64) -> Int {
+  // However it spins, a flight never turns back, and lands rolling the way that it flew.
+  claim if old @flight is some(heading) { @heading() == heading }
+
   @lean += (push.amount() - @lean) * lean_response * beats
   if @flight is none { @roll(track, behind, beats) } else { @fly(track, behind, beats) }
 }

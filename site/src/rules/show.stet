@@ -139,6 +139,24 @@ pub fn Show.step(edit self, push: Push) {
     @band.marks == old @band.marks
   }
 
+  // Each flight is recorded as it lands, and is judged by the way that it was flying.
+  claim @took_off
+    == if old @cage.flight is none and @cage.flight is not none { @now() } else { old @took_off }
+  claim if old @cage.flight is some(heading) and @cage.flight is none and old @ending is none {
+    @landings.last() is some(landing)
+      and @landings == old @landings + [landing]
+      and (landing.took_off, landing.at) == (@took_off, @now())
+      and landing.mark
+        == timing.mark_for(timing.lateness(@tape.turn(), heading, @now(), @tune.beat))
+  } else {
+    @landings == old @landings
+  }
+
+  // On the ground the wheel never slips, so its speed is its tempo.
+  claim if old @cage.flight is none {
+    @tape.turn() - old @tape.turn() == @cage.distance - old @cage.distance
+  }
+
   @move_cage(if @ending is none { push } else { :upright })
 
   // The band waits for a landing before it judges a flight.

@@ -102,6 +102,36 @@ test "the beats in the air wait for the landing, and stand or fall with it" {
   expect outcomes.size == 2
 }
 
+test "a jump that's taken backward lands on the beat only if its next big drum would be" {
+  var at_takeoff = driven(:soundcheck, until: 30_000), marks = Set<Mark>()
+  while at_takeoff.cage.flight is none { at_takeoff.step(:back) }
+  for let_go in 0..12 {
+    var show = copy at_takeoff
+    show.advance_to(show.now() + 3_000 + 50 * let_go, :back)
+    fly(edit show, :upright)
+
+    // Going back at the band's tempo, the wheel unwinds 20,000 ticks in 600 ms.
+    next_hit = show.now() + (show.tape.turn().floor_mod(20_000) * 600).ceil_div(20_000)
+    expected: Mark = match next_hit % 600 {
+      91..=299 => :late
+      300..=509 => :early
+      else => :on_beat
+    }
+
+    expect show.landings[1].mark == expected and show.band.marks.ends_with(List.filled(5, expected))
+    marks.add(expected)
+  }
+
+  expect marks.size == 3
+}
+
+test "a wheel that rolls backward settles onto the beat too" {
+  var show = driven(:soundcheck, until: 12_000)
+  while show.cage.pace > -0.6 { show.step(:back) }
+  show.advance_to(26_000, :upright)
+  expect show.cage.pace < 0.0 and show.band.groove() == 8 and show.lateness().abs() < 10
+}
+
 test "ground that has been covered earns nothing more" {
   var show = driven(:soundcheck, until: 12_000)
   while show.cage.pace > -0.6 { show.step(:back) }

@@ -57,6 +57,10 @@ pub fn judge_beat(cues: [Cue], beat_at: Int, beat: BeatLength) -> Mark {
 pub fn lateness(turn: Int, heading: Heading, now: Int, beat: BeatLength) -> Int {
   claim -beat <= 2 * result <= beat
 
+  // With a big drum at the top, it's just the time since a beat, as it would be for that drum's
+  // hit.
+  claim if turn % wheel.beat_ticks == 0 { (now - result) % beat == 0 }
+
   wheel_time = (turn * heading.sign() * beat).floor_div(wheel.beat_ticks)
   (now - wheel_time + beat / 2).floor_mod(beat) - beat / 2
 }

@@ -32,3 +32,19 @@ test "lateness is measured to the nearest beat, whichever way the wheel rolls" {
   expect lateness(42_000, :backward, 1000, 500) == 50
   expect lateness(-2_000, :backward, 1000, 500) == -50
 }
+
+test "lateness is how late the next big drum comes, if the wheel rolls on at the band's tempo" (
+  turn: i32,
+  heading: Heading,
+  now: u16,
+) {
+  beat = each(400, 500, 1_000)
+  ticks_a_ms = (if heading == :forward { 20_000 } else { -20_000 }) / beat
+  var at = Int(now), turned = Int(turn)
+  while turned.floor_div(20_000) == Int(turn).floor_div(20_000) {
+    (at, turned) = (at + 1, turned + ticks_a_ms)
+  }
+
+  // Going back, a drum that stops just at the top sounds in the next millisecond.
+  expect (at - lateness(turn, heading, now, beat)).floor_mod(beat) <= 1
+}
