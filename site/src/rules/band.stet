@@ -23,6 +23,11 @@ pub type Lineup = Int where 1 <= it <= full_size
 
 pub fn members_of(lineup: Lineup) -> List<Member> { Member.all[..lineup] }
 
+// Whether an instrument belongs to a member who isn't playing. The click and the crowd never do.
+pub spec fn is_off_stage(instrument: Instrument, lineup: Lineup) -> Bool {
+  any member: Member { member.instrument == instrument and Int(member) >= lineup }
+}
+
 pub type Band { pub readonly lineup: Lineup, pub readonly marks: List<Mark> }
 
 pub fn Band.new() -> Band { Band { lineup: 1, marks: [] } }

@@ -1,5 +1,5 @@
 // One run of a course, from the first click to the last chord.
-import ./band { Band, Lineup }
+import ./band { Band, Lineup, is_off_stage }
 import ./cage { Cage, Push }
 import ./courses { Course }
 import ./fill { Landing }
@@ -131,6 +131,17 @@ pub fn Show.step(edit self, push: Push) {
     @band.lineup == old @band.lineup
   }
 
+  // Nobody who is off stage is heard, and a playback is told who was on stage in each bar.
+  claim every cue in @tape.cues[old @tape.cues.size..] {
+    if cue.sound is :note(note) { not is_off_stage(note.instrument, @band.lineup) }
+  }
+
+  claim if @now() % @tune.bar() == 0 {
+    @lineups == old @lineups + [@band.lineup]
+  } else {
+    @lineups == old @lineups
+  }
+
   // On the ground, no beat is left waiting for its mark. In the air or after the end, none gets
   // one.
   claim if @cage.flight is none and old @ending is none {
@@ -242,6 +253,8 @@ fn Show.play_band(edit self) {
 }
 
 fn Show.notes_due(self) -> List<Note> {
+  claim every note in result { not is_off_stage(note.instrument, @band.lineup) }
+
   (now, sixteenth) = (@now(), @tune.beat / 4)
   if @ending is some(ending) and now >= ending.last_chord_at {
     if now > ending.last_chord_at { return [] }

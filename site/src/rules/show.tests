@@ -11,6 +11,12 @@ fn slots_hit(show: Show) -> List<Int> {
   show.tape.cues.filter_map(cue => if cue.sound is :drum(slot) { Int(slot) } else { none })
 }
 
+fn closing_instruments(show: Show) -> List<sounds.Instrument> {
+  closing = show.tape.cues.filter(cue => cue.at >= show.now() - 3_000)
+  Set.of(closing.filter_map(cue => if cue.sound is :note(note) { note.instrument } else { none }))
+    .keys()
+}
+
 fn drive_to_takeoff(edit show: Show) {
   while show.cage.flight is none { show.step(roadie.choose_push(show)) }
 }
@@ -67,6 +73,16 @@ test "the band leaves one by one when the drummer loses the beat, and then isn't
   })
 
   expect Set.of(late_notes) == Set.of([sounds.Instrument.bass, sounds.Instrument.click])
+}
+
+test "the last chord is played by just those who are on stage, and then the band is silent" {
+  var racer = Show(:soundcheck), idler = Show(:soundcheck)
+  racer.advance_to(999_000, :forward)
+  idler.advance_to(999_000, :upright)
+  expect closing_instruments(racer) == [:bass, :cheer]
+  expect closing_instruments(idler) == [:bass, :groan]
+  expect closing_instruments(driven(:soundcheck))
+    == [:bass, :guitar, :organ, :horns, :choir, :keytar, :cheer]
 }
 
 test "a flight with no spin lands on the beat, but is no fill" {

@@ -42,7 +42,7 @@ pub fn Tape.hits(self) -> List<Cue> { @cues.filter(cue => cue.is_hit()) }
 pub fn Tape.roll(edit self, ticks: Int) {
   claim @turns == old @turns + [old @turn() + ticks]
   claim @cues.starts_with(old @cues)
-  claim every cue in @cues[old @cues.size..] { cue.at == @now() }
+  claim every cue in @cues[old @cues.size..] { cue.is_hit() and cue.at == @now() }
 
   (from, at) = (@turn(), @now() + step_ms)
   pegs = wheel.pegs_crossed(from, from + ticks)

@@ -41,6 +41,10 @@ pub fn Tune.notes_at(self, sixteenth: Size, lineup: Lineup) -> List<Note> {
 
 // Everyone holds the home chord to end the song.
 pub fn Tune.last_chord(self, lineup: Lineup) -> List<Note> {
+  claim every note in result {
+    members_of(lineup).any(member => member.instrument == note.instrument)
+  }
+
   members_of(lineup).flat_map(member => @voice(member, 0, 0, 3 * @beat))
 }
 
@@ -63,6 +67,8 @@ pub fn click(beat: Int) -> Note {
 }
 
 fn Tune.notes_of(self, member: Member, sixteenth: Size) -> List<Note> {
+  claim every note in result { note.instrument == member.instrument }
+
   part = @part_of(member)
   place = sixteenth % part.size
   digit = part[place].to_digit(10) else return []
@@ -83,6 +89,8 @@ fn Tune.part_of(self, member: Member) -> Str {
 }
 
 fn Tune.voice(self, member: Member, chord: Int, digit: Int, length: Int) -> List<Note> {
+  claim every note in result { note.instrument == member.instrument }
+
   pitches: List<Int> = match member {
     :bass => [@pitch(chord + digit) - if chord > 3 { 12 } else { 0 }]
     :keytar => [@pitch(digit) + 24]
