@@ -16,6 +16,13 @@ pub data Review {
 }
 
 pub fn Review.new(show: Show) -> Review {
+  spec kept = show.band.marks.count(mark => mark == :on_beat)
+  spec judged = max(1, show.band.marks.size)
+  spec is_finished = show.ending?.is_finished == some(true)
+  claim (result.stars >= 1) == is_finished
+  claim (result.stars >= 2) == (is_finished and 100 * kept >= 85 * judged)
+  claim (result.stars == 3) == (is_finished and 100 * kept >= 95 * judged)
+
   marks = show.band.marks
   percent_on_time = 100 * marks.count(mark => mark == :on_beat) / max(1, marks.size)
   Review {

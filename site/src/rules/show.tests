@@ -109,6 +109,8 @@ test "the beats in the air wait for the landing, and stand or fall with it" {
     earned = if landing.is_clean() { 60 * (landing.extra_hits + 6) } else { 0 }
     expect show.points == points_before + earned
     expect (show.cage.pace < 0.5) == not landing.is_clean()
+    crowd = Note { instrument: if landing.is_clean() { :cheer } else { :groan } }
+    expect show.tape.cues.has(Cue { at: landing.at, sound: :note(crowd) })
 
     // The beat that it lands in was partly spent in the air too.
     while show.band.marks.size < marks_before + 7 { show.step(:upright) }
@@ -172,6 +174,23 @@ test "a show that goes nowhere ends at the curfew" {
   show.advance_to(999_000, :upright)
   expect show.now() == 243_000 and show.ending?.is_finished == some(false)
   expect show.tape.hits().is_empty() and show.points == 0 and show.band.lineup == 1
+}
+
+test "after the finish, leaning makes no difference" {
+  var calm = Show(:soundcheck)
+  while calm.ending is none { calm.step(:forward) }
+  var restless = copy calm
+  calm.advance_to(999_000, :upright)
+  restless.advance_to(999_000, :back)
+  expect restless.tape == calm.tape and restless.points == calm.points
+}
+
+test "the click is higher at each bar line" {
+  pitches = driven(:soundcheck, until: 4_800).tape.cues.filter_map(cue => {
+    if cue.sound is :note(note) and note.instrument == :click { note.pitch } else { none }
+  })
+
+  expect pitches == [91, 86, 86, 86, 91, 86, 86, 86, 91]
 }
 
 test "frames of any length make the same show" (frames: List<u8>, push: Push) {

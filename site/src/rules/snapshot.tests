@@ -19,3 +19,9 @@ test "looking back at a moment shows what was seen at the time" {
   roadie.drive_to(edit show, 30_000)
   expect Snapshot(show, 12_993.0) == then and then.lineup == 3
 }
+
+test "the gauge has the lateness that the show goes by, whichever way the wheel rolls" {
+  var show = Show(:soundcheck)
+  show.advance_to(2_000, each(:forward, :back))
+  expect Snapshot(show, 2_000.0).lateness == show.lateness()
+}
