@@ -80,8 +80,6 @@ proof fn later_cues_are_ignored(before: [Cue], after: [Cue], now: Int) {
   claim every from: Int {
     every to in 0..=now { big_hits(after, from, to) == big_hits(before, from, to) }
   }
-
-  prove after == before + after[before.size..]
 }
 
 pub fn Show.new(course: Course) -> Show {
