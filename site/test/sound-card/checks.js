@@ -59,7 +59,9 @@ const checks = {
   async "a show and its playback both sound just like the saved song"() {
     await race(unevenFrames)
     const showEnd = now
-    await playUntil(() => control("Play the song"), unevenFrames)
+
+    // The first frame is quick, so only reading ahead can get the playback through the slow ones.
+    await playUntil(() => control("Play the song"), [16, 248, 100, 248])
 
     const [song, recording] = [await savedSong(), await card.finish()]
     for (const [from, to] of [[0, showEnd], [showEnd, now]]) {
@@ -84,6 +86,33 @@ const checks = {
     const [song, recording] = [await savedSong(), await card.finish()]
     const start = findStart(recording, song, showEnd)
     expectSong(recording, song, start, start, now)
+  },
+
+  async "the sound catches up with the wheel after a stall"() {
+    await click("Watch the roadie")
+    await playFor(2_000, [248])
+    await playFor(2_000, unevenFrames)
+    const delay = starts.at(-1).at - starts.at(-1).given
+    expect(delay <= 160, `the sound is still ${delay} ms behind`)
+  },
+
+  async "a short pause doesn't use up a playback's head start"() {
+    await race([240])
+    await playFor(1_000, unevenFrames)
+    await click("Pause the song")
+    await frame(200)
+    await click("Play the song")
+    await playFor(1_000, unevenFrames)
+    const headStart = starts.at(-1).at - starts.at(-1).given
+    expect(headStart >= 250, `a sound was handed over only ${headStart} ms early`)
+  },
+
+  async "a page that's muted before its first show stays silent"() {
+    await click("Mute")
+    await click("Watch the roadie")
+    await playFor(2_000, unevenFrames)
+    expect(starts.length > 0, "the show hasn't begun")
+    expectSilence(await card.finish(), 0, now)
   },
 
   async "a card that was suspended picks up the song, and doesn't play what it missed"() {
