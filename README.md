@@ -2,10 +2,11 @@
 
 Roll a drummer in a wheel across a stadium stage. Each of the wheel's eight drums sounds as it passes the top, so your speed is the tempo, and rolling backward plays the pattern in reverse. Stay on the beat over ramps, loops and jumps, and a band joins you one by one. At the finish, your run plays back as a song, which you can save as a WAV file. Every sound is synthesized in the page.
 
-    stet run --watch    # serves it at http://127.0.0.1:8080
-    stet test           # needs Node 22.15 or later, and Chromium
+    stet run --watch       # serves it at http://127.0.0.1:8080
+    stet test              # needs Node 22.15 or later, and Chromium
+    stet test --scripts    # also records the built page's sound, and needs Python 3.10 or later
     stet prove
-    stet release        # writes the site to site/dist
+    stet release           # writes the site to site/dist
 
 It's written in Stet, whose pages are experimental. It has been tried only in Chromium.
 
@@ -24,29 +25,37 @@ It's written in Stet, whose pages are experimental. It has been tried only in Ch
 
 **The band.** At each bar line, the band looks at the last eight beats. If seven or more were kept, a member joins, and if four or fewer were, the latest to join leaves. The bassist never leaves. Nobody joins or leaves while the wheel is in the air, or after the finish.
 
-**Jumps.** A jump can be taken from either side, and always lasts the same time. The beats in the air are all kept if the wheel lands with its turn within 90 ms of the beat. Otherwise they're all lost, with the fill and some speed.
+**Jumps.** A jump can be taken from either side, and always lasts the same time. The beats in the air are all kept if the wheel lands with its turn within 90 ms of the beat. Otherwise they're all lost, with the fill and some speed. A beat counts as in the air if the flight comes within half a beat of it.
 
 **Points.** A kept beat earns 10 points for each member of the band, and so does each extra hit of a fill that lands. Ground that you've already covered earns nothing. Finishing earns a star, keeping 85% of the beats earns two, and 95% earns three. The browser remembers your best on each course. A show that hasn't finished in four minutes is ended, with no stars.
 
-**Playback.** It has the same hits at the same times, with the same band.
+**Playback.** It has the same hits at the same times, with the same band, even if frames take up to 250 ms. Seeking cuts off the sound from the old place. Pausing doesn't, so the third of a second that's been handed over plays out, and isn't repeated.
+
+**Stalls.** If a frame of a live show takes more than about 40 ms, the sound can slip by that much. No sound is lost or changes places, and the tape isn't affected. Once the sound trails the picture by over 160 ms, it catches up by shortening gaps, by at most half.
 
 ## What's proved
 
-These hold for every input, in any call that returns. The files are in site/src/rules, apart from the last.
+These hold for every input, in any call that returns. The files are in site/src/rules, apart from the last two.
 
-- The hits on a show's tape are exactly the crossings of the top by the turns on that tape. None is missing or added, they're in the rotation's order, and each has the time of its 5 ms step. Rolling back over the same drums gives them in reverse (wheel.stet, tape.stet).
-- A beat is judged by the rule above, and is never kept unless a drum sounded within 90 ms of it (timing.stet). Asking about each beat in turn, and settling a flight's beats by its landing, are only tested.
-- Given those judgments, the band changes just when and how the rule says. Nobody leaves a drummer who kept the last eight beats, and nobody joins one who kept none (band.stet, show.stet).
-- A step of a show never changes what's already on the tape. A playhead gives each sound on a tape once, in order, never early and never held back, however the frames fall (show.stet, playhead.stet). That the page reads the live show and its playback that way is only tested.
-- A fill whose landing is judged off the beat is worth nothing (fill.stet). Judging the landing and adding up the points are only tested.
+- The hits on a show's tape are exactly the crossings of the top by the turns on that tape. None is missing or added, they're in the rotation's order, and each has the time of its 5 ms step. Rolling back over the same drums gives them in reverse. On the ground, the wheel turns just as far as it travels (wheel.stet, tape.stet, show.stet).
+- Every mark in a show is the one that the rules give its beat, by the tape and the landings. A landing decides only the beats within half a beat of its flight. Any other beat is never kept unless a drum sounded within 90 ms of it. No beat is judged early, and until the show ends, none is left waiting while the wheel is on the ground (timing.stet, show.stet).
+- Each flight that lands before the show ends is recorded once, with its times, and is judged by the wheel's lateness in the direction that it flew (cage.stet, show.stet). Working out that lateness is only tested, unless a big drum is exactly at the top.
+- The band changes just when and how the rule says. Nobody leaves a drummer who kept the last eight beats, and nobody joins one who kept none. Nobody who's off stage is heard, even in the last chord (band.stet, show.stet). That those on stage do play their parts is only tested.
+- A step of a show never changes what's already on the tape. A playhead gives each sound on a tape once, in order, never early and never held back, however the frames fall (show.stet, playhead.stet). That the page reads the live show and its playback that way, and reads a playback far enough ahead, is only tested.
+- A fill whose landing is judged off the beat is worth nothing, and the stars follow the rule (fill.stet, review.stet). Adding up the points and noticing the finish are only tested.
 - Recording a result never lowers the best points or stars on any course (bests.stet).
-- The shift from the show's clock to the sound card's never puts a sound in the past. It stays the same, which keeps the gaps exact, unless a sound would be late or the sound trails the picture by over 160 ms (site/src/audio/sync.stet).
+- Each sound gets one start time on the sound card's clock, which is never in the past. Sounds that are given in order stay in order. Their gaps are exact, unless there's been a pause, a sound would be late, or the sound trails the picture by over 160 ms, or by a second in a playback (site/src/audio/sync.stet). That they start soon, and that Web Audio is given those times, are only tested.
+- Seeking or beginning a show always tells the speaker to cut off the old sound (site/src/game.stet). This rests on Stet's experimental model of a page. That the speaker obeys is only tested.
 
 ## What's only tested
 
-The physics, the courses, the tunes, the hints, the synthesizer, the WAV file and all that the page shows and does. The page tests play whole shows in Chromium and listen through a fake speaker. They check that the playback and the saved file match what was heard, and that the drum last heard is the one drawn at the top.
+The physics, the courses, the tunes, the hints, the synthesizer, the WAV file and the rest of what the page shows and does.
 
-The code that hands sounds to Web Audio is tested only for not failing. Its timing was measured once in headless Chromium, where no sound was late. The sounds have been checked for pitch and level, and not by ear. If the page stalls for more than about 40 ms during a show, the live sound can slip by that much, though the tape and the playback aren't affected.
+- **A plain referee** works out the landings, beats, band and points of generated shows over again, and has to agree (site/src/rules/referee.tests).
+- **The page tests** play whole shows in Chromium and listen through a fake speaker. They check that the playback and the saved file match what was heard, and that the drum last heard is the one drawn at the top.
+- **A script** records what the built page plays through Chromium's Web Audio, on clocks that it controls (site/test/sound-card.py). A show and its playback have to match the saved song, sample for sample. It also tries stalls, seeking, pausing, muting and a suspended sound card.
+
+That recording bypasses the limiter and the stereo, which are tested only for not failing. No test uses a real sound card, and the sounds have been checked for pitch and level, and not by ear.
 
 ## The code
 
