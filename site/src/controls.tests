@@ -1,6 +1,8 @@
 import test_tabs { BrowserTab, css, open_tab }
+import ./audio/speaker { Speaker }
+import ./helpers { FakeSpeaker, finish_show, open_small }
 
-with test_tabs
+with test_tabs, Speaker = FakeSpeaker {}
 
 fn start_show() -> BrowserTab {
   tab = open_tab("/")
@@ -60,5 +62,16 @@ test "leaving the tab pauses the show, and lets go of the keys" {
   tab.hide()
   tab.show()
   tab.click("Carry on")
+  expect leaning(tab).is_empty()
+}
+
+test "a finger that's lifted after the finish doesn't lean in the next show" {
+  set_time_limit(180s)
+  tab = open_small()
+  tab.click("Start the show")
+  tab.finger_down("Lean forward", 40.0, 40.0)
+  _ = finish_show(tab)
+  tab.finger_up()
+  tab.click("Roll again")
   expect leaning(tab).is_empty()
 }
