@@ -4,6 +4,8 @@ import ./helpers { FakeSpeaker, finish_show, open_small }
 
 with test_tabs, Speaker = FakeSpeaker {}
 
+type Hand = key | mouse | finger
+
 fn start_show() -> BrowserTab {
   tab = open_tab("/")
   tab.click("Start the show")
@@ -74,4 +76,33 @@ test "a finger that's lifted after the finish doesn't lean in the next show" {
   tab.finger_up()
   tab.click("Roll again")
   expect leaning(tab).is_empty()
+}
+
+test "whatever screen it's let go on, nothing leans once it has been let go" {
+  set_time_limit(180s)
+  tab = open_small()
+  tab.click("Start the show")
+  hand = each(Hand.all)
+  match hand {
+    :key => tab.key_down("right")
+    :mouse => {
+      tab.point_at("Lean forward", 40.0, 40.0)
+      tab.pointer_down()
+    }
+    :finger => tab.finger_down("Lean forward", 40.0, 40.0)
+  }
+
+  expect leaning(tab) == ["Lean forward"]
+  tab.press("escape")
+  way_back = ["Choose a course", "Watch the roadie", "Your turn"]
+  let_go_after = each(0..=way_back.size)
+  for button in way_back[..let_go_after] { tab.press_in(button, "enter") }
+  match hand {
+    :key => tab.key_up("right")
+    :mouse => tab.pointer_up()
+    :finger => tab.finger_up()
+  }
+
+  for button in way_back[let_go_after..] { tab.press_in(button, "enter") }
+  expect tab.is_visible("Lean forward") and leaning(tab).is_empty()
 }
