@@ -34,6 +34,9 @@ pub fn key_down(event: KeyEvent) {
 pub fn key_up(event: KeyEvent) { release(:key(event.code)) }
 
 pub view LeanPads() {
+  // Earlier pads may have gone while they were held, and so never heard that they were let go.
+  task forget_old_pointers { @held.retain(it => it.0 is :key(_)) }
+
   <Pad way={:back} label="Lean back"><Icon name={icons.arrow_big_left}/></Pad>
   <Pad way={:forward} label="Lean forward"><Icon name={icons.arrow_big_right}/></Pad>
 }
