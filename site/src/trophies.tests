@@ -1,4 +1,4 @@
-import test_tabs { css, role }
+import test_tabs { css, role, wait }
 import ./audio/speaker { Speaker }
 import ./helpers { FakeSpeaker, finish_show, open_small, race }
 
@@ -31,4 +31,18 @@ test "saved results that can't be read don't stop the page" {
   tab.store(:local, "bests", `{"courses":{"soundcheck":{"points":5,"stars":9}}}`)
   tab.reload()
   expect tab.count(css(".best")) == 0 and tab.is_visible("Start the show")
+}
+
+test "a result is kept even if the player leaves during the applause" {
+  set_time_limit(180s)
+  tab = open_small()
+  tab.click("Start the show")
+  tab.key_down("right")
+
+  // The gauge goes as the wheel passes the flag.
+  while tab.count(css(".gauge")) == 1 { wait(1s) }
+  points = tab.texts(css(".points"))
+  tab.press("escape")
+  tab.click("Choose a course")
+  expect tab.texts(css(".best")) == points and tab.is_visible(role(:img, "1 of 3 stars"))
 }
