@@ -3,6 +3,7 @@ import ./audio/speaker { Speaker }
 import ./controls
 import ./rules/courses { Course }
 import ./rules/playhead { Playhead }
+import ./rules/review { Review }
 import ./rules/roadie
 import ./rules/show { Show }
 import ./rules/snapshot { Snapshot }
@@ -31,6 +32,13 @@ pub var time = 0.0
 var playhead = Playhead(@show.tape, 0)
 
 pub live shot = Snapshot(@show, @time)
+
+// From the moment that a player finishes, there's no way to leave that loses the result.
+tested claim if @driver == :player and @show.ending?.is_finished == some(true) {
+  trophies.best_on(@show.course) is some(best)
+    and best.points >= @show.points
+    and best.stars >= Review(@show).stars
+}
 
 pub fn open_lobby(course: Course) {
   begin(course, :roadie)

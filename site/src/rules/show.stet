@@ -161,6 +161,9 @@ pub fn Show.step(edit self, push: Push) {
     @landings == old @landings
   }
 
+  // A result is final from the moment that the show ends.
+  claim if old @ending is not none { @ending == old @ending and @points == old @points }
+
   // On the ground the wheel never slips, so its speed is its tempo.
   claim if old @cage.flight is none {
     @tape.turn() - old @tape.turn() == @cage.distance - old @cage.distance
