@@ -56,7 +56,7 @@ pub fn start(new_driver: Driver) {
 fn begin(course: Course, new_driver: Driver) {
   claim Speaker.hush called
 
-  (@show, @driver, @time) = (Show(course), new_driver, 0.0)
+  (@show, @driver, @time, @is_new_record) = (Show(course), new_driver, 0.0, false)
   @playhead = Playhead(@show.tape, 0)
   Speaker.hush()
 }
@@ -106,7 +106,7 @@ fn roll_on(frame: F64) {
   // The show is kept a step ahead of the picture, which is drawn between two steps.
   until = @time.to_int_clamped() + step_ms
   match @driver {
-    :player => @show.advance_to(until, controls.push)
+    :player => steer_to(until)
     :roadie => roadie.drive_to(edit @show, until)
   }
 
@@ -118,8 +118,14 @@ fn roll_on(frame: F64) {
   if @phase == :lobby { open_lobby(@show.course) } else { open_encore() }
 }
 
+// The result is saved at the flag, since the player may not stay for the applause.
+fn steer_to(until: Int) {
+  had_ended = @show.ending is not none
+  @show.advance_to(until, controls.push)
+  if not had_ended and @show.ending is not none { @is_new_record = trophies.record(@show) }
+}
+
 fn open_encore() {
-  @is_new_record = @driver == :player and trophies.record(@show)
   (@phase, @is_song_playing) = (:encore, true)
   seek(0)
 }

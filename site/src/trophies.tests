@@ -13,6 +13,12 @@ test "a better score is announced and remembered, and doesn't cost the stars alr
   expect tab.texts(css(".results dt"))[0].lower_ascii() == "points: a new best!"
   points = tab.texts(css(".results dd"))[0]
 
+  // The roadie's show isn't announced as another.
+  tab.click("Courses")
+  tab.click("Watch the roadie")
+  _ = finish_show(tab)
+  expect tab.texts(css(".results dt"))[0].lower_ascii() == "points"
+
   tab.reload()
   expect tab.texts(css(".course[aria-label=Soundcheck] .best")) == [points]
   expect tab.count(css(".best")) == 1 and tab.is_visible(role(:img, "2 of 3 stars"))
