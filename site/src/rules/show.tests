@@ -1,3 +1,4 @@
+import math { pi }
 import ./roadie
 import ./sounds
 
@@ -23,6 +24,19 @@ fn drive_to_takeoff(edit show: Show) {
 
 fn fly(edit show: Show, push: Push) {
   while show.cage.flight is not none { show.step(push) }
+}
+
+// Rocks the nearest big drum over the top once a beat. The swing grows by `creep` ticks a beat.
+fn rock(edit show: Show, beats: Int, creep: F64) {
+  (start, top) = (show.now(), (show.tape.turn() + 10_000).floor_div(20_000) * 20_000)
+  while show.now() < start + beats * show.tune.beat {
+    angle = pi * F64(show.now()) / F64(show.tune.beat)
+    swing = (600.0 + creep * F64(show.now() - start) / F64(show.tune.beat)) / 20_000.0
+    too_far = F64(show.tape.turn() - top) / 20_000.0 - swing * angle.sin()
+    too_fast = show.cage.pace - swing * pi * angle.cos()
+    force = -swing * pi * pi * angle.sin() - 18.0 * too_far - 6.0 * too_fast
+    show.step(if force > 0.68 * show.cage.lean { :forward } else { :back })
+  }
 }
 
 test "each course can be finished without missing a beat, and with the whole band" {
@@ -156,6 +170,12 @@ test "ground that has been covered earns nothing more" {
   (marks_before, points_before) = (show.band.marks.size, show.points)
   show.advance_to(22_000, :upright)
   expect show.band.marks[marks_before..].has(:on_beat) and show.points == points_before
+}
+
+test "rocking a drum over the top keeps the beat, but doesn't earn points" {
+  var show = Show(:soundcheck)
+  rock(edit show, 100, 3.0)
+  expect show.band.groove() == 8 and show.points == 0
 }
 
 test "a jump pays for only its first fill" {
