@@ -178,6 +178,21 @@ test "rocking a drum over the top keeps the beat, but doesn't earn points" {
   expect show.band.groove() == 8 and show.points == 0
 }
 
+test "however the wheel dawdles, a beat's length of stage pays for just one beat" (
+  course: Course,
+  lead: u8,
+  creep: u8,
+) {
+  var show = driven(course, until: 30 * Int(lead))
+  (points_before, reached_before) = (show.points, show.cage.distance)
+  rock(edit show, 40, F64(creep) / 25.0)
+
+  // One beat may have been waiting for its mark as the rocking began.
+  reached = show.past_cages.map(cage => cage.distance).max() else 0
+  beats_covered = (reached - reached_before).ceil_div(20_000) + 1
+  expect show.points - points_before <= beats_covered * 10 * (show.lineups.max() else 1)
+}
+
 test "a jump pays for only its first fill" {
   var show = driven(:soundcheck, until: 30_000)
   while show.landings.size < 2 {
