@@ -27,7 +27,7 @@ It's written in Stet, whose pages are experimental. It has been tried only in Ch
 
 **Jumps.** A jump can be taken from either side, and always lasts the same time. The beats in the air are all kept if the wheel lands with its turn within 90 ms of the beat. Otherwise they're all lost, with the fill and some speed. A beat counts as in the air if the flight comes within half a beat of it.
 
-**Points.** A kept beat earns 10 points for each member of the band, and so does each extra hit of a fill that lands. Ground that you've already covered earns nothing. Finishing earns a star, keeping 85% of the beats earns two, and 95% earns three. The browser remembers your best on each course. A show that hasn't finished in four minutes is ended, with no stars.
+**Points.** A kept beat earns 10 points for each member of the band, and so does each extra hit of a fill that lands. Ground that you've already covered earns nothing, so a beat pays only if the wheel was on new ground from half a beat before it until it was judged. Finishing earns a star, keeping 85% of the beats earns two, and 95% earns three. The browser remembers your best on each course, from the moment that you pass the flag. A show that hasn't finished in four minutes is ended, with no stars.
 
 **Playback.** It has the same hits at the same times, with the same band, even if frames take up to 250 ms. Seeking cuts off the sound from the old place. Pausing doesn't, so the third of a second that's been handed over plays out, and isn't repeated.
 

@@ -33,14 +33,15 @@ data Referee {
 
 fn Referee.new(show: Show) -> Referee {
   (beat, hits) = (show.tune.beat, show.tape.hits())
-  var referee = Referee {}, furthest = 0, took_off = 0
+  var referee = Referee {}, furthest = 0, took_off = 0, is_retracing: List<Bool> = [false]
   for step in 1..show.past_cages.size {
     (now, before, cage) = (5 * step, show.past_cages[step - 1], show.past_cages[step])
     furthest = max(furthest, cage.distance)
+    is_retracing.push(cage.distance < furthest)
     if before.flight is none { took_off = now }
     if cage.flight is not none { continue }
 
-    pay = if cage.distance == furthest { 10 * referee.members } else { 0 }
+    pay = 10 * referee.members
     if before.flight is not none {
       way = if cage.distance > before.distance { 1 } else { -1 }
       behind = (now - (way * show.tape.turns[step] * beat).floor_div(20_000)).floor_mod(beat)
@@ -49,13 +50,15 @@ fn Referee.new(show: Show) -> Referee {
 
       steady_hits = (now - took_off).ceil_div(beat / 2) + 1
       extra_hits = hits.count(hit => took_off < hit.at <= now) - steady_hits
-      if is_clean and extra_hits > 0 { referee.points += pay * extra_hits }
+      is_new_ground = not is_retracing[took_off / 5..].has(true)
+      if is_clean and is_new_ground and extra_hits > 0 { referee.points += pay * extra_hits }
     }
 
     for number in 8 + referee.kept.size..=(now - beat / 2) / beat {
       is_kept = referee.is_kept(hits, number * beat, beat / 2)
       referee.kept.push(is_kept)
-      if is_kept { referee.points += pay }
+      is_new_ground = not is_retracing[(number * beat - beat / 2) / 5..].has(true)
+      if is_kept and is_new_ground { referee.points += pay }
     }
 
     if now % (4 * beat) == 0 { referee.review_band(now / (4 * beat)) }

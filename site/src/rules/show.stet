@@ -37,7 +37,9 @@ pub type Show {
   pub readonly landings: List<Landing> = [],
 
   // Only new ground earns points, so that there's nothing to gain by rolling to and fro.
+  // `retraced_at` is when the wheel was last short of the furthest that it had been.
   furthest: Int = 0,
+  retraced_at: Int = 0,
   took_off: Int = 0,
 }
   // Each mark is the one that its beat deserves, by the tape and the landings.
@@ -193,13 +195,11 @@ fn Show.move_cage(edit self, push: Push) {
   if @ending is some(ending) and @now() >= ending.last_chord_at { @cage.brake(beats) }
   @tape.roll(@cage.advance(@track, push, behind, beats))
   proof later_cues_are_ignored(old @tape.cues, @tape.cues, @tape.now())
-  @furthest = max(@furthest, @cage.distance)
+  if @cage.distance < @furthest { @retraced_at = @tape.now() } else { @furthest = @cage.distance }
 
   if flight is none and @cage.flight is not none { @took_off = @tape.now() }
   if flight is not none and @cage.flight is none and @ending is none { @land() }
 }
-
-fn Show.is_on_new_ground(self) -> Bool { @cage.distance == @furthest }
 
 fn Show.land(edit self) {
   proved require every i in 0..@band.marks.size { deadline(i, @tune.beat) < @took_off }
@@ -208,7 +208,11 @@ fn Show.land(edit self) {
   mark = timing.mark_for(@lateness())
   hits = @tape.cues.count(cue => cue.is_hit() and cue.at > took_off)
   extra_hits = fill.extra_hits(hits, at - took_off, @tune.beat)
-  points = if @is_on_new_ground() { fill.fill_points(mark, extra_hits, @band.lineup) } else { 0 }
+  points = if @retraced_at < took_off {
+    fill.fill_points(mark, extra_hits, @band.lineup)
+  } else {
+    0
+  }
 
   @landings.push(Landing { took_off, at, mark, extra_hits, points })
   @points += points
@@ -224,9 +228,10 @@ fn Show.judge_beats(edit self) {
   proved require @cage.flight is none
 
   while @time_of_mark(@band.marks.size) + @tune.beat / 2 <= @now() {
-    mark = @mark_at(@time_of_mark(@band.marks.size))
+    beat_at = @time_of_mark(@band.marks.size)
+    mark = @mark_at(beat_at)
     @band.hear(mark)
-    if @is_on_new_ground() { @points += fill.beat_points(mark, @band.lineup) }
+    if @retraced_at < beat_at - @tune.beat / 2 { @points += fill.beat_points(mark, @band.lineup) }
   }
 }
 

@@ -35,8 +35,8 @@ fn belongs_to(cue: Cue, beat_at: Int, beat: BeatLength) -> Bool {
   wheel.is_big(slot) and -beat <= 2 * (cue.at - beat_at) < beat
 }
 
-// Judges the band's beat at `beat_at`. It needs just one big hit, so that neither racing nor
-// rocking a drum to and fro over the top can pass for keeping time.
+// Judges the band's beat at `beat_at`. It needs just one big hit, so that a flurry of them can't
+// pass for keeping time.
 pub fn judge_beat(cues: [Cue], beat_at: Int, beat: BeatLength) -> Mark {
   spec candidates = cues.filter(cue => belongs_to(cue, beat_at, beat))
   claim result == if candidates.size == 1 { mark_for(candidates[0].at - beat_at) } else { :missed }
