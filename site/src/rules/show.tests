@@ -211,6 +211,14 @@ test "a show that goes nowhere ends at the curfew" {
   expect show.tape.hits().is_empty() and show.points == 0 and show.band.lineup == 1
 }
 
+test "a wheel that's still creeping after the curfew gets to sound its last drum" {
+  var show = Show(:overpass)
+  show.advance_to(218_800, :upright)
+  show.advance_to(999_000, :forward)
+  last_hit = show.tape.hits().last() else panic("the wheel has rolled")
+  expect show.is_over() and show.now() - last_hit.at == 400
+}
+
 test "after the finish, leaning makes no difference" {
   var calm = Show(:soundcheck)
   while calm.ending is none { calm.step(:forward) }
