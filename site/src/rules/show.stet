@@ -107,6 +107,9 @@ pub fn Show.new(course: Course) -> Show {
 pub fn Show.now(self) -> Int { @tape.now() }
 
 pub fn Show.is_over(self) -> Bool {
+  // The playback cuts off a show's sound, so by then all of it has had time to be heard.
+  claim if result { @tape.cues.all(cue => cue.at + 400 <= @now()) }
+
   @ending is some(ending) and @now() >= ending.last_chord_at + applause_ms
 }
 
