@@ -18,6 +18,9 @@ pub const curfew_ms = 240_000
 
 const applause_ms = 3_000
 
+// After a curfew the wheel may still be creeping or flying, and sound a drum as the applause ends.
+const ring_out_ms = 400
+
 // Once this is set, nothing more is judged, and the band ends on the next bar line.
 pub data Ending { last_chord_at: Int, is_finished: Bool }
 
@@ -110,7 +113,9 @@ pub fn Show.is_over(self) -> Bool {
   // The playback cuts off a show's sound, so by then all of it has had time to be heard.
   claim if result { @tape.cues.all(cue => cue.at + 400 <= @now()) }
 
-  @ending is some(ending) and @now() >= ending.last_chord_at + applause_ms
+  ending = @ending else return false
+  last_sound_at = @tape.cues.last()?.at else 0
+  @now() >= max(ending.last_chord_at + applause_ms, last_sound_at + ring_out_ms)
 }
 
 // How many milliseconds the wheel is behind the beat, or ahead of it if that's negative.

@@ -219,6 +219,14 @@ test "a wheel that's still creeping after the curfew gets to sound its last drum
   expect show.is_over() and show.now() - last_hit.at == 400
 }
 
+test "wherever the curfew finds the wheel, the show is soon over" (course: Course, idle: u16) {
+  set_time_limit(120s)
+  var show = Show(course)
+  show.advance_to(205_000 + Int(idle) % 35_000, :upright)
+  show.advance_to(251_000, :forward)
+  expect show.is_over()
+}
+
 test "after the finish, leaning makes no difference" {
   var calm = Show(:soundcheck)
   while calm.ending is none { calm.step(:forward) }
