@@ -3,6 +3,7 @@
 
 A page test can't hear Web Audio, so this is the one test of audio/speaker.stet.
 """
+import concurrent.futures
 import contextlib
 import functools
 import http.server
@@ -103,17 +104,26 @@ def open_browser():
                 process.terminate()
 
 
+def passes(address, title):
+    with open_browser() as browser:
+        try:
+            browser.evaluate(address, f"checks[{json.dumps(title)}]()")
+        except AssertionError as error:
+            print(f"FAILED: {title}\n{error}")
+            return False
+    print(f"passed: {title}")
+    return True
+
+
 def main():
-    failures = 0
-    with serve(os.environ["SITE"]) as address, open_browser() as browser:
-        for title in browser.evaluate(address, "Object.keys(checks)"):
-            try:
-                browser.evaluate(address, f"checks[{json.dumps(title)}]()")
-                print(f"passed: {title}")
-            except AssertionError as error:
-                failures += 1
-                print(f"FAILED: {title}\n{error}")
-    return 1 if failures else 0
+    with serve(os.environ["SITE"]) as address:
+        with open_browser() as browser:
+            titles = browser.evaluate(address, "Object.keys(checks)")
+
+        # Each check has its own clocks, so a busy machine doesn't change its answer.
+        with concurrent.futures.ThreadPoolExecutor(3) as pool:
+            results = list(pool.map(functools.partial(passes, address), titles))
+    return 0 if all(results) else 1
 
 
 sys.exit(main())
