@@ -107,6 +107,18 @@ const checks = {
     expect(headStart >= 250, `a sound was handed over only ${headStart} ms early`)
   },
 
+  async "a show plays on after its window has been squeezed to nothing"() {
+    await click("Watch the roadie")
+    for (const [width, height] of [[640, 0], [0, 480], [0, 0]]) {
+      await resize(width, height)
+      await playFor(200, [100])
+      await resize(640, 480)
+      const before = starts.length
+      await playFor(1_000, [100])
+      expect(starts.length > before, `the show stopped at ${width} by ${height}`)
+    }
+  },
+
   async "a page that's muted before its first show stays silent"() {
     await click("Mute")
     await click("Watch the roadie")

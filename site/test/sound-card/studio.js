@@ -102,6 +102,13 @@ async function slide(label, value) {
   await frame(0)
 }
 
+// A page test's window can't be made as small as a real one or a frame can.
+async function resize(width, height) {
+  Object.assign(window, { innerWidth: width, innerHeight: height })
+  window.dispatchEvent(new Event("resize"))
+  await frame(0)
+}
+
 function holdKey(code) {
   const event = new KeyboardEvent("keydown", { code, key: code, bubbles: true })
   document.querySelector("main").dispatchEvent(event)
