@@ -7,7 +7,7 @@ import ./picture/scene
 var window_size = Window.size()
 var sharpness = 1.0
 
-pub live camera = Camera(game.show, game.shot, F64(@window_size.0), F64(@window_size.1))
+pub live camera = Camera(game.show, game.shot, (@window_size.0, @window_size.1))
 
 task follow_window {
   loop {

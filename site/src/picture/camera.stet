@@ -3,11 +3,18 @@ import ../rules/show { Show }
 import ../rules/snapshot { Snapshot }
 import ../rules/tape { step_ms }
 
+// A side of the picture, in pixels. The drawings divide by these, and the number of fans in a row
+// grows as the height shrinks.
+pub const shortest_side = 100
+pub type Side = Int where it >= shortest_side
+
 // `x` and `y` are the point of the stage that's at the window's anchor. `scale` is how many pixels
 // there are to a unit of the stage.
 pub data Camera { width: F64, height: F64, scale: F64, x: F64, y: F64 }
 
-pub fn Camera.new(show: Show, shot: Snapshot, width: F64, height: F64) -> Camera {
+pub fn Camera.new(show: Show, shot: Snapshot, size: (Side, Side)) -> Camera {
+  (width, height) = (F64(size.0), F64(size.1))
+
   // It follows the wheel's recent height, and pulls back as that rises to keep the floor in view.
   step = shot.time.to_int_clamped(0, show.now()) / step_ms
   heights = List.filled_by(16, i => show.track.at(show.past_cages[max(0, step - 9 * i)].distance).y)
