@@ -1,17 +1,23 @@
 // The canvas that fills the window, and the loop that moves the show on and draws it.
 import browser
 import ./game
-import ./picture/camera { Camera }
+import ./picture/camera { Camera, Side, shortest_side }
 import ./picture/scene
 
-var window_size = Window.size()
+var picture_size = measure_window()
 var sharpness = 1.0
 
-pub live camera = Camera(game.show, game.shot, (@window_size.0, @window_size.1))
+pub live camera = Camera(game.show, game.shot, @picture_size)
+
+// A window can be squeezed to nothing, and then the style sheet shrinks the picture to fit.
+fn measure_window() -> (Side, Side) {
+  (width, height) = Window.size()
+  (max(width, shortest_side), max(height, shortest_side))
+}
 
 task follow_window {
   loop {
-    @window_size = Window.size()
+    @picture_size = measure_window()
 
     // More pixels than this cost a phone its frame rate, and can hardly be seen.
     @sharpness = window.device_pixel_ratio.clamp(1.0, 2.0)
@@ -32,8 +38,8 @@ fn animate(canvas: HTMLCanvasElement) {
 
 pub view Stage() {
   <canvas
-    width={(F64(@window_size.0) * @sharpness).to_int_clamped()}
-    height={(F64(@window_size.1) * @sharpness).to_int_clamped()}
+    width={(F64(@picture_size.0) * @sharpness).to_int_clamped()}
+    height={(F64(@picture_size.1) * @sharpness).to_int_clamped()}
     role="img"
     aria-label="A drummer in a wheel of eight drums, on a stadium stage"
     on.mount={await animate(element)}
