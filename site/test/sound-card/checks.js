@@ -96,6 +96,24 @@ const checks = {
     expect(delay <= 160, `the sound is still ${delay} ms behind`)
   },
 
+  async "a sound that isn't ready in time isn't put in the past"() {
+    // With no timers, nothing is synthesized ahead.
+    await click("Soundcheck")
+    window.setTimeout = () => 0
+    synthesisTime = 100
+    await click("The Big Encore")
+    await click("Watch the roadie")
+    let slowFrames = 0
+    while (now < 4_000) {
+      await frame(Math.max(16, busyTime))
+      if (busyTime > 0) slowFrames += 1
+    }
+
+    expect(slowFrames > 0, "every sound was ready")
+    const late = starts.filter(sound => sound.at < sound.given)
+    expect(late.length === 0, `${late.length} of ${starts.length} sounds were put in the past`)
+  },
+
   async "a short pause doesn't use up a playback's head start"() {
     await race([240])
     await playFor(1_000, unevenFrames)

@@ -7,6 +7,10 @@ const longestRecording = 120_000
 let now = 0
 let card = null
 
+// How long each sound takes to synthesize, and how far that has moved the card's clock in this frame.
+let synthesisTime = 0
+let busyTime = 0
+
 // Chromium's own Web Audio, rendering to memory. Like a real card, it's suspended until resumed.
 window.AudioContext = class extends OfflineAudioContext {
   state = "suspended"
@@ -14,6 +18,10 @@ window.AudioContext = class extends OfflineAudioContext {
   constructor() {
     super(1, longestRecording * samplesAMs, 1000 * samplesAMs)
     card = this
+  }
+
+  get currentTime() {
+    return super.currentTime + busyTime / 1000
   }
 
   async resume() {
@@ -42,8 +50,14 @@ window.DynamicsCompressorNode = window.StereoPannerNode = class extends GainNode
 const starts = []
 const startSource = AudioBufferSourceNode.prototype.start
 AudioBufferSourceNode.prototype.start = function (when = 0, ...rest) {
-  starts.push({ buffer: this.buffer, at: Math.round(when * 1000), given: now })
+  starts.push({ buffer: this.buffer, at: Math.round(when * 1000), given: now + busyTime })
   startSource.call(this, when, ...rest)
+}
+
+const copyToChannel = AudioBuffer.prototype.copyToChannel
+AudioBuffer.prototype.copyToChannel = function (...samples) {
+  busyTime += synthesisTime
+  copyToChannel.apply(this, samples)
 }
 
 const frameCallbacks = new Map()
@@ -58,6 +72,7 @@ window.cancelAnimationFrame = id => frameCallbacks.delete(id)
 async function frame(length) {
   now += length
   if (length > 0) await card.playUntil(now)
+  busyTime = 0
   const callbacks = [...frameCallbacks.values()]
   frameCallbacks.clear()
   for (const callback of callbacks) callback(now)
