@@ -74,13 +74,19 @@ fn buffer_for(sound: Sound) -> AudioBuffer {
   buffer
 }
 
+fn card_time(context: AudioContext) -> Int {
+  (context.current_time * 1000.0).ceil().to_int_clamped()
+}
+
 fn schedule(cues: [Cue], feed: Feed, now: Int) {
+  // The card's clock runs on while a sound is being made, so a reading from before that is stale.
+  claim before synth.render(_) { card_time never called }
+
   Output { context, bus, .. } = @output else return
 
   // The clock of a context that isn't running stands still, so its cues would all come at once.
   if cues.is_empty() or context.state != :running { return }
-  card_now = (context.current_time * 1000.0).ceil().to_int_clamped()
-  for cue in @clocks.place(cues, feed, now, card_now) {
+  for cue in @clocks.place(cues, feed, now, card_time(context)) {
     source = AudioBufferSourceNode(context, buffer: buffer_for(cue.sound))
     source.connect(StereoPannerNode(context, pan: synth.pan(cue.sound))).connect(bus)
     source.start(F64(cue.at) / 1000.0)
