@@ -86,8 +86,9 @@ fn schedule(cues: [Cue], feed: Feed, now: Int) {
 
   // The clock of a context that isn't running stands still, so its cues would all come at once.
   if cues.is_empty() or context.state != :running { return }
-  for cue in @clocks.place(cues, feed, now, card_time(context)) {
-    source = AudioBufferSourceNode(context, buffer: buffer_for(cue.sound))
+  ready = cues.map(cue => buffer_for(cue.sound))
+  for i, cue in @clocks.place(cues, feed, now, card_time(context)) {
+    source = AudioBufferSourceNode(context, buffer: ready[i])
     source.connect(StereoPannerNode(context, pan: synth.pan(cue.sound))).connect(bus)
     source.start(F64(cue.at) / 1000.0)
   }
