@@ -145,6 +145,14 @@ const checks = {
     expectSilence(await card.finish(), 0, now)
   },
 
+  async "a card that's slow to start misses none of the show"() {
+    wakingTime = 1_500
+    await race([240])
+    const live = starts.splice(0)
+    await playUntil(() => control("Play the song"), [240])
+    expect(live.length === starts.length, `the show had ${live.length} of ${starts.length} sounds`)
+  },
+
   async "a card that was suspended picks up the song, and doesn't play what it missed"() {
     await race([240])
     card.state = "suspended"

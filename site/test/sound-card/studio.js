@@ -7,6 +7,9 @@ const longestRecording = 120_000
 let now = 0
 let card = null
 
+// How long the card takes to start running, once it's been asked to.
+let wakingTime = 0
+
 // How long each sound takes to synthesize, and how far that has moved the card's clock in this frame.
 let synthesisTime = 0
 let busyTime = 0
@@ -25,7 +28,12 @@ window.AudioContext = class extends OfflineAudioContext {
   }
 
   async resume() {
-    this.state = "running"
+    if (this.state === "suspended") this.wakesAt ??= now + wakingTime
+    this.wakeIfDue()
+  }
+
+  wakeIfDue() {
+    if (now >= this.wakesAt) Object.assign(this, { state: "running", wakesAt: undefined })
   }
 
   async playUntil(time) {
@@ -72,6 +80,7 @@ window.cancelAnimationFrame = id => frameCallbacks.delete(id)
 async function frame(length) {
   now += length
   if (length > 0) await card.playUntil(now)
+  card?.wakeIfDue()
   busyTime = 0
   const callbacks = [...frameCallbacks.values()]
   frameCallbacks.clear()
