@@ -48,6 +48,12 @@ function expectSilence(recording, from, to) {
   expect(loud < 0, `there's a sound ${loud / samplesAMs} ms into what should be silence`)
 }
 
+function expectSameSounds(heard, wanted) {
+  expect(heard.length === wanted.length, `there were ${heard.length} sounds, not ${wanted.length}`)
+  const wrong = heard.findIndex((sound, i) => sound.buffer !== wanted[i].buffer)
+  expect(wrong < 0, `sound ${wrong} is the wrong one`)
+}
+
 // Plays the quickest show, and stops at the frame in which its playback begins.
 async function race(frames) {
   await click("Start the show")
@@ -150,7 +156,33 @@ const checks = {
     await race([240])
     const live = starts.splice(0)
     await playUntil(() => control("Play the song"), [240])
-    expect(live.length === starts.length, `the show had ${live.length} of ${starts.length} sounds`)
+    expectSameSounds(live, starts)
+  },
+
+  async "a card that dozes off in each pause misses none of the show or its playback"() {
+    const wakingTimes = [16, 300, 700, 1_900]
+    async function playWithNaps(pause, carryOn) {
+      for (wakingTime of wakingTimes) {
+        await playFor(4_000, [240])
+        await click(pause)
+        await frame(400)
+        card.state = "suspended"
+        await click(carryOn)
+      }
+    }
+
+    await click("Start the show")
+    holdKey("ArrowRight")
+    await playWithNaps("Pause", "Carry on")
+    await playUntil(() => control("Pause the song"), [240])
+    const napping = starts.splice(0)
+    await playWithNaps("Pause the song", "Play the song")
+    await playUntil(() => control("Play the song"), [240])
+    expectSameSounds(starts.splice(0), napping)
+
+    await click("Play the song")
+    await playUntil(() => control("Play the song"), [240])
+    expectSameSounds(napping, starts)
   },
 
   async "a card that was suspended picks up the song, and doesn't play what it missed"() {

@@ -2,7 +2,7 @@
 // when a check moves them, so a slow machine gets the same answers. Times are in milliseconds.
 
 const samplesAMs = 32
-const longestRecording = 120_000
+const longestRecording = 160_000
 
 let now = 0
 let card = null
