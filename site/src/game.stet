@@ -17,6 +17,9 @@ const longest_frame = 250.0
 // frame can't move one.
 const read_ahead = 300
 
+// The clock waits this long for a sound card to start, and then goes on in silence.
+const longest_waking = 2_000.0
+
 // In the lobby, the roadie rides the chosen course in silence. The encore is a show's playback.
 pub type Phase = lobby | rolling | paused | encore
 pub type Driver = player | roadie
@@ -30,6 +33,7 @@ pub var show = Show(:soundcheck)
 // How many milliseconds into the show the picture is.
 pub var time = 0.0
 var playhead = Playhead(@show.tape, 0)
+var waking_time_left = 0.0
 
 pub live shot = Snapshot(@show, @time)
 
@@ -47,9 +51,9 @@ pub fn open_lobby(course: Course) {
 
 pub fn start(new_driver: Driver) {
   begin(@show.course, new_driver)
-  Speaker.wake()
+  wake_speaker()
 
-  // The pause before the first click gives the sound card time to start.
+  // The pause before the first click gives the player a moment to get ready.
   (@phase, @time) = (:rolling, -400.0)
 }
 
@@ -67,7 +71,7 @@ pub fn pause() {
 
 pub fn resume() {
   if @phase != :paused { return }
-  Speaker.wake()
+  wake_speaker()
   @phase = :rolling
 }
 
@@ -92,7 +96,18 @@ task pause_when_away {
   }
 }
 
+fn wake_speaker() {
+  Speaker.wake()
+  @waking_time_left = longest_waking
+}
+
 pub fn pass_time(frame: F64) {
+  if @waking_time_left > 0.0 and Speaker.is_asleep() {
+    @waking_time_left -= frame
+    return
+  }
+
+  @waking_time_left = 0.0
   match @phase {
     :lobby | :rolling => roll_on(min(frame, longest_frame))
     :encore if @is_song_playing => play_on(min(frame, longest_frame))
@@ -140,7 +155,7 @@ fn play_on(frame: F64) {
 pub fn toggle_song() {
   if @time >= F64(@show.now()) { seek(0) }
   @is_song_playing = not @is_song_playing
-  Speaker.wake()
+  wake_speaker()
 }
 
 pub fn seek(to: Int) {

@@ -9,6 +9,9 @@ pub port Speaker {
   // Call this from a click or a key press, since a browser allows no sound before one.
   wake()
 
+  // Whether there's a sound card that isn't running. What's played meanwhile is lost.
+  is_asleep() -> Bool
+
   // Synthesizes a sound ahead of time, so that no frame has to wait for it.
   prepare(sound: Sound)
 
@@ -32,6 +35,7 @@ pub data WebAudio {}
 
 pub WebAudio is Speaker {
   fn wake(self) { switch_on() }
+  fn is_asleep(self) -> Bool { is_card_asleep() }
 
   fn prepare(self, sound: Sound) {
     if window.supports("AudioBuffer") { _ = buffer_for(sound) }
@@ -49,6 +53,8 @@ fn switch_on() {
   if @output is some(output) { resume(output.context) }
   @clocks.interrupt()
 }
+
+fn is_card_asleep() -> Bool { @output is some(output) and output.context.state != :running }
 
 action resume(context: AudioContext) {
   overlap if running
@@ -85,7 +91,7 @@ fn schedule(cues: [Cue], feed: Feed, now: Int) {
   Output { context, bus, .. } = @output else return
 
   // The clock of a context that isn't running stands still, so its cues would all come at once.
-  if cues.is_empty() or context.state != :running { return }
+  if cues.is_empty() or is_card_asleep() { return }
   ready = cues.map(cue => buffer_for(cue.sound))
   for i, cue in @clocks.place(cues, feed, now, card_time(context)) {
     source = AudioBufferSourceNode(context, buffer: ready[i])

@@ -159,6 +159,14 @@ const checks = {
     expectSameSounds(live, starts)
   },
 
+  async "a card that never starts holds the show up for just two seconds"() {
+    wakingTime = Infinity
+    await click("Watch the roadie")
+    const tempo = () => parseInt(document.querySelector(".tempo").textContent)
+    await playUntil(() => tempo() > 0 || now > 5_000, [100])
+    expect(now === 2_500, `the wheel set off after ${now} ms`)
+  },
+
   async "a card that dozes off in each pause misses none of the show or its playback"() {
     const wakingTimes = [16, 300, 700, 1_900]
     async function playWithNaps(pause, carryOn) {
