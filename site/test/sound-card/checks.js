@@ -143,6 +143,22 @@ const checks = {
     }
   },
 
+  async "a playback that's paused before its first sound is silent, and then plays it all"() {
+    await race([240])
+    await frame(16)
+    await click("Pause the song")
+    const paused = now
+    await playFor(2_000, unevenFrames)
+    await click("Play the song")
+    const resumed = now
+    await playFor(3_000, unevenFrames)
+
+    const [song, recording] = [await savedSong(), await card.finish()]
+    expectSilence(recording, paused + fadeTime, resumed)
+    const start = findStart(recording, song, resumed)
+    expectSong(recording, song, start, start, now)
+  },
+
   async "a page that's muted before its first show stays silent"() {
     await click("Mute")
     await click("Watch the roadie")
