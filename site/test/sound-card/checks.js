@@ -159,6 +159,37 @@ const checks = {
     expectSong(recording, song, start, start, now)
   },
 
+  async "however a playback is paused, each sound starts once, in step with the picture"() {
+    await race([240])
+    starts.length = 0
+    await playUntil(() => control("Play the song"), [240])
+    const unbroken = starts.splice(0)
+
+    // The sound is never ahead of the timeline's cursor, or more than 160 ms behind it.
+    const dueBy = time => unbroken.filter(sound => sound.at - unbroken[0].at <= time).length
+    async function watchFor(time) {
+      const end = now + time
+      await playUntil(() => {
+        const cursor = parseInt(document.querySelector(".cursor").getAttribute("d").slice(1))
+        const heard = starts.filter(sound => sound.at <= now).length
+        expect(heard <= dueBy(cursor), `a sound is ahead of the picture at ${cursor} ms`)
+        expect(heard >= dueBy(cursor - 160), `a sound is missing at ${cursor} ms`)
+        return now >= end
+      }, unevenFrames)
+    }
+
+    for (let round = 0; round < 24; round++) {
+      await click("Play the song")
+      await watchFor(round * 137 % 600)
+      await (round % 2 === 0 ? click("Pause the song") : hideAndShow())
+      await watchFor(round * 211 % 450)
+    }
+
+    await click("Play the song")
+    await playUntil(() => control("Play the song"), [240])
+    expectSameSounds(starts, unbroken)
+  },
+
   async "a page that's muted before its first show stays silent"() {
     await click("Mute")
     await click("Watch the roadie")

@@ -58,8 +58,16 @@ window.DynamicsCompressorNode = window.StereoPannerNode = class extends GainNode
 const starts = []
 const startSource = AudioBufferSourceNode.prototype.start
 AudioBufferSourceNode.prototype.start = function (when = 0, ...rest) {
-  starts.push({ buffer: this.buffer, at: Math.round(when * 1000), given: now + busyTime })
+  starts.push({ source: this, buffer: this.buffer, at: Math.round(when * 1000), given: now + busyTime })
   startSource.call(this, when, ...rest)
+}
+
+// A sound that's stopped before its start is never heard, so it comes off that list.
+const stopSource = AudioBufferSourceNode.prototype.stop
+AudioBufferSourceNode.prototype.stop = function () {
+  const index = starts.findIndex(sound => sound.source === this && sound.at > now)
+  if (index >= 0) starts.splice(index, 1)
+  stopSource.call(this)
 }
 
 const copyToChannel = AudioBuffer.prototype.copyToChannel
@@ -131,6 +139,16 @@ async function resize(width, height) {
   Object.assign(window, { innerWidth: width, innerHeight: height })
   window.dispatchEvent(new Event("resize"))
   await frame(0)
+}
+
+async function hideAndShow() {
+  for (const [hidden, visibilityState] of [[true, "hidden"], [false, "visible"]]) {
+    for (const [name, value] of Object.entries({ hidden, visibilityState })) {
+      Object.defineProperty(document, name, { value, configurable: true })
+    }
+    document.dispatchEvent(new Event("visibilitychange", { bubbles: true }))
+    await frame(0)
+  }
 }
 
 function holdKey(code) {
