@@ -29,7 +29,7 @@ It's written in Stet, whose pages are experimental. It has been tried only in Ch
 
 **Points.** A kept beat earns 10 points for each member of the band, and so does each extra hit of a fill that lands. Ground that you've already covered earns nothing, so a beat pays only if the wheel was on new ground from half a beat before it until it was judged. Finishing earns a star, keeping 85% of the beats earns two, and 95% earns three. The browser remembers your best on each course, from the moment that you pass the flag. A show that hasn't finished in four minutes is ended, with no stars.
 
-**Playback.** It has the same hits at the same times, with the same band, even if frames take up to 250 ms. Seeking cuts off the sound from the old place. Pausing doesn't, so the third of a second that's been handed over plays out, and isn't repeated.
+**Playback.** It has the same hits at the same times, with the same band, even if frames take up to 250 ms. Seeking cuts off the sound from the old place. Pausing lets the sounds that have started ring out, and keeps the rest until you play again.
 
 **Stalls.** If a frame of a live show takes more than about 40 ms, the sound can slip by that much. No sound is lost or changes places, and the tape isn't affected. Once the sound trails the picture by over 160 ms, it catches up by shortening gaps, by at most half.
 

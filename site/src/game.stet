@@ -92,7 +92,7 @@ task pause_when_away {
     await Window.wait_for(["blur", "visibilitychange"])
     controls.release_all()
     pause()
-    if not Window.is_visible() { @is_song_playing = false }
+    if @phase == :encore and not Window.is_visible() { pause_song() }
   }
 }
 
@@ -153,9 +153,19 @@ fn play_on(frame: F64) {
 }
 
 pub fn toggle_song() {
+  if @is_song_playing { pause_song() } else { play_song() }
+}
+
+fn play_song() {
   if @time >= F64(@show.now()) { seek(0) }
-  @is_song_playing = not @is_song_playing
+  @is_song_playing = true
   wake_speaker()
+}
+
+// The speaker has been given cues ahead of the picture, and those have to wait too.
+fn pause_song() {
+  @is_song_playing = false
+  Speaker.hold()
 }
 
 pub fn seek(to: Int) {

@@ -11,6 +11,7 @@ pub FakeSpeaker is Speaker {
   fn is_asleep(self) -> Bool { false }
   fn prepare(self, _sound: Sound) {}
   fn play(self, _cues: [Cue], _feed: Feed, _now: Int) {}
+  fn hold(self) {}
   fn hush(self) {}
   fn set_muted(self, _is_muted: Bool) {}
 }

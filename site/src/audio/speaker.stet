@@ -18,6 +18,9 @@ pub port Speaker {
   // `now` is where the show's clock stands.
   play(cues: [Cue], feed: Feed, now: Int)
 
+  // Takes back the cues that haven't started. The next `play` puts them ahead of its own.
+  hold()
+
   // Cuts off all that's sounding or about to.
   hush()
   set_muted(is_muted: Bool)
@@ -26,7 +29,15 @@ pub port Speaker {
 // Each sound goes through `bus`, which `hush` swaps for a new one, and then through `volume`.
 data Output { context: AudioContext, bus: GainNode, volume: GainNode }
 
+// A cue that the card has been given, and when it's to start by the card's clock.
+data Booking { cue: Cue, source: AudioBufferSourceNode, starts_at: Int }
+
+// A sound that's due within this many milliseconds may be on its way out of the card already.
+const too_late_to_hold = 20
+
 var output: Output? = none
+var bookings: List<Booking> = []
+var held: List<Cue> = []
 var buffers = Map<Sound, AudioBuffer>()
 var clocks = Sync()
 var level = 1.0
@@ -42,6 +53,7 @@ pub WebAudio is Speaker {
   }
 
   fn play(self, cues: [Cue], feed: Feed, now: Int) { schedule(cues, feed, now) }
+  fn hold(self) { take_back() }
   fn hush(self) { replace_bus() }
   fn set_muted(self, is_muted: Bool) {
     set_level(if is_muted { 0.0 } else { 1.0 })
@@ -84,20 +96,37 @@ fn card_time(context: AudioContext) -> Int {
   (context.current_time * 1000.0).ceil().to_int_clamped()
 }
 
-fn schedule(cues: [Cue], feed: Feed, now: Int) {
+fn schedule(new_cues: [Cue], feed: Feed, now: Int) {
   // The card's clock runs on while a sound is being made, so a reading from before that is stale.
   claim before synth.render(_) { card_time never called }
 
   Output { context, bus, .. } = @output else return
+  @held.extend(new_cues)
+  cues = replace(edit @held, [])
 
   // The clock of a context that isn't running stands still, so its cues would all come at once.
   if cues.is_empty() or is_card_asleep() { return }
   ready = cues.map(cue => buffer_for(cue.sound))
-  for i, cue in @clocks.place(cues, feed, now, card_time(context)) {
+  card_now = card_time(context)
+  @bookings.retain(booking => booking.starts_at > card_now)
+  for i, placed in @clocks.place(cues, feed, now, card_now) {
     source = AudioBufferSourceNode(context, buffer: ready[i])
-    source.connect(StereoPannerNode(context, pan: synth.pan(cue.sound))).connect(bus)
-    source.start(F64(cue.at) / 1000.0)
+    source.connect(StereoPannerNode(context, pan: synth.pan(placed.sound))).connect(bus)
+    source.start(F64(placed.at) / 1000.0)
+    @bookings.push(Booking { cue: cues[i], source, starts_at: placed.at })
   }
+}
+
+fn take_back() {
+  Output { context, .. } = @output else return
+  cutoff = card_time(context) + too_late_to_hold
+  for booking in @bookings.filter(it => it.starts_at > cutoff) {
+    booking.source.stop()
+    @held.push(booking.cue)
+  }
+
+  // What's left will have started before any new cue can, so the clocks are lined up afresh.
+  (@bookings, @clocks) = ([], Sync())
 }
 
 fn replace_bus() {
@@ -106,6 +135,7 @@ fn replace_bus() {
   fresh = GainNode(context)
   fresh.connect(volume)
   (@output, @clocks) = (Output { context, bus: fresh, volume }, Sync())
+  (@bookings, @held) = ([], [])
 }
 
 fn set_level(new_level: F64) {

@@ -190,6 +190,19 @@ const checks = {
     expectSameSounds(starts, unbroken)
   },
 
+  async "a seek during a pause drops the sounds that were held back"() {
+    await race([240])
+    await playFor(5_000, unevenFrames)
+    await click("Pause the song")
+    await slide("Place in the song", 0)
+    const sought = now
+    await click("Play the song")
+    await playFor(3_000, unevenFrames)
+
+    const [song, recording] = [await savedSong(), await card.finish()]
+    expectSong(recording, song, findStart(recording, song, sought), sought + fadeTime, now)
+  },
+
   async "a page that's muted before its first show stays silent"() {
     await click("Mute")
     await click("Watch the roadie")
