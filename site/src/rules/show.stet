@@ -54,6 +54,8 @@ pub type Show {
   claim if @cage.flight is not none {
     every i in 0..@band.marks.size { deadline(i, @tune.beat) < @took_off }
   }
+  // A fill earns nothing unless it lands on the beat.
+  claim every landing in @landings { landing.mark == :on_beat or landing.points == 0 }
 
 // When the time is up for the beat that mark number `index` is for.
 spec fn deadline(index: Int, beat: BeatLength) -> Int { (8 + index) * beat + beat / 2 }
@@ -169,6 +171,13 @@ pub fn Show.step(edit self, push: Push) {
         == timing.mark_for(timing.lateness(@tape.turn(), heading, @now(), @tune.beat))
   } else {
     @landings == old @landings
+  }
+
+  // The judging ends when a wheel on the ground is at the flag or past the curfew, and only then.
+  claim if old @ending is none {
+    is_at_flag = @cage.distance >= @track.finish()
+    is_due = @cage.flight is none and (is_at_flag or @now() >= 240_000)
+    @ending?.is_finished == if is_due { some(is_at_flag) } else { none }
   }
 
   // A result is final from the moment that the show ends.

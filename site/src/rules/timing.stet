@@ -61,6 +61,10 @@ pub fn lateness(turn: Int, heading: Heading, now: Int, beat: BeatLength) -> Int 
   // hit.
   claim if turn % wheel.beat_ticks == 0 { (now - result) % beat == 0 }
 
-  wheel_time = (turn * heading.sign() * beat).floor_div(wheel.beat_ticks)
+  // Anywhere else, the wheel is as far past a big drum as the band was past a beat that long ago.
+  spec ticks_past_drum = (if heading == :forward { turn } else { -turn }).floor_mod(20_000)
+  claim (now - result).floor_mod(beat) == ticks_past_drum * beat / 20_000
+
+  wheel_time = (turn * heading.sign()).floor_mod(wheel.beat_ticks) * beat / wheel.beat_ticks
   (now - wheel_time + beat / 2).floor_mod(beat) - beat / 2
 }
