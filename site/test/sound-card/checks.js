@@ -76,6 +76,30 @@ const checks = {
     }
   },
 
+  async "through the limiter, both ears get the whole band's song, and it never clips"() {
+    useLimiterAndStereo()
+    await click("The Big Encore")
+    await click("Watch the roadie")
+    await playUntil(() => control("Pause the song"), [240])
+    starts.length = 0
+    await playUntil(() => control("Play the song"), [240])
+
+    // The limiter looks 6 ms ahead, which delays the sound by that much.
+    const start = starts[0].at + 6
+    const [song, left] = [await savedSong(), await card.finish()]
+    const right = (await card.rendering).getChannelData(1)
+    expect(left.some((sample, i) => Math.abs(sample - right[i]) > 0.02), "there's no stereo")
+    for (const ear of [left, right]) {
+      expect(ear.every(sample => Math.abs(sample) < 1), "the sound clips")
+      for (let at = 0; at + 3_000 < now - start; at += 1_000) {
+        const heard = between(ear, start + at, start + at + 1_000)
+        const wanted = between(song, at, at + 1_000)
+        const likeness = dot(heard, wanted) / Math.sqrt(dot(heard, heard) * dot(wanted, wanted))
+        expect(likeness > 0.98, `at ${at} ms, its likeness to the song is only ${likeness}`)
+      }
+    }
+  },
+
   async "stalls lose no sound of a show, swap none, and move none in its playback"() {
     await race(stallingFrames)
     const [showEnd, live] = [now, starts.splice(0)]

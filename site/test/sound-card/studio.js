@@ -2,10 +2,11 @@
 // when a check moves them, so a slow machine gets the same answers. Times are in milliseconds.
 
 const samplesAMs = 32
-const longestRecording = 160_000
+const longestRecording = 180_000
 
 let now = 0
 let card = null
+let channelCount = 1
 
 // How long the card takes to start running, once it's been asked to.
 let wakingTime = 0
@@ -19,7 +20,7 @@ window.AudioContext = class extends OfflineAudioContext {
   state = "suspended"
 
   constructor() {
-    super(1, longestRecording * samplesAMs, 1000 * samplesAMs)
+    super(channelCount, longestRecording * samplesAMs, 1000 * samplesAMs)
     card = this
   }
 
@@ -44,7 +45,7 @@ window.AudioContext = class extends OfflineAudioContext {
     await stopped
   }
 
-  // Ends the recording, and gives all its samples.
+  // Ends the recording, and gives all the samples of its first channel.
   async finish() {
     await super.resume()
     return (await this.rendering).getChannelData(0)
@@ -52,7 +53,13 @@ window.AudioContext = class extends OfflineAudioContext {
 }
 
 // The saved song has no limiter and no stereo, so these two pass their sound straight through.
+const realNodes = { DynamicsCompressorNode, StereoPannerNode }
 window.DynamicsCompressorNode = window.StereoPannerNode = class extends GainNode {}
+
+function useLimiterAndStereo() {
+  Object.assign(window, realNodes)
+  channelCount = 2
+}
 
 // Each sound that the page has handed over: its buffer, when it's to start, and when it was given.
 const starts = []
