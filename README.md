@@ -10,6 +10,17 @@ Roll a drummer in a wheel across a stadium stage. Each of the wheel's eight drum
 
 It's written in Stet, whose pages are experimental. It has been tried only in Chromium.
 
+## Questions for the owner
+
+The spec doesn't settle these, so each says what happens today.
+
+1. **Should a show pause if the system takes the sound away,** as a phone call can? Unless the page also loses the focus, it plays on in silence, and those drums are heard only in the playback. It could open the pause menu instead.
+2. **Is it all right that a slow frame moves a live sound?** See Stalls, below. The playback has the times at which the drums crossed the top, which then differ a little from what was heard. A longer delay would hide more stalls, and make the wheel feel slower to answer.
+3. **Should keeping time on the spot count?** Rocking a drum over the top on each beat, or rolling back over the flat, earns no points. But it brings in the band and counts toward the stars. Only new ground could count for those too.
+4. **Should the band come and go during a jump?** It waits for the first bar line after the landing, so a long jump passes up to three by.
+5. **Should the page ask before a song is lost?** Roll again, Courses and a reload all drop a song that hasn't been saved.
+6. **How small a window has to work?** 360 by 680 and 740 by 360 do. At 320 by 480 the pads cover some of the band, and at 568 by 320 the results cover a corner of the timeline.
+
 ## How to play
 
 - **Lean** with ← and →, with A and D, or with the two pads on the screen. Esc pauses, and M mutes.
@@ -31,20 +42,22 @@ It's written in Stet, whose pages are experimental. It has been tried only in Ch
 
 **Playback.** It has the same hits at the same times, with the same band, even if frames take up to 250 ms. Seeking cuts off the sound from the old place. Pausing lets the sounds that have started ring out, and keeps the rest until you play again.
 
+**Waking the sound.** Starting, carrying on and playing the song each wait up to two seconds for the sound card, and then go on in silence.
+
 **Stalls.** If a frame of a live show takes more than about 40 ms, the sound can slip by that much. No sound is lost or changes places, and the tape isn't affected. Once the sound trails the picture by over 160 ms, it catches up by shortening gaps, by at most half.
 
 ## What's proved
 
-These hold for every input, in any call that returns. The files are in site/src/rules, apart from the last two.
+These hold for every input, in any call that returns. The files are in site/src/rules, apart from those in the last two points.
 
 - The hits on a show's tape are exactly the crossings of the top by the turns on that tape. None is missing or added, they're in the rotation's order, and each has the time of its 5 ms step. Rolling back over the same drums gives them in reverse. On the ground, the wheel turns just as far as it travels (wheel.stet, tape.stet, show.stet).
 - Every mark in a show is the one that the rules give its beat, by the tape and the landings. A landing decides only the beats within half a beat of its flight. Any other beat is never kept unless a drum sounded within 90 ms of it. No beat is judged early, and until the show ends, none is left waiting while the wheel is on the ground (timing.stet, show.stet).
-- Each flight that lands before the show ends is recorded once, with its times, and is judged by the wheel's lateness in the direction that it flew (cage.stet, show.stet). Working out that lateness is only tested, unless a big drum is exactly at the top.
-- The band changes just when and how the rule says. Nobody leaves a drummer who kept the last eight beats, and nobody joins one who kept none. Nobody who's off stage is heard, even in the last chord (band.stet, show.stet). That those on stage do play their parts is only tested.
+- Each flight that lands before the show ends is recorded once, with its times, and is judged by the wheel's lateness in the direction that it flew (cage.stet, show.stet). That lateness is how long ago the band was as far past a beat as the wheel is past a big drum (timing.stet). Where and how long the wheel flies is only tested.
+- The band changes just when and how the rule says. Nobody leaves a drummer who kept the last eight beats, and nobody joins one who kept none. Nobody who's off stage starts a note, even in the last chord (band.stet, show.stet). That those on stage do play their parts is only tested.
 - A step of a show never changes what's already on the tape. A playhead gives each sound on a tape once, in order, never early and never held back, however the frames fall (show.stet, playhead.stet). That the page reads the live show and its playback that way, and reads a playback far enough ahead, is only tested.
-- A fill whose landing is judged off the beat is worth nothing, and the stars follow the rule (fill.stet, review.stet). Adding up the points and noticing the finish are only tested.
-- Recording a result never lowers the best points or stars on any course (bests.stet).
-- Each sound gets one start time on the sound card's clock, which is never in the past. Sounds that are given in order stay in order. Their gaps are exact, unless there's been a pause, a sound would be late, or the sound trails the picture by over 160 ms, or by a second in a playback (site/src/audio/sync.stet). That they start soon, and that Web Audio is given those times, are only tested.
+- A landing that's judged off the beat is recorded with no points, and the stars follow the rule. The judging ends just when the wheel is on the ground at the flag or after four minutes, and the points don't change after that. A show isn't over until 400 ms after its last sound (fill.stet, review.stet, show.stet). Adding up the points, paying only for new ground and getting to the end of a show are only tested.
+- Recording a result never lowers the best points or stars on any course (bests.stet). That it raises them no further than it should, and that it's done at the flag, are only tested.
+- Each sound that's scheduled gets one start time, no earlier than the sound card's clock as it was just read, and nothing is synthesized after that reading. Sounds that are given in order stay in order, up to a seek or a pause of the playback. Their gaps are exact, unless there's been a pause, a sound would be late, or the sound trails the picture by over 160 ms, or by a second in a playback (sync.stet and speaker.stet, in site/src/audio). That they start soon, that Web Audio is given those times, and that a pause keeps each waiting sound for later, are only tested. Nothing is scheduled while the card isn't running.
 - Seeking or beginning a show always tells the speaker to cut off the old sound (site/src/game.stet). This rests on Stet's experimental model of a page. That the speaker obeys is only tested.
 
 ## What's only tested
@@ -53,9 +66,9 @@ The physics, the courses, the tunes, the hints, the synthesizer, the WAV file an
 
 - **A plain referee** works out the landings, beats, band and points of generated shows over again, and has to agree (site/src/rules/referee.tests).
 - **The page tests** play whole shows in Chromium and listen through a fake speaker. They check that the playback and the saved file match what was heard, and that the drum last heard is the one drawn at the top.
-- **A script** records what the built page plays through Chromium's Web Audio, on clocks that it controls (site/test/sound-card.py). A show and its playback have to match the saved song, sample for sample. It also tries stalls, seeking, pausing, muting and a suspended sound card.
+- **A script** records what the built page plays through Chromium's Web Audio, on clocks that it controls (site/test/sound-card.py). A show and its playback have to match the saved song, sample for sample. It also tries stalls, seeking, pausing, muting, slow synthesis, a window with no size, and a sound card that's slow to start or suspended.
 
-That recording bypasses the limiter and the stereo, which are tested only for not failing. No test uses a real sound card, and the sounds have been checked for pitch and level, and not by ear.
+Those recordings bypass the limiter and the stereo. One more goes through both, and has to be close to the song in each ear, without clipping. No test uses a real sound card, and the sounds have been checked for pitch and level, and not by ear.
 
 ## The code
 
