@@ -1,5 +1,5 @@
 import math { tau }
-import test_tabs { BrowserTab, css, open_tab, wait }
+import test_tabs { BrowserTab, becomes_true, css, open_tab, wait }
 import ./audio/speaker { Speaker }
 import ./helpers { FakeSpeaker, heard, open_small, race, slots_in }
 import ./picture/paint { color_of }
@@ -68,4 +68,18 @@ test "every screen fits a phone, either way up" with test_tabs, Speaker = FakeSp
 test "clicking about at random, with real sound, breaks nothing" with test_tabs {
   set_time_limit(180s)
   open_small().run_random_steps(40)
+}
+
+// This has the real speaker, since a fake one can't be reached from a page that's unloading.
+test "reloading in the middle of a playback breaks nothing, and keeps the result" with test_tabs {
+  set_time_limit(180s)
+  tab = open_small()
+  tab.click("Start the show")
+  tab.key_down("right")
+  expect becomes_true(60s, () => tab.is_visible("Pause the song"))
+  tab.key_up("right")
+  wait(1s)
+  points = tab.texts(css(".results dd"))[0]
+  tab.reload()
+  expect tab.texts(css(".best")) == [points]
 }

@@ -19,6 +19,7 @@ test "a better score is announced and remembered, and doesn't cost the stars alr
   _ = finish_show(tab)
   expect tab.texts(css(".results dt"))[0].lower_ascii() == "points"
 
+  tab.click("Courses")
   tab.reload()
   expect tab.texts(css(".course[aria-label=Soundcheck] .best")) == [points]
   expect tab.count(css(".best")) == 1 and tab.is_visible(role(:img, "2 of 3 stars"))
