@@ -8,18 +8,7 @@ Roll a drummer in a wheel across a stadium stage. Each of the wheel's eight drum
     stet prove
     stet release           # writes the site to site/dist
 
-It's written in Stet, whose pages are experimental. It has been tried only in Chromium.
-
-## Questions for the owner
-
-The spec doesn't settle these, so each says what happens today.
-
-1. **Should a show pause if the system takes the sound away,** as a phone call can? Unless the page also loses the focus, it plays on in silence, and those drums are heard only in the playback. It could open the pause menu instead.
-2. **Is it all right that a slow frame moves a live sound?** See Stalls, below. The playback has the times at which the drums crossed the top, which then differ a little from what was heard. A longer delay would hide more stalls, and make the wheel feel slower to answer.
-3. **Should keeping time on the spot count?** Rocking a drum over the top on each beat, or rolling back over the flat, earns no points. But it brings in the band and counts toward the stars. Only new ground could count for those too.
-4. **Should the band come and go during a jump?** It waits for the first bar line after the landing, so a long jump passes up to three by.
-5. **Should the page ask before a song is lost?** Roll again, Courses and a reload all drop a song that hasn't been saved.
-6. **How small a window has to work?** 360 by 680 and 740 by 360 do. At 320 by 480 the pads cover some of the band, and at 568 by 320 the results cover a corner of the timeline.
+It's written in Stet, whose pages are experimental. It has been tried only in Chromium. The smallest windows that have to work are 360 by 680 and 740 by 360.
 
 ## How to play
 
@@ -34,17 +23,17 @@ The spec doesn't settle these, so each says what happens today.
 
 **Timing.** The four big drums belong on the band's beats, and any of them will do on any beat. A beat is kept if just one big drum sounds within half a beat of it, and that one is within 90 ms. The first two bars aren't judged.
 
-**The band.** At each bar line, the band looks at the last eight beats. If seven or more were kept, a member joins, and if four or fewer were, the latest to join leaves. The bassist never leaves. Nobody joins or leaves while the wheel is in the air, or after the finish.
+**The band.** At each bar line, the band looks at the last eight beats. If seven or more were kept, a member joins, and if four or fewer were, the latest to join leaves. The bassist never leaves. Nobody joins or leaves after the finish, or while the wheel is in the air: the band waits for the first bar line after the landing.
 
 **Jumps.** A jump can be taken from either side, and always lasts the same time. The beats in the air are all kept if the wheel lands with its turn within 90 ms of the beat. Otherwise they're all lost, with the fill and some speed. A beat counts as in the air if the flight comes within half a beat of it.
 
 **Points.** A kept beat earns 10 points for each member of the band, and so does each extra hit of a fill that lands. Ground that you've already covered earns nothing, so a beat pays only if the wheel was on new ground from half a beat before it until it was judged. Finishing earns a star, keeping 85% of the beats earns two, and 95% earns three. The browser remembers your best on each course, from the moment that you pass the flag. A show that hasn't finished in four minutes is ended, with no stars.
 
-**Playback.** It has the same hits at the same times, with the same band, even if frames take up to 250 ms. Seeking cuts off the sound from the old place. Pausing lets the sounds that have started ring out, and keeps the rest until you play again.
+**Playback.** It has the same hits at the same times, with the same band, even if frames take up to 250 ms. Seeking cuts off the sound from the old place. Pausing lets the sounds that have started ring out, and keeps the rest until you play again. Roll again, Courses and a reload drop a song that hasn't been saved, without asking.
 
 **Waking the sound.** Starting, carrying on and playing the song each wait up to two seconds for the sound card, and then go on in silence.
 
-**Stalls.** If a frame of a live show takes more than about 40 ms, the sound can slip by that much. No sound is lost or changes places, and the tape isn't affected. Once the sound trails the picture by over 160 ms, it catches up by shortening gaps, by at most half.
+**Stalls.** If a frame of a live show takes more than about 40 ms, the sound can slip by that much. No sound is lost or changes places, and the playback keeps the times at which the drums crossed the top. Once the sound trails the picture by over 160 ms, it catches up by shortening gaps, by at most half.
 
 ## What's proved
 
