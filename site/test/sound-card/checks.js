@@ -61,6 +61,23 @@ async function race(frames) {
   await playUntil(() => control("Pause the song"), frames)
 }
 
+// Where the wheel is on the course's map, or else where the playback's cursor is.
+function place() {
+  const [wheel, cursor] = [".map circle", ".cursor"].map(name => document.querySelector(name))
+  return wheel?.getAttribute("cx") ?? cursor.getAttribute("d")
+}
+
+function saysInterrupted() {
+  return document.body.textContent.includes("The sound was interrupted")
+}
+
+// Plays a playback from its top to its end, and gives its sounds.
+async function wholePlayback() {
+  starts.length = 0
+  await playUntil(() => control("Play the song"), [240])
+  return starts.splice(0)
+}
+
 const checks = {
   async "a show and its playback both sound just like the saved song"() {
     await race(unevenFrames)
@@ -243,12 +260,15 @@ const checks = {
     expectSameSounds(live, starts)
   },
 
-  async "a card that never starts holds the show up for just two seconds"() {
+  async "a card that never starts holds the show up for just two seconds, and never pauses it"() {
     wakingTime = Infinity
     await click("Watch the roadie")
     const tempo = () => parseInt(document.querySelector(".tempo").textContent)
     await playUntil(() => tempo() > 0 || now > 5_000, [100])
     expect(now === 2_500, `the wheel set off after ${now} ms`)
+    await playUntil(() => control("Play the song") || control("Carry on"), [240])
+    const [reached, length] = document.querySelector(".clock")?.textContent.split(" / ") ?? []
+    expect(reached && reached === length, "the show or its playback was paused")
   },
 
   async "a card that dozes off in each pause misses none of the show or its playback"() {
@@ -258,7 +278,7 @@ const checks = {
         await playFor(4_000, [240])
         await click(pause)
         await frame(400)
-        card.state = "suspended"
+        card.become("suspended")
         await click(carryOn)
       }
     }
@@ -277,21 +297,82 @@ const checks = {
     expectSameSounds(napping, starts)
   },
 
-  async "a card that was suspended picks up the song, and doesn't play what it missed"() {
+  async "a card that comes back picks up the song, and doesn't play what it missed"() {
     await race([240])
-    card.state = "suspended"
-    const suspended = now
-    await playFor(2_000, unevenFrames)
-    card.state = "running"
-    const resumed = now
+    wakingTime = Infinity
+    card.become("suspended")
+    await frame(16)
+    expect(control("Play the song"), "the playback went on")
+    await click("Play the song")
+
+    // It waits for two of these seconds, and plays the other two in silence.
+    await playFor(4_000, [100])
+    card.become("running")
+    const resumed = cardNow
     await playFor(6_000, unevenFrames)
 
     // The notes that it missed have died away within three seconds.
     const [song, recording] = [await savedSong(), await card.finish()]
-    expectSilence(recording, suspended + fadeTime, resumed)
     const rest = between(song, 5_000, Infinity)
-    const start = findStart(recording, rest, suspended + 5_000)
-    expectSong(recording, rest, start, start, now)
+    const start = findStart(recording, rest, resumed + 3_000)
+    expectSong(recording, rest, start, start, cardNow)
+  },
+
+  async "a show pauses when its sound is taken away, and loses none of it"() {
+    await click("Start the show")
+    holdKey("ArrowRight")
+    await playFor(10_400, [200])
+    card.become("suspended")
+    const stoppedAt = place()
+    await playFor(3_000, [200])
+    card.become("running")
+    await playFor(2_000, [200])
+    expect(place() === stoppedAt, "the wheel rolled on")
+    expect(saysInterrupted(), "the menu doesn't say why the show is paused")
+
+    await click("Carry on")
+    await playFor(2_000, [200])
+    holdKey("Escape")
+    await frame(200)
+    expect(control("Carry on") && !saysInterrupted(), "a pause by Esc is blamed on the sound")
+    await click("Carry on")
+    await playUntil(() => control("Pause the song"), [240])
+    expectSameSounds(starts.splice(0), await wholePlayback())
+  },
+
+  async "a playback pauses when its sound is taken away, and then plays the rest"() {
+    await race([240])
+    const live = starts.splice(0)
+    await playFor(5_000, [200])
+    card.become("suspended")
+    const stoppedAt = place()
+    await playFor(3_000, [200])
+    card.become("running")
+    await playFor(2_000, [200])
+    expect(place() === stoppedAt && control("Play the song"), "the playback went on")
+
+    await click("Play the song")
+    await playUntil(() => control("Play the song"), [240])
+    expectSameSounds(starts, live)
+  },
+
+  async "a show whose sound never comes back pauses once, and then goes on in silence"() {
+    await click("Start the show")
+    holdKey("ArrowRight")
+    await playFor(10_400, [200])
+    wakingTime = Infinity
+    card.become("suspended")
+    const stoppedAt = place()
+    await playFor(3_000, [200])
+    expect(saysInterrupted(), "the show didn't pause")
+
+    await click("Carry on")
+    await playFor(2_000, [200])
+    expect(place() === stoppedAt, "the wheel didn't wait for the sound")
+    await frame(200)
+    expect(place() !== stoppedAt, "the wheel is still waiting")
+    await playUntil(() => control("Pause the song") || control("Carry on"), [240])
+    expect(control("Pause the song"), "the show paused again")
   },
 
   async "a seek cuts off the old place, and muting silences the new one"() {

@@ -5,6 +5,9 @@ const samplesAMs = 32
 const longestRecording = 180_000
 
 let now = 0
+
+// The card's clock stands still while it isn't running. A recording and `starts` go by this one.
+let cardNow = 0
 let card = null
 let channelCount = 1
 
@@ -34,7 +37,12 @@ window.AudioContext = class extends OfflineAudioContext {
   }
 
   wakeIfDue() {
-    if (now >= this.wakesAt) Object.assign(this, { state: "running", wakesAt: undefined })
+    if (now >= this.wakesAt) this.become("running")
+  }
+
+  become(state) {
+    Object.assign(this, { state, wakesAt: undefined })
+    this.dispatchEvent(new Event("statechange"))
   }
 
   async playUntil(time) {
@@ -65,14 +73,14 @@ function useLimiterAndStereo() {
 const starts = []
 const startSource = AudioBufferSourceNode.prototype.start
 AudioBufferSourceNode.prototype.start = function (when = 0, ...rest) {
-  starts.push({ source: this, buffer: this.buffer, at: Math.round(when * 1000), given: now + busyTime })
+  starts.push({ source: this, buffer: this.buffer, at: Math.round(when * 1000), given: cardNow + busyTime })
   startSource.call(this, when, ...rest)
 }
 
 // A sound that's stopped before its start is never heard, so it comes off that list.
 const stopSource = AudioBufferSourceNode.prototype.stop
 AudioBufferSourceNode.prototype.stop = function () {
-  const index = starts.findIndex(sound => sound.source === this && sound.at > now)
+  const index = starts.findIndex(sound => sound.source === this && sound.at > cardNow)
   if (index >= 0) starts.splice(index, 1)
   stopSource.call(this)
 }
@@ -94,7 +102,7 @@ window.cancelAnimationFrame = id => frameCallbacks.delete(id)
 // A frame's length is a multiple of 4.
 async function frame(length) {
   now += length
-  if (length > 0) await card.playUntil(now)
+  if (length > 0 && card.state === "running") await card.playUntil(cardNow += length)
   card?.wakeIfDue()
   busyTime = 0
   const callbacks = [...frameCallbacks.values()]
