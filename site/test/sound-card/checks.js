@@ -78,6 +78,30 @@ async function wholePlayback() {
   return starts.splice(0)
 }
 
+// Takes the sound away at 24 places, one of them before the first frame and some just as the player
+// has gone on. Each time, nothing may move or start to sound until `goOn` is pressed.
+async function interruptOften(goOn) {
+  const heard = () => starts.filter(sound => sound.at <= cardNow).length
+  for (let round = 0; round < 24; round++) {
+    await playFor(round % 5 * 430, round % 2 === 0 ? unevenFrames : stallingFrames)
+    card.become("suspended")
+    const [stoppedAt, heardBefore] = [place(), heard()]
+
+    // It comes back before the next frame, or later, or only once it's asked to.
+    const absence = [0, 500, 2_400, Infinity][round % 4]
+    await playFor(Math.min(absence, 2_400), [100])
+    if (absence < Infinity) card.become("running")
+    await playFor(400, [100])
+    expect(place() === stoppedAt && control(goOn), `it rolled on by itself in round ${round}`)
+    expect(heard() === heardBefore, `a sound started during the pause in round ${round}`)
+    expect(saysInterrupted() === (goOn === "Carry on"), `the words are wrong in round ${round}`)
+
+    wakingTime = round * 80
+    await click(goOn)
+    await playUntil(() => card.state === "running", [40])
+  }
+}
+
 const checks = {
   async "a show and its playback both sound just like the saved song"() {
     await race(unevenFrames)
@@ -373,6 +397,61 @@ const checks = {
     expect(place() !== stoppedAt, "the wheel is still waiting")
     await playUntil(() => control("Pause the song") || control("Carry on"), [240])
     expect(control("Pause the song"), "the show paused again")
+  },
+
+  async "however the sound is taken from a show or its playback, it waits, and loses nothing"() {
+    await click("Start the show")
+    holdKey("ArrowRight")
+    await interruptOften("Carry on")
+    await playUntil(() => control("Pause the song"), [240])
+    const live = starts.splice(0)
+    await interruptOften("Play the song")
+    await playUntil(() => control("Play the song"), [240])
+    const replayed = starts.splice(0)
+
+    await click("Play the song")
+    const unbroken = await wholePlayback()
+    expectSameSounds(live, unbroken)
+    expectSameSounds(replayed, unbroken)
+  },
+
+  async "sound that comes back to a silent show is prompt, and is missed if it goes again"() {
+    await click("Watch the roadie")
+    wakingTime = Infinity
+    for (const isPausedFirst of [false, true, false]) {
+      await playFor(1_000, unevenFrames)
+      if (isPausedFirst) await click("Pause")
+      card.become("suspended")
+      await frame(16)
+      expect(control("Carry on"), "the roadie rolled on")
+      expect(saysInterrupted() !== isPausedFirst, "the menu gives the wrong reason")
+      await click("Carry on")
+      await playFor(6_000, [200])
+      expect(!control("Carry on"), "a show that had no sound was paused")
+
+      const [before, returned] = [starts.length, cardNow]
+      expect(starts.every(sound => sound.at <= returned), "an old sound is still waiting")
+      card.become("running")
+      await playFor(1_000, unevenFrames)
+      const delays = starts.slice(before).map(sound => sound.at - sound.given)
+      expect(delays.length > 0 && Math.max(...delays) <= 160, `the sounds are late by ${delays}`)
+    }
+  },
+
+  async "muting pauses nothing, and nor does sound that's taken away in the lobby"() {
+    await click("Watch the roadie")
+    await click("Mute")
+    await playFor(1_000, [100])
+    expect(!control("Carry on"), "muting paused the show")
+
+    await click("Pause")
+    await click("Choose a course")
+    card.become("suspended")
+    await playFor(1_000, [100])
+    expect(control("Start the show"), "the lobby has gone")
+    await click("Watch the roadie")
+    await playFor(1_000, [100])
+    expect(!control("Carry on"), "the next show was paused")
   },
 
   async "a seek cuts off the old place, and muting silences the new one"() {
