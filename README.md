@@ -33,6 +33,8 @@ It's written in Stet, whose pages are experimental. It has been tried only in Ch
 
 **Waking the sound.** Starting, carrying on and playing the song each wait up to two seconds for the sound card, and then go on in silence.
 
+**Losing the sound.** When sound that was running stops, as in a phone call, a show pauses, whoever is driving, and its menu says "The sound was interrupted". A playback pauses too. Either stays paused until you go on, even if the sound comes back, and going on with the sound back loses and repeats no hit. If you go on in silence, it doesn't pause again until the sound has run and stopped again. Muting never causes a pause, though a muted show still pauses if the system stops its sound. The lobby never pauses, and a show that's paused already keeps its plain menu.
+
 **Stalls.** If a frame of a live show takes more than about 40 ms, the sound can slip by that much. No sound is lost or changes places, and the playback keeps the times at which the drums crossed the top. Once the sound trails the picture by over 160 ms, it catches up by shortening gaps, by at most half.
 
 ## What's proved
@@ -55,7 +57,7 @@ The physics, the courses, the tunes, the hints, the synthesizer, the WAV file an
 
 - **A plain referee** works out the landings, beats, band and points of generated shows over again, and has to agree (site/src/rules/referee.tests).
 - **The page tests** play whole shows in Chromium and listen through a fake speaker. They check that the playback and the saved file match what was heard, and that the drum last heard is the one drawn at the top.
-- **A script** records what the built page plays through Chromium's Web Audio, on clocks that it controls (site/test/sound-card.py). A show and its playback have to match the saved song, sample for sample. It also tries stalls, seeking, pausing, muting, slow synthesis, a window with no size, and a sound card that's slow to start or suspended.
+- **A script** records what the built page plays through Chromium's Web Audio, on clocks that it controls (site/test/sound-card.py). A show and its playback have to match the saved song, sample for sample. It also tries stalls, seeking, pausing, muting, slow synthesis, a window with no size, and a sound card that's slow to start, or that's taken away at many places and for different times.
 
 Those recordings bypass the limiter and the stereo. One more goes through both, and has to be close to the song in each ear, without clipping. No test uses a real sound card, and the sounds have been checked for pitch and level, and not by ear.
 

@@ -1,4 +1,4 @@
-import test_tabs { BrowserTab, css, open_tab }
+import test_tabs { BrowserTab, css, open_tab, wait }
 import ./audio/speaker { Speaker }
 import ./helpers { FakeSpeaker, finish_show, open_small }
 
@@ -13,6 +13,25 @@ fn start_show() -> BrowserTab {
 }
 
 fn leaning(tab: BrowserTab) -> List<Text> { tab.texts(css(".pad[aria-pressed=true]")) }
+
+fn lean_with(tab: BrowserTab, hand: Hand) {
+  match hand {
+    :key => tab.key_down("right")
+    :mouse => {
+      tab.point_at("Lean forward", 40.0, 40.0)
+      tab.pointer_down()
+    }
+    :finger => tab.finger_down("Lean forward", 40.0, 40.0)
+  }
+}
+
+fn let_go(tab: BrowserTab, hand: Hand) {
+  match hand {
+    :key => tab.key_up("right")
+    :mouse => tab.pointer_up()
+    :finger => tab.finger_up()
+  }
+}
 
 test "the latest key wins, and letting it go hands back to the one before" {
   tab = start_show()
@@ -58,6 +77,21 @@ test "a key that's let go during a pause doesn't stay down" {
   expect not tab.is_visible("Paused") and leaning(tab).is_empty()
 }
 
+test "whatever is let go while the sound is interrupted doesn't stay down" {
+  tab = start_show()
+  hand = each(Hand.all)
+  lean_with(tab, hand)
+
+  // The frame asks whether to pause, and then the pause asks why.
+  Speaker.was_interrupted.answer_next(true)
+  Speaker.was_interrupted.answer_next(true)
+  wait(100ms)
+  expect tab.is_visible("The sound was interrupted")
+  let_go(tab, hand)
+  tab.click("Carry on")
+  expect not tab.is_visible("Paused") and leaning(tab).is_empty()
+}
+
 test "leaving the tab pauses the show, and lets go of the keys" {
   tab = start_show()
   tab.key_down("right")
@@ -83,26 +117,13 @@ test "whatever screen it's let go on, nothing leans once it has been let go" {
   tab = open_small()
   tab.click("Start the show")
   hand = each(Hand.all)
-  match hand {
-    :key => tab.key_down("right")
-    :mouse => {
-      tab.point_at("Lean forward", 40.0, 40.0)
-      tab.pointer_down()
-    }
-    :finger => tab.finger_down("Lean forward", 40.0, 40.0)
-  }
-
+  lean_with(tab, hand)
   expect leaning(tab) == ["Lean forward"]
   tab.press("escape")
   way_back = ["Choose a course", "Watch the roadie", "Your turn"]
   let_go_after = each(0..=way_back.size)
   for button in way_back[..let_go_after] { tab.press_in(button, "enter") }
-  match hand {
-    :key => tab.key_up("right")
-    :mouse => tab.pointer_up()
-    :finger => tab.finger_up()
-  }
-
+  let_go(tab, hand)
   for button in way_back[let_go_after..] { tab.press_in(button, "enter") }
   expect tab.is_visible("Lean forward") and leaning(tab).is_empty()
 }

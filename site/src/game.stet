@@ -27,6 +27,7 @@ pub type Driver = player | roadie
 pub var phase = Phase.lobby
 pub var driver = Driver.roadie
 pub var is_song_playing = false
+pub var is_paused_for_sound = false
 pub var is_new_record = false
 pub var show = Show(:soundcheck)
 
@@ -66,7 +67,9 @@ fn begin(course: Course, new_driver: Driver) {
 }
 
 pub fn pause() {
-  if @phase == :rolling { @phase = :paused }
+  if @phase == :rolling {
+    (@phase, @is_paused_for_sound) = (:paused, Speaker.was_interrupted())
+  }
 }
 
 pub fn resume() {
@@ -102,6 +105,12 @@ fn wake_speaker() {
 }
 
 pub fn pass_time(frame: F64) {
+  is_sounding = @phase == :rolling or (@phase == :encore and @is_song_playing)
+  if is_sounding and Speaker.was_interrupted() {
+    if @phase == :rolling { pause() } else { pause_song() }
+    return
+  }
+
   if @waking_time_left > 0.0 and Speaker.is_asleep() {
     @waking_time_left -= frame
     return

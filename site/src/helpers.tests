@@ -9,6 +9,7 @@ pub data FakeSpeaker {}
 pub FakeSpeaker is Speaker {
   fn wake(self) {}
   fn is_asleep(self) -> Bool { false }
+  fn was_interrupted(self) -> Bool { false }
   fn prepare(self, _sound: Sound) {}
   fn play(self, _cues: [Cue], _feed: Feed, _now: Int) {}
   fn hold(self) {}

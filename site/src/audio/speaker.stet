@@ -12,6 +12,10 @@ pub port Speaker {
   // Whether there's a sound card that isn't running. What's played meanwhile is lost.
   is_asleep() -> Bool
 
+  // Whether sound that was running has stopped since the last `wake`, even if it has come back. The
+  // cues that hadn't started are held.
+  was_interrupted() -> Bool
+
   // Synthesizes a sound ahead of time, so that no frame has to wait for it.
   prepare(sound: Sound)
 
@@ -41,12 +45,15 @@ var held: List<Cue> = []
 var buffers = Map<Sound, AudioBuffer>()
 var clocks = Sync()
 var level = 1.0
+var was_running = false
+var has_stopped = false
 
 pub data WebAudio {}
 
 pub WebAudio is Speaker {
   fn wake(self) { switch_on() }
   fn is_asleep(self) -> Bool { is_card_asleep() }
+  fn was_interrupted(self) -> Bool { has_card_stopped() }
 
   fn prepare(self, sound: Sound) {
     if window.supports("AudioBuffer") { _ = buffer_for(sound) }
@@ -63,10 +70,34 @@ pub WebAudio is Speaker {
 fn switch_on() {
   if @output is none and window.supports("AudioContext") { @output = open_output() }
   if @output is some(output) { resume(output.context) }
+  check_card()
+  @has_stopped = false
   @clocks.interrupt()
 }
 
 fn is_card_asleep() -> Bool { @output is some(output) and output.context.state != :running }
+
+fn has_card_stopped() -> Bool {
+  check_card()
+  @has_stopped
+}
+
+fn check_card() {
+  is_running = @output is not none and not is_card_asleep()
+  if @was_running and not is_running {
+    @has_stopped = true
+    take_back()
+  }
+
+  @was_running = is_running
+}
+
+// The sound can go and come back between two frames.
+task watch_card {
+  run while @output is not none
+
+  if @output is some(output) { output.context.on_statechange(_ => check_card()) }
+}
 
 action resume(context: AudioContext) {
   overlap if running
@@ -119,7 +150,7 @@ fn schedule(new_cues: [Cue], feed: Feed, now: Int) {
 
 fn take_back() {
   Output { context, .. } = @output else return
-  cutoff = card_time(context) + too_late_to_hold
+  cutoff = card_time(context) + if is_card_asleep() { 0 } else { too_late_to_hold }
   for booking in @bookings.filter(it => it.starts_at > cutoff) {
     booking.source.stop()
     @held.push(booking.cue)

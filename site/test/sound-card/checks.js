@@ -71,9 +71,8 @@ function saysInterrupted() {
   return document.body.textContent.includes("The sound was interrupted")
 }
 
-// Plays a playback from its top to its end, and gives its sounds.
-async function wholePlayback() {
-  starts.length = 0
+// Plays a playback to its end, and takes all the sounds that have been started.
+async function finishPlayback() {
   await playUntil(() => control("Play the song"), [240])
   return starts.splice(0)
 }
@@ -361,7 +360,7 @@ const checks = {
     expect(control("Carry on") && !saysInterrupted(), "a pause by Esc is blamed on the sound")
     await click("Carry on")
     await playUntil(() => control("Pause the song"), [240])
-    expectSameSounds(starts.splice(0), await wholePlayback())
+    expectSameSounds(starts.splice(0), await finishPlayback())
   },
 
   async "a playback pauses when its sound is taken away, and then plays the rest"() {
@@ -376,8 +375,7 @@ const checks = {
     expect(place() === stoppedAt && control("Play the song"), "the playback went on")
 
     await click("Play the song")
-    await playUntil(() => control("Play the song"), [240])
-    expectSameSounds(starts, live)
+    expectSameSounds(await finishPlayback(), live)
   },
 
   async "a show whose sound never comes back pauses once, and then goes on in silence"() {
@@ -406,11 +404,10 @@ const checks = {
     await playUntil(() => control("Pause the song"), [240])
     const live = starts.splice(0)
     await interruptOften("Play the song")
-    await playUntil(() => control("Play the song"), [240])
-    const replayed = starts.splice(0)
+    const replayed = await finishPlayback()
 
     await click("Play the song")
-    const unbroken = await wholePlayback()
+    const unbroken = await finishPlayback()
     expectSameSounds(live, unbroken)
     expectSameSounds(replayed, unbroken)
   },
