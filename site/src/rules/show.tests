@@ -1,4 +1,5 @@
 import math { pi }
+import ./review { Review }
 import ./roadie
 import ./sounds
 
@@ -176,6 +177,14 @@ test "rocking a drum over the top keeps the beat, but doesn't earn points" {
   var show = Show(:soundcheck)
   rock(edit show, 100, 3.0)
   expect show.band.groove() == 8 and show.points == 0
+}
+
+test "rocking on the spot brings in the whole band, but no second star" {
+  var show = Show(:soundcheck)
+  rock(edit show, 200_000 / show.tune.beat, 2.0)
+  expect show.band.lineup == 6
+  show.advance_to(999_000, :forward)
+  expect Review(show).stars == 1 and Review(show).percent_on_time < 25
 }
 
 test "however the wheel dawdles, a beat's length of stage pays for just one beat" (
