@@ -25,6 +25,7 @@ data Flight { took_off: Int, landed: Int, is_clean: Bool }
 data Referee {
   flights: List<Flight> = [],
   kept: List<Bool> = [],
+  kept_for_stars: List<Bool> = [],
   members: Int = 1,
   members_by_bar: List<Int> = [1],
   points: Int = 0,
@@ -59,6 +60,7 @@ fn Referee.new(show: Show) -> Referee {
       referee.kept.push(is_kept)
       is_new_ground = not is_retracing[(number * beat - beat / 2) / 5..].has(true)
       if is_kept and is_new_ground { referee.points += pay }
+      if is_new_ground or not is_kept { referee.kept_for_stars.push(is_kept) }
     }
 
     if now % (4 * beat) == 0 { referee.review_band(now / (4 * beat)) }
@@ -84,6 +86,11 @@ fn Referee.review_band(edit self, bar: Int) {
   if recent >= 7 and @members < 6 { @members += 1 }
   if recent <= 4 and @members > 1 { @members -= 1 }
   @members_by_bar.push(@members)
+}
+
+fn Referee.percent(self) -> Int {
+  if @kept_for_stars.is_empty() { return 0 }
+  100 * @kept_for_stars.count(is_kept => is_kept) / @kept_for_stars.size
 }
 
 fn Referee.members_in(self, bar: Int) -> Int { @members_by_bar.get(bar) else @members }
@@ -128,7 +135,7 @@ test "a referee agrees with a whole show's beats, band, notes and points" (
   expect show.band.marks.map(mark => mark == :on_beat) == referee.kept
   expect show.points == referee.points
   expect show.tape.cues.filter(is_from_band) == referee.band_cues(show)
-  expect Review(show).percent_on_time == 100 * referee.kept.count(it => it) / referee.kept.size
+  expect Review(show).percent_on_time == referee.percent()
 
   // The playback draws the same band, from the first moment of each bar to its last.
   bar_length = 4 * show.tune.beat

@@ -202,6 +202,26 @@ test "however the wheel dawdles, a beat's length of stage pays for just one beat
   expect show.points - points_before <= beats_covered * 10 * (show.lineups.max() else 1)
 }
 
+test "keeping time on covered ground never raises the share of beats" (
+  course: Course,
+  lead: u8,
+  is_rocking: Bool,
+) {
+  var show = driven(course, until: 6_000 + 20 * Int(lead))
+  while show.cage.pace > -0.6 { show.step(:back) }
+  show.advance_to(show.now() + show.tune.beat, :upright)
+  for _ in 0..12 {
+    before = Review(show).percent_on_time
+    if is_rocking {
+      rock(edit show, 1, 0.0)
+    } else {
+      show.advance_to(show.now() + show.tune.beat, :upright)
+    }
+
+    expect Review(show).percent_on_time <= before
+  }
+}
+
 test "a jump pays for only its first fill" {
   var show = driven(:soundcheck, until: 30_000)
   while show.landings.size < 2 {
