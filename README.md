@@ -23,11 +23,13 @@ It's written in Stet, whose pages are experimental. It has been tried only in Ch
 
 **Timing.** The four big drums belong on the band's beats, and any of them will do on any beat. A beat is kept if just one big drum sounds within half a beat of it, and that one is within 90 ms. The first two bars aren't judged.
 
-**The band.** At each bar line, the band looks at the last eight beats. If seven or more were kept, a member joins, and if four or fewer were, the latest to join leaves. The bassist never leaves. Nobody joins or leaves after the finish, or while the wheel is in the air: the band waits for the first bar line after the landing.
+**The band.** At each bar line, the band looks at the last eight beats, on any ground. If seven or more were kept, a member joins, and if four or fewer were, the latest to join leaves. The bassist never leaves. Nobody joins or leaves after the finish, or while the wheel is in the air: the band waits for the first bar line after the landing.
 
 **Jumps.** A jump can be taken from either side, and always lasts the same time. The beats in the air are all kept if the wheel lands with its turn within 90 ms of the beat. Otherwise they're all lost, with the fill and some speed. A beat counts as in the air if the flight comes within half a beat of it.
 
-**Points.** A kept beat earns 10 points for each member of the band, and so does each extra hit of a fill that lands. Ground that you've already covered earns nothing, so a beat pays only if the wheel was on new ground from half a beat before it until it was judged. Finishing earns a star, keeping 85% of the beats earns two, and 95% earns three. The browser remembers your best on each course, from the moment that you pass the flag. A show that hasn't finished in four minutes is ended, with no stars.
+**Points.** A kept beat earns 10 points for each member of the band, and so does each extra hit of a fill that lands. Ground that you've already covered earns nothing, so a beat pays only if the wheel was on new ground from half a beat before it until it was judged.
+
+**Stars.** Finishing earns a star, being 85% on the beat earns two, and 95% earns three. A kept beat that earns no points, because of ground already covered, is left out of both sides of that share. A lost beat always counts, and with no beats to count it's 0%. The browser remembers your best on each course, from the moment that you pass the flag. A show that hasn't finished in four minutes is ended, with no stars.
 
 **Playback.** It has the same hits at the same times, with the same band, even if frames take up to 250 ms. Seeking cuts off the sound from the old place. Pausing lets the sounds that have started ring out, and keeps the rest until you play again. Roll again, Courses and a reload drop a song that hasn't been saved, without asking.
 
@@ -46,7 +48,8 @@ These hold for every input, in any call that returns. The files are in site/src/
 - Each flight that lands before the show ends is recorded once, with its times, and is judged by the wheel's lateness in the direction that it flew (cage.stet, show.stet). That lateness is how long ago the band was as far past a beat as the wheel is past a big drum (timing.stet). Where and how long the wheel flies is only tested.
 - The band changes just when and how the rule says. Nobody leaves a drummer who kept the last eight beats, and nobody joins one who kept none. Nobody who's off stage starts a note, even in the last chord (band.stet, show.stet). That those on stage do play their parts is only tested.
 - A step of a show never changes what's already on the tape. A playhead gives each sound on a tape once, in order, never early and never held back, however the frames fall (show.stet, playhead.stet). That the page reads the live show and its playback that way, and reads a playback far enough ahead, is only tested.
-- A landing that's judged off the beat is recorded with no points, and the stars follow the rule. The judging ends just when the wheel is on the ground at the flag or after four minutes, and the points don't change after that. A show isn't over until 400 ms after its last sound (fill.stet, review.stet, show.stet). Adding up the points, paying only for new ground and getting to the end of a show are only tested.
+- A landing that's judged off the beat is recorded with no points. The judging ends just when the wheel is on the ground at the flag or after four minutes, and the points don't change after that. A show isn't over until 400 ms after its last sound (fill.stet, review.stet, show.stet). Adding up the points, paying only for new ground and getting to the end of a show are only tested.
+- A beat counts as kept toward the stars at most once, and only if it was kept with the wheel on new ground from half a beat before it to half a beat after. Every lost beat counts, and the stars follow from that share (show.stet, review.stet). That each kept beat on new ground does count is only tested.
 - Recording a result never lowers the best points or stars on any course (bests.stet). That it raises them no further than it should, and that it's done at the flag, are only tested.
 - Each sound that's scheduled gets one start time, no earlier than the sound card's clock as it was just read, and nothing is synthesized after that reading. Sounds that are given in order stay in order, up to a seek or a pause of the playback. Their gaps are exact, unless there's been a pause, a sound would be late, or the sound trails the picture by over 160 ms, or by a second in a playback (sync.stet and speaker.stet, in site/src/audio). That they start soon, that Web Audio is given those times, and that a pause keeps each waiting sound for later, are only tested. Nothing is scheduled while the card isn't running.
 - Seeking or beginning a show always tells the speaker to cut off the old sound (site/src/game.stet). This rests on Stet's experimental model of a page. That the speaker obeys is only tested.
@@ -55,7 +58,7 @@ These hold for every input, in any call that returns. The files are in site/src/
 
 The physics, the courses, the tunes, the hints, the synthesizer, the WAV file and the rest of what the page shows and does.
 
-- **A plain referee** works out the landings, beats, band and points of generated shows over again, and has to agree (site/src/rules/referee.tests).
+- **A plain referee** works out the landings, beats, band, points and share on the beat of generated shows over again, and has to agree (site/src/rules/referee.tests).
 - **The page tests** play whole shows in Chromium and listen through a fake speaker. They check that the playback and the saved file match what was heard, and that the drum last heard is the one drawn at the top.
 - **A script** records what the built page plays through Chromium's Web Audio, on clocks that it controls (site/test/sound-card.py). A show and its playback have to match the saved song, sample for sample. It also tries stalls, seeking, pausing, muting, slow synthesis, a window with no size, and a sound card that's slow to start, or that's taken away at many places and for different times.
 

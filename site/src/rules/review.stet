@@ -16,15 +16,17 @@ pub data Review {
 }
 
 pub fn Review.new(show: Show) -> Review {
-  spec kept = show.band.marks.count(mark => mark == :on_beat)
-  spec judged = max(1, show.band.marks.size)
+  spec kept = show.paid_beats.size
+  spec judged = max(1, kept + show.band.marks.count(mark => mark != :on_beat))
   spec is_finished = show.ending?.is_finished == some(true)
   claim (result.stars >= 1) == is_finished
   claim (result.stars >= 2) == (is_finished and 100 * kept >= 85 * judged)
   claim (result.stars == 3) == (is_finished and 100 * kept >= 95 * judged)
+  claim result.percent_on_time == 100 * kept / judged
 
-  marks = show.band.marks
-  percent_on_time = 100 * marks.count(mark => mark == :on_beat) / max(1, marks.size)
+  // A beat that was kept on old ground counts neither way.
+  (paid, lost) = (show.paid_beats.size, show.band.marks.count(mark => mark != :on_beat))
+  percent_on_time = 100 * paid / max(1, paid + lost)
   Review {
     stars: stars_for(show.ending?.is_finished else false, percent_on_time),
     percent_on_time,

@@ -39,9 +39,11 @@ pub type Show {
   pub readonly lineups: List<Lineup> = [1],
   pub readonly landings: List<Landing> = [],
 
-  // Only new ground earns points, so that there's nothing to gain by rolling to and fro.
-  // `retraced_at` is when the wheel was last short of the furthest that it had been.
-  furthest: Int = 0,
+  // Only new ground earns points and stars, so that there's nothing to gain by rolling to and fro.
+  // `paid_beats` has the number of each mark that earned points. `retraced_at` is when the wheel
+  // was last short of the furthest that it had been.
+  pub readonly paid_beats: List<Int> = [],
+  furthest: Int,
   retraced_at: Int = 0,
   took_off: Int = 0,
 }
@@ -56,6 +58,29 @@ pub type Show {
   }
   // A fill earns nothing unless it lands on the beat.
   claim every landing in @landings { landing.mark == :on_beat or landing.points == 0 }
+  // A beat is paid at most once, and only if it was kept with all of it on new ground.
+  claim every i in 1..@paid_beats.size { @paid_beats[i - 1] < @paid_beats[i] }
+  claim every index in @paid_beats {
+    @band.marks.get(index) == some(:on_beat)
+      and is_new_ground(
+        @past_cages,
+        deadline(index, @tune.beat) - @tune.beat,
+        deadline(index, @tune.beat),
+      )
+  }
+  // The wheel has never been beyond `furthest`, and hasn't been short of it since `retraced_at`.
+  claim @past_cages.size == @tape.turns.size
+  claim every cage in @past_cages { cage.distance <= @furthest }
+  claim is_new_ground(@past_cages, @retraced_at + 1, @tape.now())
+
+// Whether the wheel was as far on as it had ever been, at each step from one time to another.
+spec fn is_new_ground(cages: [Cage], from: Int, to: Int) -> Bool {
+  every step in 0..cages.size {
+    every earlier in 0..step {
+      if from <= step * step_ms <= to { cages[earlier].distance <= cages[step].distance }
+    }
+  }
+}
 
 // When the time is up for the beat that mark number `index` is for.
 spec fn deadline(index: Int, beat: BeatLength) -> Int { (8 + index) * beat + beat / 2 }
@@ -103,6 +128,7 @@ pub fn Show.new(course: Course) -> Show {
     cage,
     band: Band(),
     past_cages: [cage],
+    furthest: cage.distance,
   }
 
   show.play_band()
@@ -133,6 +159,7 @@ pub fn Show.advance_to(edit self, time: Int, push: Push) {
 pub fn Show.step(edit self, push: Push) {
   // The tape only ever grows, so a playback has all that was heard along the way.
   claim @now() == old @now() + step_ms and @tape.cues.starts_with(old @tape.cues)
+  claim identical(@past_cages, old @past_cages + [@cage])
 
   // The band changes at a bar line that finds the wheel on the ground, and only by recent timing.
   claim if @now() % @tune.bar() == 0 and @cage.flight is none and old @ending is none {
@@ -199,7 +226,6 @@ pub fn Show.step(edit self, push: Push) {
 
   if @now() % @tune.bar() == 0 { @lineups.push(@band.lineup) }
   @play_band()
-  @past_cages.push(@cage)
 }
 
 spec fn lineup_after(lineup: Int, on_time: Int) -> Int {
@@ -211,6 +237,7 @@ fn Show.move_cage(edit self, push: Push) {
   (behind, beats) = (F64(@lateness()) / beat, F64(step_ms) / beat)
   if @ending is some(ending) and @now() >= ending.last_chord_at { @cage.brake(beats) }
   @tape.roll(@cage.advance(@track, push, behind, beats))
+  @past_cages.push(@cage)
   proof later_cues_are_ignored(old @tape.cues, @tape.cues, @tape.now())
   if @cage.distance < @furthest { @retraced_at = @tape.now() } else { @furthest = @cage.distance }
 
@@ -234,7 +261,10 @@ fn Show.land(edit self) {
   @landings.push(Landing { took_off, at, mark, extra_hits, points })
   @points += points
   @tape.add(Note { instrument: if mark == :on_beat { :cheer } else { :groan } })
-  if mark != :on_beat { @cage.stumble() }
+  if mark != :on_beat {
+    @cage.stumble()
+    @past_cages[at / step_ms].stumble()
+  }
 }
 
 // The time of the beat that the band's mark number `index` is for.
@@ -247,8 +277,12 @@ fn Show.judge_beats(edit self) {
   while @time_of_mark(@band.marks.size) + @tune.beat / 2 <= @now() {
     beat_at = @time_of_mark(@band.marks.size)
     mark = @mark_at(beat_at)
+    if mark == :on_beat and @retraced_at < beat_at - @tune.beat / 2 {
+      @points += fill.beat_points(mark, @band.lineup)
+      @paid_beats.push(@band.marks.size)
+    }
+
     @band.hear(mark)
-    if @retraced_at < beat_at - @tune.beat / 2 { @points += fill.beat_points(mark, @band.lineup) }
   }
 }
 

@@ -179,6 +179,12 @@ test "rocking a drum over the top keeps the beat, but doesn't earn points" {
   expect show.band.groove() == 8 and show.points == 0
 }
 
+test "with no beats left to count, a show is 0% on the beat" {
+  var show = Show(:soundcheck)
+  rock(edit show, 20, 3.0)
+  expect show.band.marks == List.filled(12, Mark.on_beat) and Review(show).percent_on_time == 0
+}
+
 test "rocking on the spot brings in the whole band, but no second star" {
   var show = Show(:soundcheck)
   rock(edit show, 200_000 / show.tune.beat, 2.0)
@@ -210,6 +216,7 @@ test "keeping time on covered ground never raises the share of beats" (
   var show = driven(course, until: 6_000 + 20 * Int(lead))
   while show.cage.pace > -0.6 { show.step(:back) }
   show.advance_to(show.now() + show.tune.beat, :upright)
+  reached = show.past_cages.map(cage => cage.distance).max() else 0
   for _ in 0..12 {
     before = Review(show).percent_on_time
     if is_rocking {
@@ -218,6 +225,8 @@ test "keeping time on covered ground never raises the share of beats" (
       show.advance_to(show.now() + show.tune.beat, :upright)
     }
 
+    // On a hill, a wheel that tries to rock can run on to new ground.
+    if show.cage.distance >= reached { break }
     expect Review(show).percent_on_time <= before
   }
 }
