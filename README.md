@@ -52,7 +52,7 @@ These hold for every input, in any call that returns. The files are in site/src/
 - A beat counts as kept toward the stars at most once, and only if it was kept with the wheel on new ground from half a beat before it to half a beat after. Every lost beat counts, and the stars follow from that share (show.stet, review.stet). That each kept beat on new ground does count is only tested.
 - Recording a result never lowers the best points or stars on any course (bests.stet). That it raises them no further than it should, and that it's done at the flag, are only tested.
 - Each sound that's scheduled gets one start time, no earlier than the sound card's clock as it was just read, and nothing is synthesized after that reading. Sounds that are given in order stay in order, up to a seek or a pause of the playback. Their gaps are exact, unless there's been a pause, a sound would be late, or the sound trails the picture by over 160 ms, or by a second in a playback (sync.stet and speaker.stet, in site/src/audio). That they start soon, that Web Audio is given those times, and that a pause keeps each waiting sound for later, are only tested. Nothing is scheduled while the card isn't running.
-- Seeking or beginning a show always tells the speaker to cut off the old sound (site/src/game.stet). This rests on Stet's experimental model of a page. That the speaker obeys is only tested.
+- Seeking or beginning a show always tells the speaker to cut off the old sound (site/src/game.stet). The speaker then keeps no sound that was waiting (site/src/audio/speaker.stet). This rests on Stet's experimental model of a page. That what's already on the card falls silent is only tested.
 
 ## What's only tested
 

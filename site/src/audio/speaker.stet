@@ -161,6 +161,9 @@ fn take_back() {
 }
 
 fn replace_bus() {
+  // No sound from the old place is left to be played at the new one.
+  claim if old @output is not none { @held.is_empty() and @bookings.is_empty() }
+
   Output { context, bus, volume } = @output else return
   bus.gain.set_target_at_time(0, context.current_time, 0.015)
   fresh = GainNode(context)

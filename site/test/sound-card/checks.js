@@ -267,6 +267,35 @@ const checks = {
     expectSong(recording, song, findStart(recording, song, sought), sought + fadeTime, now)
   },
 
+  async "leaving a place in a playback drops the sounds that were waiting there"() {
+    await race([240])
+    const live = starts.splice(0)
+    const unbroken = await finishPlayback()
+
+    async function pauseWithSoundsWaiting() {
+      await playUntil(() => starts.at(-1).at > cardNow + 100, [40])
+      await click("Pause the song")
+      starts.length = 0
+    }
+
+    async function expectOnly(wanted) {
+      await playFor(3_000, [40])
+      expect(starts.length > 5, "it isn't playing")
+      expectSameSounds(starts, wanted.slice(0, starts.length))
+    }
+
+    await click("Play the song")
+    await playFor(20_000, [200])
+    await pauseWithSoundsWaiting()
+    await slide("Place in the song", 5)
+    await click("Play the song")
+    await expectOnly(unbroken.filter(sound => sound.at - unbroken[0].at >= 5_000))
+
+    await pauseWithSoundsWaiting()
+    await click("Roll again")
+    await expectOnly(live)
+  },
+
   async "a page that's muted before its first show stays silent"() {
     await click("Mute")
     await click("Watch the roadie")
