@@ -1,4 +1,4 @@
-import test_tabs { css, role, wait }
+import test_tabs { BrowserTab, css, role, wait }
 import ./audio/speaker { Speaker }
 import ./helpers { FakeSpeaker, finish_show, open_small, race }
 
@@ -53,3 +53,62 @@ test "a result is kept even if the player leaves during the applause" {
   tab.click("Choose a course")
   expect tab.texts(css(".best")) == points and tab.is_visible(role(:img, "1 of 3 stars"))
 }
+
+// This player sits out the first ten beats or so, and then does as the gauge says.
+test "a two-star show is saved with just its points and two stars" {
+  set_time_limit(180s)
+  tab = open_small()
+  tab.click("Start the show")
+  shrink(tab)
+  wait(10s)
+  var held: Text? = none
+  while tab.texts(css(".gauge p")) is [hint] {
+    key = key_for(hint)
+    if key != held {
+      if held is some(old_key) { tab.key_up(old_key) }
+      if key is some(new_key) { tab.key_down(new_key) }
+      held = key
+    }
+
+    wait(200ms)
+  }
+
+  _ = finish_show(tab)
+  tab.resize(800, 520)
+  [points, share, ..] = tab.texts(css(".results dd")) else panic("the results have four figures")
+  expect 85 <= (share.strip_suffix("%")?.to_int() else 0) <= 94
+  tab.click("Courses")
+  for _ in 0..2 {
+    expect tab.texts(css(".best")) == [points] and tab.is_visible(role(:img, "2 of 3 stars"))
+    tab.reload()
+  }
+}
+
+table key_for(hint: Str) -> Text? {
+  "Hold → to get rolling" or "Lean forward →" => "right"
+  "← Lean back"                               => "left"
+  else                                        => none
+}
+
+test "a show that the curfew ends isn't saved" {
+  set_time_limit(240s)
+  tab = open_small()
+  tab.click("Start the show")
+  shrink(tab)
+  tab.key_down("right")
+  wait(1_400ms)
+  tab.key_up("right")
+  wait(9s)
+  tab.key_down("left")
+  _ = finish_show(tab)
+  tab.resize(800, 520)
+  expect tab.is_visible("Curfew!") and tab.texts(css(".results dd"))[0] != "0"
+  tab.click("Courses")
+  for _ in 0..2 {
+    expect tab.is_visible("Start the show") and tab.count(css(".best")) == 0
+    tab.reload()
+  }
+}
+
+// A long show is quicker to test with next to nothing to draw.
+fn shrink(tab: BrowserTab) { tab.resize(200, 200) }

@@ -10,6 +10,9 @@ pub data Bests is Json { courses: Map<Text, Best> = Map() }
 
 // Returns true if the points beat an earlier best.
 pub fn Bests.record(edit self, course: Str, new: Best) -> Bool {
+  // Only a show that reached the flag has a star.
+  proved require new.stars >= 1
+
   claim @courses.get(course) is some(best) and best.points >= new.points and best.stars >= new.stars
 
   // No result, however bad, takes away what has been won on any course.
@@ -17,6 +20,13 @@ pub fn Bests.record(edit self, course: Str, new: Best) -> Bool {
     @courses.get(name) is some(after)
       and after.points >= before.points
       and after.stars >= before.stars
+  }
+
+  // Nothing is kept but what was there before, and this result on its own course.
+  claim every name, after in @courses {
+    before = (old @courses).get(name)
+    (before?.points == some(after.points) or (name == course and after.points == new.points))
+      and (before?.stars == some(after.stars) or (name == course and after.stars == new.stars))
   }
 
   earlier = @courses.get(course) else new
