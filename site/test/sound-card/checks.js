@@ -67,6 +67,17 @@ function place() {
   return wheel?.getAttribute("cx") ?? cursor.getAttribute("d")
 }
 
+function tempo() {
+  return parseInt(document.querySelector(".tempo").textContent)
+}
+
+// A page test can't read a color that comes from a style sheet, so the gauge's is checked here.
+function isGaugeGreen() {
+  const style = getComputedStyle(document.querySelector(".pocket"))
+  const [red, green, blue] = style.fill.match(/\d+/g).map(Number)
+  return green > Math.max(red, blue) + 20
+}
+
 function saysInterrupted() {
   return document.body.textContent.includes("The sound was interrupted")
 }
@@ -315,7 +326,6 @@ const checks = {
   async "a card that never starts holds the show up for just two seconds, and never pauses it"() {
     wakingTime = Infinity
     await click("Watch the roadie")
-    const tempo = () => parseInt(document.querySelector(".tempo").textContent)
     await playUntil(() => tempo() > 0 || now > 5_000, [100])
     expect(now === 2_500, `the wheel set off after ${now} ms`)
     await playUntil(() => control("Play the song") || control("Carry on"), [240])
@@ -503,5 +513,15 @@ const checks = {
     expectSilence(recording, muted + fadeTime, unmuted)
     expectSong(recording, song, start, unmuted + fadeTime, left)
     expectSilence(recording, left + fadeTime, now)
+  },
+
+  async "the gauge has no green for a racer, until the wheel slows down"() {
+    await click("Start the show")
+    holdKey("ArrowRight")
+    await playUntil(() => tempo() > 150, [40])
+    expect(!isGaugeGreen(), `the gauge is green at a tempo of ${tempo()}`)
+    releaseKey("ArrowRight")
+    await playUntil(() => tempo() < 150, [40])
+    expect(isGaugeGreen(), `the gauge is gray at a tempo of ${tempo()}`)
   },
 }

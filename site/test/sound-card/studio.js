@@ -166,10 +166,13 @@ async function hideAndShow() {
   }
 }
 
-function holdKey(code) {
-  const event = new KeyboardEvent("keydown", { code, key: code, bubbles: true })
+function sendKey(type, code) {
+  const event = new KeyboardEvent(type, { code, key: code, bubbles: true })
   document.querySelector("main").dispatchEvent(event)
 }
+
+const holdKey = code => sendKey("keydown", code)
+const releaseKey = code => sendKey("keyup", code)
 
 let savedFile = null
 const createObjectURL = URL.createObjectURL
