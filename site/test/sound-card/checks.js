@@ -524,4 +524,25 @@ const checks = {
     await playUntil(() => tempo() < 150, [40])
     expect(isGaugeGreen(), `the gauge is gray at a tempo of ${tempo()}`)
   },
+
+  async "the gauge is green just in the air, or within half of the band's tempo either way"() {
+    const seen = new Set()
+    await click("The Big Encore")
+    await click("Start the show")
+    for (const [key, time] of [["ArrowLeft", 3_000], ["ArrowRight", 22_000], ["ArrowLeft", 8_000]]) {
+      const end = now + time
+      holdKey(key)
+      await playUntil(() => {
+        // The band plays at 125.
+        const isInAir = document.querySelector(".gauge:is(.spin, .land)") !== null
+        const isNear = 62.5 < Math.abs(tempo()) && Math.abs(tempo()) < 187.5
+        expect(isGaugeGreen() === (isInAir || isNear), `the color is wrong at a tempo of ${tempo()}`)
+        seen.add(`${isInAir} ${isNear} ${tempo() < 0}`)
+        return now >= end
+      }, [40])
+      releaseKey(key)
+    }
+
+    expect(seen.size >= 6, `it met only these cases: ${[...seen]}`)
+  },
 }
