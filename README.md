@@ -13,7 +13,7 @@ It's written in Stet, whose pages are experimental. It has been tried only in Ch
 ## How to play
 
 - **Lean** with ← and →, with A and D, or with the two pads on the screen. Esc pauses, and M mutes.
-- **Keep the dot in the green.** Near the band's tempo the wheel settles onto the beat, which is enough on the flat. Lean into a climb, and lean back on the way down. Taps work better than holding.
+- **Keep the dot in the green.** Near the band's tempo the wheel settles onto the beat, which is enough on the flat. Lean into a climb, and lean back on the way down. Taps work better than holding. On the ground, the green turns gray at under half or over one and a half times the band's tempo, in either direction.
 - **In the air,** hold a lean to spin a fill, and let go in time to land on the beat.
 - **Watch the roadie** drives a course for you, with the same controls.
 
@@ -60,7 +60,7 @@ The physics, the courses, the tunes, the hints, the synthesizer, the WAV file an
 
 - **A plain referee** works out the landings, beats, band, points and share on the beat of generated shows over again, and has to agree (site/src/rules/referee.tests).
 - **The page tests** play whole shows in Chromium and listen through a fake speaker. They check that the playback and the saved file match what was heard, and that the drum last heard is the one drawn at the top.
-- **A script** records what the built page plays through Chromium's Web Audio, on clocks that it controls (site/test/sound-card.py). A show and its playback have to match the saved song, sample for sample. It also tries stalls, seeking, pausing, muting, slow synthesis, a window with no size, and a sound card that's slow to start, or that's taken away at many places and for different times.
+- **A script** records what the built page plays through Chromium's Web Audio, on clocks that it controls (site/test/sound-card.py). A show and its playback have to match the saved song, sample for sample. It also tries stalls, seeking, pausing, muting, slow synthesis, a window with no size, and a sound card that's slow to start, or that's taken away at many places and for different times. It reads the gauge's color too.
 
 Those recordings bypass the limiter and the stereo. One more goes through both, and has to be close to the song in each ear, without clipping. No test uses a real sound card, and the sounds have been checked for pitch and level, and not by ear.
 

@@ -27,6 +27,7 @@ dd small { font-size: 0.5em; color: var(--quiet) }
 .gauge circle { fill: #fff; stroke: #0b0718; stroke-width: 1 }
 .scale { fill: #ffffff30 }
 .pocket { fill: #2fbf77 }
+.gauge:is(.get_rolling, .ease_off) .pocket { fill: #77738a }
 
 .headline { position: absolute; top: 13%; left: 0; right: 0; pointer-events: none }
 
