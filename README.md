@@ -29,7 +29,9 @@ It's written in Stet, whose pages are experimental. It has been tried only in Ch
 
 **Points.** A kept beat earns 10 points for each member of the band, and so does each extra hit of a fill that lands. Ground that you've already covered earns nothing, so a beat pays only if the wheel was on new ground from half a beat before it until it was judged.
 
-**Stars.** Finishing earns a star, being 85% on the beat earns two, and 95% earns three. A kept beat that earns no points, because of ground already covered, is left out of both sides of that share. A lost beat always counts, and with no beats to count it's 0%. The browser remembers your best on each course, from the moment that you pass the flag. A show that hasn't finished in four minutes is ended, with no stars.
+**Stars.** Finishing earns a star, being 85% on the beat earns two, and 95% earns three. A kept beat that earns no points, because of ground already covered, is left out of both sides of that share. A lost beat always counts, and with no beats to count it's 0%. The browser remembers your best on each course, from the moment that you pass the flag.
+
+**The curfew.** A show that hasn't finished in four minutes is ended, with no stars, and isn't saved as a best. From 3:30 until the judging ends, the page shows the seconds left, rounded up. A wheel that's in the air at 4:00 is judged until it lands, and the count stays at 0.
 
 **Playback.** It has the same hits at the same times, with the same band, even if frames take up to 250 ms. Seeking cuts off the sound from the old place. Pausing lets the sounds that have started ring out, and keeps the rest until you play again. Roll again, Courses and a reload drop a song that hasn't been saved, without asking.
 
@@ -50,6 +52,7 @@ These hold for every input, in any call that returns. The files are in site/src/
 - A step of a show never changes what's already on the tape. A playhead gives each sound on a tape once, in order, never early and never held back, however the frames fall (show.stet, playhead.stet). That the page reads the live show and its playback that way, and reads a playback far enough ahead, is only tested.
 - A landing that's judged off the beat is recorded with no points. The judging ends just when the wheel is on the ground at the flag or after four minutes, and the points don't change after that. A show isn't over until 400 ms after its last sound (fill.stet, review.stet, show.stet). Adding up the points, paying only for new ground and getting to the end of a show are only tested.
 - A beat counts as kept toward the stars at most once, and only if it was kept with the wheel on new ground from half a beat before it to half a beat after. Every lost beat counts, and the stars follow from that share (show.stet, review.stet). That each kept beat on new ground does count is only tested.
+- The count of seconds to the curfew is right, and there's one just from 3:30 until the judging ends (coach.stet). That the page shows it is only tested.
 - Recording a result never lowers the best points or stars on any course, and raises them only to that result's own, on its own course. A result with no stars, as after a curfew, is never recorded (bests.stet). That the result is the player's own show's, and that it's recorded at the flag, are only tested.
 - Each sound that's scheduled gets one start time, no earlier than the sound card's clock as it was just read, and nothing is synthesized after that reading. Sounds that are given in order stay in order, up to a seek or a pause of the playback. Their gaps are exact, unless there's been a pause, a sound would be late, or the sound trails the picture by over 160 ms, or by a second in a playback (sync.stet and speaker.stet, in site/src/audio). That they start soon, that Web Audio is given those times, and that a pause keeps each waiting sound for later, are only tested. Nothing is scheduled while the card isn't running.
 - Seeking or beginning a show always tells the speaker to cut off the old sound (site/src/game.stet). The speaker then keeps no sound that was waiting (site/src/audio/speaker.stet). This rests on Stet's experimental model of a page. That what's already on the card falls silent is only tested.

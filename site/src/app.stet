@@ -7,7 +7,7 @@ import ./bandstand { Bandstand, Groove }
 import ./controls { LeanPads }
 import ./encore { Encore }
 import ./game
-import ./hud { CourseMap, Gauge, Headline, Scoreboard }
+import ./hud { Countdown, CourseMap, Gauge, Headline, Scoreboard }
 import ./lobby { Lobby }
 import ./pause { PauseMenu }
 import ./stage { Stage }
@@ -76,6 +76,7 @@ view Page() {
     if @is_on_stage {
       <Scoreboard/>
       <CourseMap/>
+      <Countdown/>
       <Headline/>
       <Bandstand/>
       <Groove/>

@@ -1,7 +1,7 @@
 import math { tau }
 import test_tabs { BrowserTab, becomes_true, css, open_tab, wait }
 import ./audio/speaker { Speaker }
-import ./helpers { FakeSpeaker, heard, open_small, race, slots_in }
+import ./helpers { FakeSpeaker, expect_apart_and_inside, heard, open_small, race, slots_in }
 import ./picture/paint { color_of }
 import ./rules/sounds { drum_in }
 
@@ -34,15 +34,6 @@ test "the drum last heard has just passed the top" with test_tabs, Speaker = Fak
     slot = slots_in(heard()).last() else panic("a drum has sounded by now")
     colors = List.filled_by(6, i => color_on_wheel(tab, way * F64(i) / 40.0))
     expect colors.has(color_of(drum_in(slot)))
-  }
-}
-
-fn expect_apart_and_inside(tab: BrowserTab, selectors: [Str], width: Int, height: Int) {
-  boxes = selectors.flat_map(selector => tab.bounding_boxes(css(selector)))
-  for i, box in boxes {
-    expect box.x >= 0.0 and box.x + box.width <= F64(width)
-    expect box.y >= 0.0 and box.y + box.height <= F64(height)
-    expect not boxes[..i].any(other => other.overlaps(box))
   }
 }
 

@@ -32,6 +32,18 @@ pub fn open_small() -> BrowserTab {
   tab
 }
 
+// A long show is quicker to test with next to nothing to draw.
+pub fn shrink(tab: BrowserTab) { tab.resize(200, 200) }
+
+pub fn expect_apart_and_inside(tab: BrowserTab, selectors: [Str], width: Int, height: Int) {
+  boxes = selectors.flat_map(selector => tab.bounding_boxes(css(selector)))
+  for i, box in boxes {
+    expect box.x >= 0.0 and box.x + box.width <= F64(width)
+    expect box.y >= 0.0 and box.y + box.height <= F64(height)
+    expect not boxes[..i].any(other => other.overlaps(box))
+  }
+}
+
 // Waits for the show to end, and returns what was heard of it.
 pub fn finish_show(tab: BrowserTab) -> List<Cue> {
   while tab.count(css(".results")) == 0 { wait(2s) }

@@ -29,6 +29,19 @@ dd small { font-size: 0.5em; color: var(--quiet) }
 .pocket { fill: #2fbf77 }
 .gauge:is(.get_rolling, .ease_off) .pocket { fill: #77738a }
 
+.countdown {
+  position: absolute;
+  top: 4.6rem;
+  right: 1rem;
+  margin: 0;
+  padding: 0.2rem 0.8rem;
+  border-radius: 1rem;
+  background: var(--glass);
+  font-weight: 800;
+  font-variant-numeric: tabular-nums;
+  color: var(--red);
+}
+
 .headline { position: absolute; top: 13%; left: 0; right: 0; pointer-events: none }
 
 .headline p {
@@ -52,5 +65,6 @@ dd small { font-size: 0.5em; color: var(--quiet) }
   .scoreboard { left: 1rem; gap: 0.6rem }
   dd { font-size: 1.6rem }
   .map { top: 4.8rem; left: 1rem; width: calc(100% - 2rem); height: 2rem }
+  .countdown { top: 7rem; font-size: 0.85rem; padding-block: 0 }
   .headline { top: 19% }
 }

@@ -57,6 +57,12 @@ pub view Gauge() {
   </div>
 }
 
+pub view Countdown() {
+  if coach.seconds_to_curfew(game.show, game.time.to_int_clamped(0)) is some(seconds) {
+    <p class="countdown" role="timer">"Curfew in {seconds}"</p>
+  }
+}
+
 pub view Headline() {
   live news = coach.news(game.show, game.time.to_int_clamped(0))
 

@@ -1,6 +1,6 @@
-import test_tabs { BrowserTab, css, role, wait }
+import test_tabs { css, role, wait }
 import ./audio/speaker { Speaker }
-import ./helpers { FakeSpeaker, finish_show, open_small, race }
+import ./helpers { FakeSpeaker, expect_apart_and_inside, finish_show, open_small, race, shrink }
 
 with test_tabs, Speaker = FakeSpeaker {}
 
@@ -90,7 +90,7 @@ table key_for(hint: Str) -> Text? {
   else                                        => none
 }
 
-test "a show that the curfew ends isn't saved" {
+test "the curfew is counted down, and a show that it ends isn't saved" {
   set_time_limit(240s)
   tab = open_small()
   tab.click("Start the show")
@@ -100,6 +100,29 @@ test "a show that the curfew ends isn't saved" {
   tab.key_up("right")
   wait(9s)
   tab.key_down("left")
+
+  // The show's clock began at 0.4 s before 0, and is now at 10 s.
+  wait(199s)
+  expect not tab.has_text(css("main"), "Curfew")
+  wait(1_200ms)
+  expect tab.texts(role(:timer)) == ["Curfew in 30"]
+  for (width, height) in [(360, 680), (740, 360), (1280, 760)] {
+    tab.resize(width, height)
+    wait(200ms)
+    parts = [".scoreboard", ".map", ".corner", ".gauge", ".countdown"]
+    expect_apart_and_inside(tab, parts, width, height)
+  }
+
+  tab.press("escape")
+  wait(5s)
+  expect tab.texts(css(".countdown")) == ["Curfew in 30"]
+  tab.click("Carry on")
+  shrink(tab)
+  wait(29s)
+  expect tab.texts(role(:timer)) == ["Curfew in 1"]
+  wait(1s)
+  expect tab.count(role(:timer)) == 0 and tab.is_visible("Pause")
+
   _ = finish_show(tab)
   tab.resize(800, 520)
   expect tab.is_visible("Curfew!") and tab.texts(css(".results dd"))[0] != "0"
@@ -109,6 +132,3 @@ test "a show that the curfew ends isn't saved" {
     tab.reload()
   }
 }
-
-// A long show is quicker to test with next to nothing to draw.
-fn shrink(tab: BrowserTab) { tab.resize(200, 200) }

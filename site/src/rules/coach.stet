@@ -1,6 +1,6 @@
 // What the page tells the player while the wheel rolls.
 import ./band { Band, Member, beats_remembered, enough_to_join, too_few_to_stay }
-import ./show { Show }
+import ./show { Show, curfew_ms }
 import ./snapshot { Snapshot }
 import ./timing
 import ./wheel { beat_ticks }
@@ -9,6 +9,7 @@ import ./wheel { beat_ticks }
 const settling_ticks = 3 * beat_ticks
 
 const news_ms = 2_000
+const curfew_warning_ms = 30_000
 
 pub table Advice | words: Str {
   get_rolling    | "Hold → to get rolling"
@@ -71,6 +72,18 @@ pub fn news(show: Show, now: Int) -> News? {
     words: if after > before { "{who} in!" } else { "{who} out" },
     is_good: after > before,
   }
+}
+
+// The seconds to the curfew, once it's near. A wheel that's in the air then is judged until it
+// lands, and the count stays at 0.
+pub fn seconds_to_curfew(show: Show, now: Size) -> Int? {
+  claim (result is none) == (now < 210_000 or show.ending is not none)
+  claim if result is some(seconds) {
+    if now >= 240_000 { seconds == 0 } else { 0 <= now + 1_000 * seconds - 240_000 < 1_000 }
+  }
+
+  if show.ending is not none or now < curfew_ms - curfew_warning_ms { return none }
+  max(0, curfew_ms - now).ceil_div(1_000)
 }
 
 // What the band will do if the recent beats stay as they are.

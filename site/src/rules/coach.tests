@@ -69,3 +69,12 @@ test "the news says how a landing went" {
 
   expect headlines.has("Landed early") and headlines.has("Landed late") and headlines.size > 2
 }
+
+test "the curfew is counted down from 3:30, rounded up, until the judging ends" {
+  var show = Show(:soundcheck)
+  times = [209_999, 210_000, 210_999, 211_000, 239_999, 240_000, 243_000]
+  expect times.map(now => seconds_to_curfew(show, now) else -1) == [-1, 30, 30, 29, 1, 0, 0]
+  show.advance_to(175_000, :upright)
+  while show.ending is none { show.step(:forward) }
+  expect 210_000 < show.now() < 240_000 and seconds_to_curfew(show, show.now()) is none
+}
