@@ -1,6 +1,6 @@
 import test_tabs { BrowserTab, css, wait }
 import ./audio/speaker { Speaker }
-import ./helpers { FakeSpeaker, heard, open_small }
+import ./helpers { FakeSpeaker, heard, open_small, shrink }
 
 with test_tabs, Speaker = FakeSpeaker {}
 
@@ -26,4 +26,29 @@ test "members join a player who keeps time, and leave one who races off" {
   expect tab.count(css(".marks .on_beat")) <= 4
   wait(400ms)
   expect playing(tab) == ["bass", "guitar"] and tab.is_visible("Organ out")
+}
+
+// Flames and the edge of the deck are bright, and the front of the stage is dim.
+fn is_bright_behind_heads(tab: BrowserTab) -> Bool {
+  band = tab.bounding_box(css(".band"))
+  for step in 0..(band.width / 3.0).to_int_clamped() {
+    color = tab.color_at(css("canvas"), band.x + 3.0 * F64(step), band.y)
+    if max(color.r, color.g) > 150 { return true }
+  }
+
+  false
+}
+
+test "the band is clear of a jump's flames, and of the foot of a loop" {
+  set_time_limit(120s)
+  tab = open_small()
+  tab.click("Neon Overpass")
+  tab.click("Watch the roadie")
+  shrink(tab)
+
+  // These are the tops of the first jump and the first loop.
+  wait(each(19_800ms, 28_800ms))
+  tab.resize(1280, 760)
+  wait(400ms)
+  expect not is_bright_behind_heads(tab)
 }
