@@ -1,6 +1,6 @@
 import test_tabs { BrowserTab, css, wait }
 import ./audio/speaker { Speaker }
-import ./helpers { FakeSpeaker, heard, open_small, shrink }
+import ./helpers { FakeSpeaker, finish_show, heard, open_small, shrink }
 
 with test_tabs, Speaker = FakeSpeaker {}
 
@@ -50,5 +50,28 @@ test "the band is clear of a jump's flames, and of the foot of a loop" {
   wait(each(19_800ms, 28_800ms))
   tab.resize(1280, 760)
   wait(400ms)
+  expect not is_bright_behind_heads(tab)
+}
+
+test "the band is clear of the highest jump in any window, and in the playback" {
+  set_time_limit(180s)
+  tab = open_small()
+  tab.click("Neon Overpass")
+  tab.click("Watch the roadie")
+  shrink(tab)
+  wait(43_400ms)
+  tab.press("escape")
+  for (width, height) in [(360, 680), (740, 360), (700, 720), (1024, 1366), (1920, 1080)] {
+    tab.resize(width, height)
+    wait(400ms)
+    expect not is_bright_behind_heads(tab)
+  }
+
+  tab.click("Carry on")
+  shrink(tab)
+  _ = finish_show(tab)
+  tab.resize(1280, 760)
+  tab.type("Place in the song", "43")
+  wait(200ms)
   expect not is_bright_behind_heads(tab)
 }

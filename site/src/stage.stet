@@ -7,7 +7,7 @@ import ./picture/scene
 var picture_size = measure_window()
 var sharpness = 1.0
 
-pub live camera = Camera(game.show, game.shot, @picture_size)
+pub live camera = Camera(game.show, game.shot, @picture_size, none)
 
 // A window can be squeezed to nothing, and then the style sheet shrinks the picture to fit.
 fn measure_window() -> (Side, Side) {

@@ -12,7 +12,7 @@ pub type Side = Int where it >= shortest_side
 // there are to a unit of the stage.
 pub data Camera { width: F64, height: F64, scale: F64, x: F64, y: F64 }
 
-pub fn Camera.new(show: Show, shot: Snapshot, size: (Side, Side)) -> Camera {
+pub fn Camera.new(show: Show, shot: Snapshot, size: (Side, Side), _band_top: F64?) -> Camera {
   (width, height) = (F64(size.0), F64(size.1))
 
   // It follows the wheel's recent height, and pulls back as that rises to keep the floor in view.

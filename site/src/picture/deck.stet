@@ -6,7 +6,9 @@ import ./camera { Camera }
 import ./paint { Pen, disc, fill_shape, glow, hsl, line, scatter, stroke, use_fade }
 
 const thickness = 14.0
-const floor = -wheel_radius - thickness
+
+// The whole course stands on this, flames and all.
+pub const floor = -wheel_radius - thickness
 
 pub fn draw(pen: Pen, track: Track, shot: Snapshot, camera: Camera, hue: Int) {
   first = track.points.find_where(point => camera.can_see(point.x, 250.0)) else return
