@@ -23,7 +23,7 @@ It's written in Stet, whose pages are experimental. It has been tried only in Ch
 
 **Timing.** The four big drums belong on the band's beats, and any of them will do on any beat. A beat is kept if just one big drum sounds within half a beat of it, and that one is within 90 ms. The first two bars aren't judged.
 
-**The band.** At each bar line, the band looks at the last eight beats, on any ground. If seven or more were kept, a member joins, and if four or fewer were, the latest to join leaves. The bassist never leaves. Nobody joins or leaves after the finish, or while the wheel is in the air: the band waits for the first bar line after the landing.
+**The band.** At each bar line, the band looks at the last eight beats, on any ground. If seven or more were kept, a member joins, and if four or fewer were, the latest to join leaves. The bassist never leaves. Nobody joins or leaves after the finish, or while the wheel is in the air: the band waits for the first bar line after the landing. However high the wheel goes, the picture pulls back to keep the stage's floor above the band's heads.
 
 **Jumps.** A jump can be taken from either side, and always lasts the same time. The beats in the air are all kept if the wheel lands with its turn within 90 ms of the beat. Otherwise they're all lost, with the fill and some speed. A beat counts as in the air if the flight comes within half a beat of it.
 
@@ -59,10 +59,10 @@ These hold for every input, in any call that returns. The files are in site/src/
 
 ## What's only tested
 
-The physics, the courses, the tunes, the hints, the synthesizer, the WAV file and the rest of what the page shows and does.
+Pausing when the sound is taken away, the physics, the courses, the tunes, the hints, the synthesizer, the WAV file and the rest of what the page shows and does.
 
 - **A plain referee** works out the landings, beats, band, points and share on the beat of generated shows over again, and has to agree (site/src/rules/referee.tests).
-- **The page tests** play whole shows in Chromium and listen through a fake speaker. They check that the playback and the saved file match what was heard, and that the drum last heard is the one drawn at the top.
+- **The page tests** play whole shows in Chromium and listen through a fake speaker. They check that the playback and the saved file match what was heard, that the drum last heard is the one drawn at the top, and that no flame or loop is drawn behind the band.
 - **A script** records what the built page plays through Chromium's Web Audio, on clocks that it controls (site/test/sound-card.py). A show and its playback have to match the saved song, sample for sample. It also tries stalls, seeking, pausing, muting, slow synthesis, a window with no size, and a sound card that's slow to start, or that's taken away at many places and for different times. It reads the gauge's color too.
 
 Those recordings bypass the limiter and the stereo. One more goes through both, and has to be close to the song in each ear, without clipping. No test uses a real sound card, and the sounds have been checked for pitch and level, and not by ear.

@@ -1,13 +1,15 @@
 // The canvas that fills the window, and the loop that moves the show on and draws it.
 import browser
+import page
 import ./game
 import ./picture/camera { Camera, Side, shortest_side }
 import ./picture/scene
 
 var picture_size = measure_window()
 var sharpness = 1.0
+var band_top: F64? = none
 
-pub live camera = Camera(game.show, game.shot, @picture_size, none)
+pub live camera = Camera(game.show, game.shot, @picture_size, @band_top)
 
 // A window can be squeezed to nothing, and then the style sheet shrinks the picture to fit.
 fn measure_window() -> (Side, Side) {
@@ -23,6 +25,14 @@ task follow_window {
     @sharpness = window.device_pixel_ratio.clamp(1.0, 2.0)
     await Window.wait_for(["resize"])
   }
+}
+
+// The style sheet places the band, and leaves it out of some screens.
+task follow_band {
+  restart on game.phase, @picture_size
+
+  await next_draw()
+  @band_top = if page.rect(".band") is some(box) and box.height > 0.0 { box.y } else { none }
 }
 
 fn animate(canvas: HTMLCanvasElement) {

@@ -2,6 +2,8 @@
 import ../rules/show { Show }
 import ../rules/snapshot { Snapshot }
 import ../rules/tape { step_ms }
+import ../rules/track { wheel_radius }
+import ./deck { floor }
 
 // A side of the picture, in pixels. The drawings divide by these, and the number of fans in a row
 // grows as the height shrinks.
@@ -12,7 +14,8 @@ pub type Side = Int where it >= shortest_side
 // there are to a unit of the stage.
 pub data Camera { width: F64, height: F64, scale: F64, x: F64, y: F64 }
 
-pub fn Camera.new(show: Show, shot: Snapshot, size: (Side, Side), _band_top: F64?) -> Camera {
+// `band_top` is how far down the window the band's heads are, if the band is on show.
+pub fn Camera.new(show: Show, shot: Snapshot, size: (Side, Side), band_top: F64?) -> Camera {
   (width, height) = (F64(size.0), F64(size.1))
 
   // It follows the wheel's recent height, and pulls back as that rises to keep the floor in view.
@@ -20,7 +23,17 @@ pub fn Camera.new(show: Show, shot: Snapshot, size: (Side, Side), _band_top: F64
   heights = List.filled_by(16, i => show.track.at(show.past_cages[max(0, step - 9 * i)].distance).y)
   rise = heights.sum() / 16.0
   scale = min(height / 620.0, width / 520.0) / (1.0 + rise / 800.0)
-  Camera { width, height, scale, x: shot.hub.x, y: 0.62 * rise }
+  camera = Camera { width, height, scale, x: shot.hub.x, y: 0.62 * rise }
+  limit = band_top else return camera
+  camera.with_floor_above(limit - 0.015 * height, rise + wheel_radius)
+}
+
+// Pulls back until the floor is no further down the window than `limit`. What's at the height
+// `pivot` stays where it is. A window that's too small to play in may have no room for that.
+fn Camera.with_floor_above(self, limit: F64, pivot: F64) -> Camera {
+  if @screen_y(floor) <= limit { return self }
+  scale = max((limit - @screen_y(pivot)) / (pivot - floor), @scale / 4.0)
+  Camera { ..self, scale, y: pivot - (pivot - @y) * @scale / scale }
 }
 
 // The wheel stays left of the middle, so that there's time to see what's coming.

@@ -20,10 +20,17 @@ test "wherever the wheel goes, the floor is above the band and the wheel is in v
   var show = Show(course)
   if is_racing { show.advance_to(999_000, :forward) } else { roadie.drive_to(edit show, 999_000) }
   band_top = F64(height * band_place / 100)
+  var wheel_tops = List<F64>(), tops_with_no_band = List<F64>()
   for time in 0..show.now() by 100 {
     shot = Snapshot(show, F64(time))
     camera = Camera(show, shot, (width, height), band_top)
     expect camera.screen_y(deck.floor) < band_top
-    expect camera.screen_y(shot.hub.y + wheel_radius) > 0.2 * F64(height)
+    top = shot.hub.y + wheel_radius
+    wheel_tops.push(camera.screen_y(top))
+    tops_with_no_band.push(Camera(show, shot, (width, height), none).screen_y(top))
   }
+
+  // Making room for the band never takes the wheel higher up the window, where the figures are.
+  highest = tops_with_no_band.min() else panic("a show has frames")
+  expect highest > 0.0 and wheel_tops.all(top => top > highest - 0.001)
 }
