@@ -91,6 +91,9 @@ AudioBuffer.prototype.copyToChannel = function (...samples) {
   copyToChannel.apply(this, samples)
 }
 
+// No check looks at the canvas, and painting it would take most of their time.
+for (const name of ["fill", "fillRect", "stroke"]) CanvasRenderingContext2D.prototype[name] = () => {}
+
 const frameCallbacks = new Map()
 let lastFrameId = 0
 window.requestAnimationFrame = callback => {
