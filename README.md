@@ -54,7 +54,7 @@ These hold for every input, in any call that returns. The files are in site/src/
 - A beat counts as kept toward the stars at most once, and only if it was kept with the wheel on new ground from half a beat before it to half a beat after. Every lost beat counts, and the stars follow from that share (show.stet, review.stet). That each kept beat on new ground does count is only tested.
 - The count of seconds to the curfew is right, and there's one just from 3:30 until the judging ends (coach.stet). That the page shows it is only tested.
 - Recording a result never lowers the best points or stars on any course, and raises them only to that result's own, on its own course. A result with no stars, as after a curfew, is never recorded (bests.stet). That the result is the player's own show's, and that it's recorded at the flag, are only tested.
-- Each sound that's scheduled gets one start time, no earlier than the sound card's clock as it was just read, and nothing is synthesized after that reading. Sounds that are given in order stay in order, up to a seek or a pause of the playback. Their gaps are exact, unless there's been a pause, a sound would be late, or the sound trails the picture by over 160 ms, or by a second in a playback (sync.stet and speaker.stet, in site/src/audio). That they start soon, that Web Audio is given those times, and that a pause keeps each waiting sound for later, are only tested. Nothing is scheduled while the card isn't running.
+- Each sound that's scheduled gets one start time, no earlier than the sound card's clock as it was just read, and nothing is synthesized after that reading. Sounds that are given in order stay in order, up to a seek, a pause of the playback or a loss of the sound. Their gaps are exact, unless there's been a pause, a sound would be late, or the sound trails the picture by over 160 ms, or by a second in a playback (sync.stet and speaker.stet, in site/src/audio). That they start soon, that Web Audio is given those times, and that a pause keeps each waiting sound for later, are only tested. Nothing is scheduled while the card isn't running.
 - Seeking or beginning a show always tells the speaker to cut off the old sound (site/src/game.stet). The speaker then keeps no sound that was waiting (site/src/audio/speaker.stet). This rests on Stet's experimental model of a page. That what's already on the card falls silent is only tested.
 
 ## What's only tested

@@ -82,6 +82,7 @@ fn has_card_stopped() -> Bool {
   @has_stopped
 }
 
+// Sounds that are left on a stopped card would play whenever it came back, so they're taken off.
 fn check_card() {
   is_running = @output is not none and not is_card_asleep()
   if @was_running and not is_running {
@@ -150,6 +151,8 @@ fn schedule(new_cues: [Cue], feed: Feed, now: Int) {
 
 fn take_back() {
   Output { context, .. } = @output else return
+
+  // Nothing is on its way out of a card that has stopped.
   cutoff = card_time(context) + if is_card_asleep() { 0 } else { too_late_to_hold }
   for booking in @bookings.filter(it => it.starts_at > cutoff) {
     booking.source.stop()
