@@ -1,6 +1,6 @@
 # The Rolling Drum Cage
 
-Roll a drummer in a wheel across a stadium stage. Each of the wheel's eight drums sounds as it passes the top, so your speed is the tempo, and rolling backward plays the pattern in reverse. Stay on the beat over ramps, loops and jumps, and a band joins you one by one. At the finish, your run plays back as a song, which you can save as a WAV file. Every sound is synthesized in the page.
+Roll a drummer in a wheel across a stadium stage. Each of the wheel's drums sounds as it passes the top, so your speed is the tempo, and rolling backward plays the pattern in reverse. Stay on the beat over ramps, loops and jumps, and a band joins you one by one. At the finish, your run plays back as a song, which you can save as a WAV file. You can build your own wheel, to make the beat your own. Every sound is synthesized in the page.
 
     stet run --watch       # serves it at http://127.0.0.1:8080
     stet test              # needs Node 22.15 or later, and Chromium
@@ -16,18 +16,29 @@ It's written in Stet, whose pages are experimental. It has been tried only in Ch
 - **Keep the dot in the green.** Near the band's tempo the wheel settles onto the beat, which is enough on the flat. Lean into a climb, and lean back on the way down. Taps work better than holding. On the ground, the green turns gray at under half or over one and a half times the band's tempo, in either direction.
 - **In the air,** hold a lean to spin a fill, and let go in time to land on the beat.
 - **Watch the roadie** drives a course for you, with the same controls.
+- **Build your wheel,** in the lobby, opens the workshop. Done or Esc leaves it.
 
 ## The rules
 
-**Drums.** Each drum sounds exactly once each time it crosses the top, in either direction, in the order that the rotation dictates.
+**The wheel.** The rim has sixteen evenly spaced places, numbered as they reach the top going forward, and place 1 is marked. Each is empty or holds one of twelve drums, and drums may repeat. Places 1, 5, 9 and 13 are big, and can't be empty. Standard has kick, hat, snare, ride, bass drum, tom, clap and open hat in the odd places. A show starts with place 16 just past the top.
 
-**Timing.** The four big drums belong on the band's beats, and any of them will do on any beat. A beat is kept if just one big drum sounds within half a beat of it, and that one is within 90 ms. The first two bars aren't judged.
+**Drums.** On any wheel, in a show or under Listen, each drum sounds exactly once each time it crosses the top, in either direction, in the order that the rotation dictates. An empty place never sounds.
+
+**Every wheel rides alike.** The same leans give the same ride, band, points and stars on every wheel. One wheel serves every course, and the roadie too. A show, its playback and its saved file use the wheel that the show began with, whatever another tab does. Start over and Roll again begin a new show.
+
+**The workshop.** Putting a drum in a place sounds it once, unless Listen is on. The ready-made wheels are Standard, Rock, Disco and Reggaeton. Undo takes back one change at a time, as far as the workshop's opening, and choosing a ready-made wheel is one change. Choosing what's already there isn't a change. If another tab changes the wheel, Undo starts afresh from there, so that it can't erase that tab's work.
+
+**Listen** turns the wheel on the spot, forward from place 1, at the chosen course's tempo, with the click and no band. Reverse changes its direction where it stands, and the click goes on as it was. A change is heard when its place next crosses the top. Leaving, hiding the page or losing the sound turns Listen off, and it stays off.
+
+**The saved wheel.** The browser remembers each change at once. A saved wheel that's unreadable, or breaks the rules above, gives Standard and leaves the bests alone. If nothing can be saved, the wheel lasts until a reload.
+
+**Timing.** Only the drums in the four big places are judged, whatever they are. They belong on the band's beats, and any of them will do on any beat. A beat is kept if just one big drum sounds within half a beat of it, and that one is within 90 ms. The first two bars aren't judged. When the wheel is in the pocket going forward, and lined up so that place 1 falls on the first beat of the band's bar, the hint says "On the one". That earns nothing.
 
 **The band.** At each bar line, the band looks at the last eight beats, on any ground. If seven or more were kept, a member joins, and if four or fewer were, the latest to join leaves. The bassist never leaves. Nobody joins or leaves after the finish, or while the wheel is in the air: the band waits for the first bar line after the landing. However high the wheel goes, the picture pulls back to keep the stage's floor above the band's heads.
 
 **Jumps.** A jump can be taken from either side, and always lasts the same time. The beats in the air are all kept if the wheel lands with its turn within 90 ms of the beat. Otherwise they're all lost, with the fill and some speed. A beat counts as in the air if the flight comes within half a beat of it.
 
-**Points.** A kept beat earns 10 points for each member of the band, and so does each extra hit of a fill that lands. Ground that you've already covered earns nothing, so a beat pays only if the wheel was on new ground from half a beat before it until it was judged.
+**Points.** A kept beat earns 10 points for each member of the band, and so does each extra hit of a fill that lands. A fill's hits are counted as they would be on Standard. Ground that you've already covered earns nothing, so a beat pays only if the wheel was on new ground from half a beat before it until it was judged.
 
 **Stars.** Finishing earns a star, being 85% on the beat earns two, and 95% earns three. A kept beat that earns no points, because of ground already covered, is left out of both sides of that share. A lost beat always counts, and with no beats to count it's 0%. The browser remembers your best on each course, from the moment that you pass the flag.
 
@@ -35,7 +46,11 @@ It's written in Stet, whose pages are experimental. It has been tried only in Ch
 
 **Playback.** It has the same hits at the same times, with the same band, even if frames take up to 250 ms. Seeking cuts off the sound from the old place. Pausing lets the sounds that have started ring out, and keeps the rest until you play again. Roll again, Courses and a reload drop a song that hasn't been saved, without asking.
 
-**Waking the sound.** Starting, carrying on and playing the song each wait up to two seconds for the sound card, and then go on in silence.
+**The timeline** has a named lane for each different drum on the wheel, in the order of their first places. It counts the hits that really sounded.
+
+**The picture.** On the flat, it shows at least four beats of the stage ahead of the wheel's hub. The gauge stays clear of the figures and the map.
+
+**Waking the sound.** Starting, carrying on, playing the song and the workshop's sounds each wait up to two seconds for the sound card, and then go on in silence.
 
 **Losing the sound.** When sound that was running stops, as in a phone call, a show pauses, whoever is driving, and its menu says "The sound was interrupted". A playback pauses too. Either stays paused until you go on, even if the sound comes back, and going on with the sound back loses and repeats no hit. If you go on in silence, it doesn't pause again until the sound has run and stopped again. Muting never causes a pause, though a muted show still pauses if the system stops its sound. The lobby never pauses, and a show that's paused already keeps its plain menu.
 
