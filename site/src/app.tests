@@ -1,9 +1,9 @@
 import math { tau }
 import test_tabs { BrowserTab, becomes_true, css, open_tab, wait }
 import ./audio/speaker { Speaker }
-import ./helpers { FakeSpeaker, expect_apart_and_inside, heard, open_small, race, slots_in }
+import ./helpers { FakeSpeaker, expect_apart_and_inside, heard, open_small, race, drums_in }
 import ./picture/paint { color_of }
-import ./rules/sounds { drum_in }
+import ./rules/sounds { Drum }
 
 // In a window of 1000 by 620, the hub is at (320, 353), and the drums are 53 pixels from it.
 fn color_on_wheel(tab: BrowserTab, laps: F64) -> Text {
@@ -19,7 +19,7 @@ test "the wheel is drawn with its drums in order, and the kick just short of the
   tab.click("Start the show")
   wait(100ms)
   for slot in 0..8 {
-    expect color_on_wheel(tab, -(F64(slot) + 0.5) / 8.0) == color_of(drum_in(slot))
+    expect color_on_wheel(tab, -(F64(slot) + 0.5) / 8.0) == color_of(Drum.all[slot])
   }
 }
 
@@ -31,9 +31,9 @@ test "the drum last heard has just passed the top" with test_tabs, Speaker = Fak
   tab.key_down(key)
   for _ in 0..2 {
     wait(1_600ms)
-    slot = slots_in(heard()).last() else panic("a drum has sounded by now")
+    drum = drums_in(heard()).last() else panic("a drum has sounded by now")
     colors = List.filled_by(6, i => color_on_wheel(tab, way * F64(i) / 40.0))
-    expect colors.has(color_of(drum_in(slot)))
+    expect colors.has(color_of(drum))
   }
 }
 

@@ -12,7 +12,7 @@ import ./trophies { StarRow }
 action save_song() {
   skip if running
 
-  (cues, name) = (game.show.tape.cues, "drum-cage-{game.course.name}.wav")
+  (cues, name) = (game.song(), "drum-cage-{game.course.name}.wav")
   bytes = await worker.run(() => mixdown.song_file(cues)) else mixdown.song_file(cues)
   Files.download(Files.from_bytes(name, "audio/wav", bytes))
 }

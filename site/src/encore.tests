@@ -2,7 +2,7 @@ import test_tabs { BrowserTab, css, role, wait }
 import ./audio/mixdown
 import ./audio/speaker { Speaker }
 import ./helpers { FakeSpeaker, finish_show, heard, open_small, race }
-import ./rules/sounds { Cue }
+import ./rules/sounds { Cue, Drum }
 
 with test_tabs, Speaker = FakeSpeaker {}
 
@@ -10,8 +10,8 @@ fn drawn(tab: BrowserTab, selector: Str, name: Str) -> Text {
   tab.attribute(css(selector), name) else panic("{selector} has no {name}")
 }
 
-fn times_of(cues: [Cue], slot: Int) -> List<Int> {
-  cues.filter(cue => cue.sound == :drum(slot)).map(cue => cue.at)
+fn times_of(cues: [Cue], drum: Drum) -> List<Int> {
+  cues.filter(cue => cue.sound == :drum(drum)).map(cue => cue.at)
 }
 
 test "the playback has the same sounds at the same times, even if it's paused" {
@@ -47,7 +47,7 @@ test "the timeline draws each hit that was heard, and the slider plays from wher
   show = race(tab)
   tab.click("Pause the song")
   for slot in 0..8 {
-    ticks = times_of(show, slot).map(at => "M{at} {slot}v1").join("")
+    ticks = times_of(show, Drum.all[slot]).map(at => "M{at} {slot}v1").join("")
     expect drawn(tab, ".lane:nth-of-type({slot + 1})", "d") == ticks
   }
 

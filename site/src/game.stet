@@ -4,9 +4,11 @@ import ./controls
 import ./rules/courses { Course }
 import ./rules/playhead { Playhead }
 import ./rules/review { Review }
+import ./rules/rim { standard }
 import ./rules/roadie
 import ./rules/show { Show }
 import ./rules/snapshot { Snapshot }
+import ./rules/sounds { Cue }
 import ./rules/tape { step_ms }
 import ./trophies
 
@@ -30,13 +32,17 @@ pub var is_song_playing = false
 pub var is_paused_for_sound = false
 pub var is_new_record = false
 pub var show = Show(:soundcheck)
+pub live rim = standard
 
 // How many milliseconds into the show the picture is.
 pub var time = 0.0
 var playhead = Playhead(@show.tape, 0)
 var waking_time_left = 0.0
 
-pub live shot = Snapshot(@show, @time)
+pub live shot = Snapshot(@show, @rim, @time)
+
+// All that has sounded in the show.
+pub fn song() -> List<Cue> { @rim.play(@show.tape.entries) }
 
 // From the moment that a player finishes, there's no way to leave that loses the result.
 tested claim if @driver == :player and @show.ending?.is_finished == some(true) {
@@ -134,13 +140,13 @@ fn roll_on(frame: F64) {
     :roadie => roadie.drive_to(edit @show, until)
   }
 
-  if @phase == :rolling {
-    Speaker.play(@playhead.read(@show.tape, until), :show, until)
-  }
+  if @phase == :rolling { Speaker.play(cues_until(until), :show, until) }
 
   if not @show.is_over() { return }
   if @phase == :lobby { open_lobby(@show.course) } else { open_encore() }
 }
+
+fn cues_until(time: Int) -> List<Cue> { @rim.play(@playhead.read(@show.tape, time)) }
 
 // The result is saved at the flag, since the player may not stay for the applause.
 fn steer_to(until: Int) {
@@ -157,7 +163,7 @@ fn open_encore() {
 fn play_on(frame: F64) {
   @time = min(@time + frame, F64(@show.now()))
   now = @time.to_int_clamped()
-  Speaker.play(@playhead.read(@show.tape, now + read_ahead), :playback, now)
+  Speaker.play(cues_until(now + read_ahead), :playback, now)
   if now == @show.now() { @is_song_playing = false }
 }
 

@@ -1,5 +1,5 @@
 import test_tabs { role, wait }
-import ./helpers { FakeSpeaker, heard, open_small, slots_in }
+import ./helpers { FakeSpeaker, heard, open_small, drums_in }
 
 with test_tabs, Speaker = FakeSpeaker {}
 
@@ -11,7 +11,7 @@ test "the lobby is silent, and a wheel that stands still plays no drums" {
   wait(3s)
   clicks = heard().filter(cue => cue.sound is :note(note) and note.instrument == :click)
   expect clicks.map(cue => cue.at) == [0, 600, 1_200, 1_800, 2_400]
-  expect slots_in(heard()).is_empty()
+  expect drums_in(heard()).is_empty()
 }
 
 test "leaning forward plays the pattern" {
@@ -19,7 +19,8 @@ test "leaning forward plays the pattern" {
   tab.click("Start the show")
   tab.key_down("right")
   wait(4s)
-  expect slots_in(heard())[..10] == [0, 1, 2, 3, 4, 5, 6, 7, 0, 1]
+  expect drums_in(heard())[..10]
+    == [:kick, :hat, :snare, :ride, :bass_drum, :tom, :clap, :open_hat, :kick, :hat]
 }
 
 test "leaning back plays the pattern in reverse" {
@@ -27,7 +28,8 @@ test "leaning back plays the pattern in reverse" {
   tab.click("Start the show")
   tab.key_down("left")
   wait(4s)
-  expect slots_in(heard())[..10] == [7, 6, 5, 4, 3, 2, 1, 0, 7, 6]
+  expect drums_in(heard())[..10]
+    == [:open_hat, :clap, :tom, :bass_drum, :ride, :snare, :hat, :kick, :open_hat, :clap]
 }
 
 test "a pause neither loses a sound nor repeats one" {
@@ -43,7 +45,7 @@ test "a pause neither loses a sound nor repeats one" {
 
   var unbroken = Show(:soundcheck)
   roadie.drive_to(edit unbroken, 9_000)
-  expect heard().size > before + 10 and unbroken.tape.cues.starts_with(heard())
+  expect heard().size > before + 10 and standard.play(unbroken.tape.entries).starts_with(heard())
 }
 
 test "starting over goes back to the first click" {
@@ -75,11 +77,11 @@ test "the keys do nothing while the roadie drives, until the player takes a turn
   tab.click("Watch the roadie")
   tab.key_down("left")
   wait(4s)
-  expect slots_in(heard())[..4] == [0, 1, 2, 3]
+  expect drums_in(heard())[..4] == [:kick, :hat, :snare, :ride]
   before = heard().size
   tab.click("Your turn")
   wait(4s)
-  expect slots_in(heard()[before..])[..4] == [7, 6, 5, 4]
+  expect drums_in(heard()[before..])[..4] == [:open_hat, :clap, :tom, :bass_drum]
 }
 
 test "a stall moves the show on by just a quarter of a second, and loses no sound" {
@@ -93,5 +95,5 @@ test "a stall moves the show on by just a quarter of a second, and loses no soun
 
   var unbroken = Show(:soundcheck)
   roadie.drive_to(edit unbroken, times[times.size - 1])
-  expect heard() == unbroken.tape.cues
+  expect heard() == standard.play(unbroken.tape.entries)
 }

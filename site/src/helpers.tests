@@ -2,7 +2,7 @@
 import test_tabs { BrowserTab, css, open_tab, wait }
 import ./audio/speaker { Speaker }
 import ./audio/sync { Feed }
-import ./rules/sounds { Cue, Sound }
+import ./rules/sounds { Cue, Drum, Sound }
 
 pub data FakeSpeaker {}
 
@@ -20,8 +20,8 @@ pub FakeSpeaker is Speaker {
 // All that the page has sent to the speaker so far.
 pub fn heard() -> List<Cue> { Speaker.play.calls.flat_map(call => call.args.cues) }
 
-pub fn slots_in(cues: [Cue]) -> List<Int> {
-  cues.filter_map(cue => if cue.sound is :drum(slot) { Int(slot) } else { none })
+pub fn drums_in(cues: [Cue]) -> List<Drum> {
+  cues.filter_map(cue => if cue.sound is :drum(drum) { drum } else { none })
 }
 
 // A small window with few frames makes a whole show quick to test.

@@ -5,8 +5,8 @@ import ./game
 import ./picture/paint { color_of }
 import ./rules/review { clock_text }
 import ./rules/show { Show }
-import ./rules/sounds { drum_in }
-import ./rules/wheel { Slot, drum_count }
+import ./rules/sounds { Cue, Drum }
+import ./rules/wheel { drum_count }
 
 // There's a lane for each drum, one for missed beats, and three for the band.
 const lane_count = 12
@@ -14,6 +14,7 @@ const lane_count = 12
 pub view Timeline() {
   live now = game.time.to_int_clamped(0)
   live length = game.show.now()
+  live hits = game.song().filter(cue => cue.is_hit())
 
   <section class="panel timeline" aria-label="Playback">
     <div class="transport">
@@ -29,7 +30,7 @@ pub view Timeline() {
     </div>
     <div class="lanes">
       <svg viewBox="0 0 {@length} {lane_count}" preserveAspectRatio="none" aria-hidden="true">
-        <Lanes/>
+        <Lanes hits={@hits}/>
         <path class="cursor" d="M{@now} 0V{lane_count}"/>
       </svg>
       <input
@@ -43,7 +44,7 @@ pub view Timeline() {
       />
     </div>
     <ul class="legend">
-      <li class="hits">{game.show.tape.hits().size.with_noun("hit", "hits")}</li>
+      <li class="hits">{@hits.size.with_noun("hit", "hits")}</li>
       <li class="jumps">"Jumps"</li>
       <li class="misses">"Off the beat"</li>
       <li class="size">"Band"</li>
@@ -51,19 +52,20 @@ pub view Timeline() {
   </section>
 }
 
-view Lanes() {
+view Lanes(hits: [Cue]) {
   for landing in game.show.landings key landing.at {
     <rect class="flight" x={landing.took_off} width={landing.at - landing.took_off} height="8"/>
   }
   for slot in 0..drum_count {
-    <path class="lane" d={lane_path(game.show, slot)} stroke={color_of(drum_in(slot))}/>
+    drum = game.rim.drum_in(slot)
+    <path class="lane" d={lane_path(hits, drum, slot)} stroke={color_of(drum)}/>
   }
   <path class="off-beat" d={off_beat_path(game.show)}/>
   <path class="lineup" d={lineup_path(game.show)}/>
 }
 
-fn lane_path(show: Show, slot: Slot) -> Text {
-  show.tape.cues.filter(cue => cue.sound == :drum(slot)).map(cue => "M{cue.at} {slot}v1").join("")
+fn lane_path(hits: [Cue], drum: Drum, lane: Int) -> Text {
+  hits.filter(cue => cue.sound == :drum(drum)).map(cue => "M{cue.at} {lane}v1").join("")
 }
 
 fn off_beat_path(show: Show) -> Text {

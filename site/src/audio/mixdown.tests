@@ -1,13 +1,13 @@
 test "each hit starts at its own time, with silence between" {
-  song = mix([Cue { at: 100, sound: :drum(0) }, Cue { at: 1_105, sound: :drum(0) }])
-  kick = synth.render(:drum(0))
+  song = mix([Cue { at: 100, sound: :drum(:kick) }, Cue { at: 1_105, sound: :drum(:kick) }])
+  kick = synth.render(:drum(:kick))
   expect song[..3_200].all(sample => sample == 0.0) and song[3_200..3_200 + kick.size] == kick
   expect song[3_200 + kick.size..35_360].all(sample => sample == 0.0) and song[35_360..] == kick
 }
 
 test "sounds that overlap are added together" {
-  song = mix([Cue { at: 0, sound: :drum(0) }, Cue { at: 1, sound: :drum(2) }])
-  expect song[100] == synth.render(:drum(0))[100] + synth.render(:drum(2))[68]
+  song = mix([Cue { at: 0, sound: :drum(:kick) }, Cue { at: 1, sound: :drum(:snare) }])
+  expect song[100] == synth.render(:drum(:kick))[100] + synth.render(:drum(:snare))[68]
 }
 
 test "a file says what it holds, and a loud song is turned down rather than clipped" {

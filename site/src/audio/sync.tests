@@ -8,7 +8,7 @@ fn starts(feed: Feed, frames: [(List<Int>, Int, Int)]) -> List<Int> {
   all
 }
 
-fn kicks(times: [Int]) -> List<Cue> { times.map(at => Cue { at, sound: :drum(0) }) }
+fn kicks(times: [Int]) -> List<Cue> { times.map(at => Cue { at, sound: :drum(:kick) }) }
 
 test "the first cue starts in 40 ms, and the next keeps its gap unless it would be late" {
   expect starts(:show, [([990], 1_000, 5_000), ([1_290], 1_300, 5_340)]) == [5_040, 5_340]

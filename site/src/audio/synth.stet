@@ -1,14 +1,14 @@
 // Turns any sound into samples. The page has no recordings.
-import ../rules/sounds { Sound, drum_in }
+import ../rules/sounds { Sound }
 import ./drums
 import ./signal { with_reverb }
 import ./voices
 
 pub fn render(sound: Sound) -> List<F64> {
   match sound {
-    :drum(slot) => match drum_in(slot) {
-      :kick | :bass_drum => drums.drum(drum_in(slot))
-      else => with_reverb(drums.drum(drum_in(slot)), 0.3)
+    :drum(drum) => match drum {
+      :kick | :bass_drum => drums.drum(drum)
+      else => with_reverb(drums.drum(drum), 0.3)
     }
     :note(note) => match note.instrument {
       :click => drums.sticks(note.pitch)
@@ -23,7 +23,12 @@ pub fn render(sound: Sound) -> List<F64> {
 // Where a sound stands, from -1 on the left to 1 on the right.
 pub fn pan(sound: Sound) -> F64 {
   match sound {
-    :drum(slot) => [0.0, 0.3, 0.0, -0.3, 0.0, -0.2, 0.0, 0.3][slot]
+    :drum(drum) => match drum {
+      :hat | :open_hat => 0.3
+      :ride => -0.3
+      :tom => -0.2
+      else => 0.0
+    }
     :note(note) => match note.instrument {
       :guitar => -0.5
       :organ => 0.45

@@ -1,5 +1,5 @@
 import math { tau }
-import ../rules/sounds { Instrument, Note }
+import ../rules/sounds { Drum, Instrument, Note }
 import ./signal { sample_rate }
 
 fn peak(samples: [F64]) -> F64 { samples.map(sample => sample.abs()).max() else 0.0 }
@@ -16,11 +16,11 @@ fn strength(samples: [F64], pitch: F64) -> F64 {
 }
 
 test "each drum is loud from its first milliseconds, dies away, and is unlike the others" {
-  slot = each(0..8)
-  samples = render(:drum(slot))
+  drum = each(Drum.all)
+  samples = render(:drum(drum))
   expect 0.1 < peak(samples[..160]) and peak(samples) < 0.8
   expect peak(samples[samples.size - 100..]) < 0.005
-  expect samples != render(:drum((slot + each(1..8)) % 8))
+  expect Drum.all.count(other => render(:drum(other)) == samples) == 1
 }
 
 test "each instrument is in tune, and dies away" {

@@ -1,4 +1,5 @@
 import ../rules/courses { Course }
+import ../rules/rim { standard }
 import ../rules/roadie
 import ../rules/track { wheel_radius }
 import ./deck
@@ -22,7 +23,7 @@ test "wherever the wheel goes, the floor is above the band and the wheel is in v
   band_top = F64(height * band_place / 100)
   var wheel_tops = List<F64>(), tops_with_no_band = List<F64>()
   for time in 0..show.now() by 100 {
-    shot = Snapshot(show, F64(time))
+    shot = Snapshot(show, standard, F64(time))
     camera = Camera(show, shot, (width, height), band_top)
     expect camera.screen_y(deck.floor) < band_top
     top = shot.hub.y + wheel_radius

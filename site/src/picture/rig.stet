@@ -2,7 +2,6 @@
 import browser
 import math { tau }
 import ../rules/snapshot { Snapshot }
-import ../rules/sounds { drum_in }
 import ../rules/track { wheel_radius }
 import ../rules/wheel { Slot, drum_count, is_big }
 import ./paint { Pen, color_of, disc, fill_shape, glow, line, ring, scatter }
@@ -48,7 +47,7 @@ fn draw_frame(pen: Pen, shot: Snapshot) {
 
 fn draw_drum(pen: Pen, shot: Snapshot, slot: Slot) {
   (x, y) = around(shot.place_of(slot), drum_reach)
-  (color, lit) = (color_of(drum_in(slot)), shot.glow_of(slot))
+  (color, lit) = (color_of(shot.rim.drum_in(slot)), shot.glow_of(slot))
   radius = (if is_big(slot) { 12.5 } else { 8.0 }) * (1.0 + 0.35 * lit)
 
   pen.global_alpha = 0.45 * lit
@@ -109,7 +108,7 @@ fn draw_sparks(pen: Pen, shot: Snapshot) {
     for spark in 0..(if is_big(hit.slot) { 10 } else { 5 }) {
       speed = 35.0 + 50.0 * scatter(spark, hit.slot)
       (x, y) = around(0.5 * scatter(hit.slot, spark) - 0.25, speed * life.sqrt())
-      disc(pen, x, y + wheel_radius - 26.0 * life * life, 2.2, color_of(drum_in(hit.slot)))
+      disc(pen, x, y + wheel_radius - 26.0 * life * life, 2.2, color_of(hit.drum))
     }
   }
 

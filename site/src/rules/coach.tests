@@ -1,9 +1,14 @@
 import ./cage { Cage }
+import ./rim { standard }
 import ./roadie
 
 fn advice_for(pace: F64, lateness: Int) -> Advice {
   show = Show(:soundcheck)
-  advice(show, Snapshot { ..Snapshot(show, 0.0), cage: Cage { distance: 0, pace }, lateness })
+  advice(show, Snapshot {
+    ..Snapshot(show, standard, 0.0),
+    cage: Cage { distance: 0, pace },
+    lateness,
+  })
 }
 
 test "the advice is the lean that brings the wheel back to the beat" {
@@ -24,7 +29,7 @@ test "a slow player who just does as the coach says gets the whole band, and lan
       else => :upright
     }
 
-    seen = advice(show, Snapshot(show, F64(show.now())))
+    seen = advice(show, Snapshot(show, standard, F64(show.now())))
     show.advance_to(show.now() + 200, push)
   }
 

@@ -5,17 +5,17 @@ fn four_hits() -> Tape {
   tape
 }
 
-test "a playhead gives each cue once, when it's due" {
+test "a playhead gives each entry once, when it's due" {
   tape = four_hits()
   var playhead = Playhead(tape, 0)
   expect playhead.read(tape, 4).is_empty()
-  expect playhead.read(tape, 10).map(cue => cue.at) == [5, 10]
+  expect playhead.read(tape, 10).map(entry => entry.at) == [5, 10]
   expect playhead.read(tape, 10).is_empty() and playhead.read(tape, 0).is_empty()
-  expect playhead.read(tape, 99).map(cue => cue.at) == [15, 20]
+  expect playhead.read(tape, 99).map(entry => entry.at) == [15, 20]
 }
 
-test "a playhead that starts partway includes the cue at that time" {
+test "a playhead that starts partway includes the entry at that time" {
   tape = four_hits()
   var playhead = Playhead(tape, 15)
-  expect playhead.read(tape, 99).map(cue => cue.at) == [15, 20]
+  expect playhead.read(tape, 99).map(entry => entry.at) == [15, 20]
 }

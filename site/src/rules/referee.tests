@@ -4,10 +4,11 @@ import random
 import ./cage { Push }
 import ./courses { Course }
 import ./review { Review }
+import ./rim { standard }
 import ./roadie
 import ./show { Show }
 import ./snapshot { Snapshot }
-import ./sounds { Cue }
+import ./tape { Entry }
 
 // This player keeps time for a while, and then fools about.
 fn erratic_show(course: Course, seed: Int) -> Show {
@@ -33,7 +34,7 @@ data Referee {
 }
 
 fn Referee.new(show: Show) -> Referee {
-  (beat, hits) = (show.tune.beat, show.tape.hits())
+  (beat, hits) = (show.tune.beat, show.tape.crossings())
   var referee = Referee {}, furthest = 0, took_off = 0, is_retracing: List<Bool> = [false]
   for step in 1..show.past_cages.size {
     (now, before, cage) = (5 * step, show.past_cages[step - 1], show.past_cages[step])
@@ -71,10 +72,10 @@ fn Referee.new(show: Show) -> Referee {
   referee
 }
 
-fn Referee.is_kept(self, hits: [Cue], at: Int, half_beat: Int) -> Bool {
+fn Referee.is_kept(self, hits: [Entry], at: Int, half_beat: Int) -> Bool {
   flight = @flights.last_where(it => it.took_off - half_beat <= at <= it.landed + half_beat)
   big_hits = hits.filter(hit => {
-    hit.sound is :drum(0 | 2 | 4 | 6) and at - half_beat <= hit.at < at + half_beat
+    hit.event is :crossing(0 | 2 | 4 | 6) and at - half_beat <= hit.at < at + half_beat
   })
 
   flight?.is_clean else (big_hits.size == 1 and (big_hits[0].at - at).abs() <= 90)
@@ -96,8 +97,8 @@ fn Referee.percent(self) -> Int {
 fn Referee.members_in(self, bar: Int) -> Int { @members_by_bar.get(bar) else @members }
 
 // Those on stage play their parts up to the bar line after the ending, and then the last chord.
-fn Referee.band_cues(self, show: Show) -> List<Cue> {
-  var cues = List<Cue>()
+fn Referee.band_entries(self, show: Show) -> List<Entry> {
+  var entries = List<Entry>()
   last = 16 * @ended_at.ceil_div(4 * show.tune.beat)
   for sixteenth in 0..=last {
     members = @members_in(sixteenth / 16)
@@ -108,15 +109,15 @@ fn Referee.band_cues(self, show: Show) -> List<Cue> {
     }
 
     for note in notes {
-      cues.push(Cue { at: sixteenth * show.tune.beat / 4, sound: :note(note) })
+      entries.push(Entry { at: sixteenth * show.tune.beat / 4, event: :note(note) })
     }
   }
 
-  cues
+  entries
 }
 
-fn is_from_band(cue: Cue) -> Bool {
-  cue.sound is :note(note) and note.instrument is not :click | :cheer | :groan
+fn is_from_band(entry: Entry) -> Bool {
+  entry.event is :note(note) and note.instrument is not :click | :cheer | :groan
 }
 
 test "a referee agrees with a whole show's beats, band, notes and points" (
@@ -134,14 +135,14 @@ test "a referee agrees with a whole show's beats, band, notes and points" (
 
   expect show.band.marks.map(mark => mark == :on_beat) == referee.kept
   expect show.points == referee.points
-  expect show.tape.cues.filter(is_from_band) == referee.band_cues(show)
+  expect show.tape.entries.filter(is_from_band) == referee.band_entries(show)
   expect Review(show).percent_on_time == referee.percent()
 
   // The playback draws the same band, from the first moment of each bar to its last.
   bar_length = 4 * show.tune.beat
   for bar in 0..show.now() / bar_length {
     for time in [bar * bar_length, (bar + 1) * bar_length - 1] {
-      expect Snapshot(show, F64(time)).lineup == referee.members_in(bar)
+      expect Snapshot(show, standard, F64(time)).lineup == referee.members_in(bar)
     }
   }
 }

@@ -1,10 +1,11 @@
-// One run of a course, from the first click to the last chord.
+// One run of a course, from the first click to the last chord. It isn't told which drums the wheel
+// holds, so the same leans make the same show on every wheel.
 import ./band { Band, Lineup, is_off_stage }
 import ./cage { Cage, Push }
 import ./courses { Course }
 import ./fill { Landing }
-import ./sounds { Cue, Note }
-import ./tape { Tape, step_ms }
+import ./sounds { Note }
+import ./tape { Entry, Tape, step_ms }
 import ./timing { BeatLength, Mark }
 import ./track { Track }
 import ./tune { Tune, click }
@@ -49,7 +50,7 @@ pub type Show {
 }
   // Each mark is the one that its beat deserves, by the tape and the landings.
   claim every i, mark in @band.marks {
-    mark == mark_deserved(@tape.cues, @landings, (8 + i) * @tune.beat, @tune.beat)
+    mark == mark_deserved(@tape.entries, @landings, (8 + i) * @tune.beat, @tune.beat)
   }
   // No beat is judged while a drum or a landing could still change its mark.
   claim every i in 0..@band.marks.size { deadline(i, @tune.beat) <= @tape.now() }
@@ -86,12 +87,17 @@ spec fn is_new_ground(cages: [Cage], from: Int, to: Int) -> Bool {
 spec fn deadline(index: Int, beat: BeatLength) -> Int { (8 + index) * beat + beat / 2 }
 
 // A flight that comes within half a beat decides a beat. If there's none, its one big drum does.
-spec fn mark_deserved(cues: [Cue], landings: [Landing], beat_at: Int, beat: BeatLength) -> Mark {
+spec fn mark_deserved(
+  entries: [Entry],
+  landings: [Landing],
+  beat_at: Int,
+  beat: BeatLength,
+) -> Mark {
   (from, to) = (beat_at - beat / 2, beat_at + beat / 2)
   flights = landings.filter(landing => landing.took_off <= to and landing.at >= from)
   if flights.last() is some(landing) { return landing.mark }
 
-  hits = big_hits(cues, from, to)
+  hits = big_hits(entries, from, to)
   if hits.size != 1 { return :missed }
   if hits[0].at < beat_at - 90 {
     :early
@@ -102,13 +108,15 @@ spec fn mark_deserved(cues: [Cue], landings: [Landing], beat_at: Int, beat: Beat
   }
 }
 
-spec fn big_hits(cues: [Cue], from: Int, to: Int) -> [Cue] {
-  cues.filter(cue => cue.sound is :drum(slot) and slot % 2 == 0 and from <= cue.at < to)
+spec fn big_hits(entries: [Entry], from: Int, to: Int) -> [Entry] {
+  entries.filter(
+    entry => entry.event is :crossing(slot) and slot % 2 == 0 and from <= entry.at < to
+  )
 }
 
 // What sounds after a beat's time is up can't change its mark.
-proof fn later_cues_are_ignored(before: [Cue], after: [Cue], now: Int) {
-  require after.starts_with(before) and after[before.size..].all(cue => cue.at >= now)
+proof fn later_entries_are_ignored(before: [Entry], after: [Entry], now: Int) {
+  require after.starts_with(before) and after[before.size..].all(entry => entry.at >= now)
   claim every from: Int {
     every to in 0..=now { big_hits(after, from, to) == big_hits(before, from, to) }
   }
@@ -139,10 +147,10 @@ pub fn Show.now(self) -> Int { @tape.now() }
 
 pub fn Show.is_over(self) -> Bool {
   // The playback cuts off a show's sound, so by then all of it has had time to be heard.
-  claim if result { @tape.cues.all(cue => cue.at + 400 <= @now()) }
+  claim if result { @tape.entries.all(entry => entry.at + 400 <= @now()) }
 
   ending = @ending else return false
-  last_sound_at = @tape.cues.last()?.at else 0
+  last_sound_at = @tape.entries.last()?.at else 0
   @now() >= max(ending.last_chord_at + applause_ms, last_sound_at + ring_out_ms)
 }
 
@@ -158,7 +166,7 @@ pub fn Show.advance_to(edit self, time: Int, push: Push) {
 
 pub fn Show.step(edit self, push: Push) {
   // The tape only ever grows, so a playback has all that was heard along the way.
-  claim @now() == old @now() + step_ms and @tape.cues.starts_with(old @tape.cues)
+  claim @now() == old @now() + step_ms and @tape.entries.starts_with(old @tape.entries)
   claim identical(@past_cages, old @past_cages + [@cage])
 
   // The band changes at a bar line that finds the wheel on the ground, and only by recent timing.
@@ -169,8 +177,8 @@ pub fn Show.step(edit self, push: Push) {
   }
 
   // Nobody who is off stage is heard, and a playback is told who was on stage in each bar.
-  claim every cue in @tape.cues[old @tape.cues.size..] {
-    if cue.sound is :note(note) { not is_off_stage(note.instrument, @band.lineup) }
+  claim every entry in @tape.entries[old @tape.entries.size..] {
+    if entry.event is :note(note) { not is_off_stage(note.instrument, @band.lineup) }
   }
 
   claim if @now() % @tune.bar() == 0 {
@@ -238,7 +246,7 @@ fn Show.move_cage(edit self, push: Push) {
   if @ending is some(ending) and @now() >= ending.last_chord_at { @cage.brake(beats) }
   @tape.roll(@cage.advance(@track, push, behind, beats))
   @past_cages.push(@cage)
-  proof later_cues_are_ignored(old @tape.cues, @tape.cues, @tape.now())
+  proof later_entries_are_ignored(old @tape.entries, @tape.entries, @tape.now())
   if @cage.distance < @furthest { @retraced_at = @tape.now() } else { @furthest = @cage.distance }
 
   if flight is none and @cage.flight is not none { @took_off = @tape.now() }
@@ -250,7 +258,7 @@ fn Show.land(edit self) {
 
   (took_off, at) = (@took_off, @now())
   mark = timing.mark_for(@lateness())
-  hits = @tape.cues.count(cue => cue.is_hit() and cue.at > took_off)
+  hits = @tape.entries.count(entry => entry.is_crossing() and entry.at > took_off)
   extra_hits = fill.extra_hits(hits, at - took_off, @tune.beat)
   points = if @retraced_at < took_off {
     fill.fill_points(mark, extra_hits, @band.lineup)
@@ -288,14 +296,14 @@ fn Show.judge_beats(edit self) {
 
 // A beat that was spent in the air, even in part, stands or falls with the landing.
 fn Show.mark_at(self, beat_at: Int) -> Mark {
-  claim result == mark_deserved(@tape.cues, @landings, beat_at, @tune.beat)
+  claim result == mark_deserved(@tape.entries, @landings, beat_at, @tune.beat)
 
   flights = @landings.filter(landing => {
     landing.took_off <= beat_at + @tune.beat / 2 and landing.at >= beat_at - @tune.beat / 2
   })
 
   if flights.last() is some(landing) { return landing.mark }
-  timing.judge_beat(@tape.cues, beat_at, @tune.beat)
+  timing.judge_beat(@tape.entries, beat_at, @tune.beat)
 }
 
 fn Show.end_if_due(edit self) {

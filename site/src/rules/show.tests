@@ -1,5 +1,6 @@
 import math { pi }
 import ./review { Review }
+import ./rim { standard }
 import ./roadie
 import ./sounds
 
@@ -10,13 +11,20 @@ fn driven(course: Course, until: Int = 999_000) -> Show {
 }
 
 fn slots_hit(show: Show) -> List<Int> {
-  show.tape.cues.filter_map(cue => if cue.sound is :drum(slot) { Int(slot) } else { none })
+  show.tape.entries.filter_map(entry => if entry.event is :crossing(slot) {
+    Int(slot)
+  } else {
+    none
+  })
 }
 
 fn closing_instruments(show: Show) -> List<sounds.Instrument> {
-  closing = show.tape.cues.filter(cue => cue.at >= show.now() - 3_000)
-  Set.of(closing.filter_map(cue => if cue.sound is :note(note) { note.instrument } else { none }))
-    .keys()
+  closing = show.tape.entries.filter(entry => entry.at >= show.now() - 3_000)
+  Set.of(closing.filter_map(entry => if entry.event is :note(note) {
+    note.instrument
+  } else {
+    none
+  })).keys()
 }
 
 fn drive_to_takeoff(edit show: Show) {
@@ -48,7 +56,7 @@ test "each course can be finished without missing a beat, and with the whole ban
   expect show.landings.size >= 2 and show.landings.all(it => it.is_clean() and it.extra_hits > 9)
   expect show.past_cages.size == show.tape.turns.size
   prepared = Set.of(show.tune.repertoire())
-  expect show.tape.cues.all(cue => prepared.has(cue.sound))
+  expect standard.play(show.tape.entries).all(cue => prepared.has(cue.sound))
 }
 
 test "neither coasting nor racing keeps the band" {
@@ -83,8 +91,8 @@ test "the band leaves one by one when the drummer loses the beat, and then isn't
   }
 
   expect show.lineups[5..9] == [3, 3, 2, 1]
-  late_notes = show.tape.cues.filter_map(cue => {
-    if cue.at >= 19_200 and cue.sound is :note(note) { note.instrument } else { none }
+  late_notes = show.tape.entries.filter_map(entry => {
+    if entry.at >= 19_200 and entry.event is :note(note) { note.instrument } else { none }
   })
 
   expect Set.of(late_notes) == Set.of([sounds.Instrument.bass, sounds.Instrument.click])
@@ -125,7 +133,7 @@ test "the beats in the air wait for the landing, and stand or fall with it" {
     expect show.points == points_before + earned
     expect (show.cage.pace < 0.5) == not landing.is_clean()
     crowd = Note { instrument: if landing.is_clean() { :cheer } else { :groan } }
-    expect show.tape.cues.has(Cue { at: landing.at, sound: :note(crowd) })
+    expect show.tape.entries.has(Entry { at: landing.at, event: :note(crowd) })
 
     // The beat that it lands in was partly spent in the air too.
     while show.band.marks.size < marks_before + 7 { show.step(:upright) }
@@ -246,14 +254,14 @@ test "a show that goes nowhere ends at the curfew" {
   var show = Show(:soundcheck)
   show.advance_to(999_000, :upright)
   expect show.now() == 243_000 and show.ending?.is_finished == some(false)
-  expect show.tape.hits().is_empty() and show.points == 0 and show.band.lineup == 1
+  expect show.tape.crossings().is_empty() and show.points == 0 and show.band.lineup == 1
 }
 
 test "a wheel that's still creeping after the curfew gets to sound its last drum" {
   var show = Show(:overpass)
   show.advance_to(218_800, :upright)
   show.advance_to(999_000, :forward)
-  last_hit = show.tape.hits().last() else panic("the wheel has rolled")
+  last_hit = show.tape.crossings().last() else panic("the wheel has rolled")
   expect show.is_over() and show.now() - last_hit.at == 400
 }
 
@@ -275,8 +283,8 @@ test "after the finish, leaning makes no difference" {
 }
 
 test "the click is higher at each bar line" {
-  pitches = driven(:soundcheck, until: 4_800).tape.cues.filter_map(cue => {
-    if cue.sound is :note(note) and note.instrument == :click { note.pitch } else { none }
+  pitches = driven(:soundcheck, until: 4_800).tape.entries.filter_map(entry => {
+    if entry.event is :note(note) and note.instrument == :click { note.pitch } else { none }
   })
 
   expect pitches == [91, 86, 86, 86, 91, 86, 86, 86, 91]
@@ -302,11 +310,28 @@ test "however it's played, no drum is skipped or doubled" (
 
   // `next` is the drum that's due if the wheel goes forward. The one before it is due going back.
   var next = 0
-  for hit in show.tape.hits() {
+  for hit in show.tape.crossings() {
     step = hit.at / step_ms
     is_forward = show.tape.turns[step] > show.tape.turns[step - 1]
     if not is_forward { next = (next + 7) % 8 }
-    expect hit.sound == :drum(next)
+    expect hit.event == :crossing(next)
     if is_forward { next = (next + 1) % 8 }
   }
+}
+
+// The sums were taken when the wheel had just these eight drums.
+test "on Standard, the roadie plays the same drums at the same times as ever" {
+  (course, count, sum) = each(
+    (Course.soundcheck, 275, 512_266_866),
+    (:overpass, 315, 752_119_640),
+    (:encore, 385, 860_873),
+  )
+
+  var hits = 0, checksum = 0
+  for cue in standard.play(driven(course).tape.entries) {
+    :drum(drum) = cue.sound else continue
+    (hits, checksum) = (hits + 1, (31 * checksum + 8 * cue.at + Int(drum)) % 1_000_000_007)
+  }
+
+  expect (hits, checksum) == (count, sum)
 }

@@ -2,7 +2,9 @@
 // the show did.
 import ./band { Lineup }
 import ./cage { Cage }
+import ./rim { Rim }
 import ./show { Show }
+import ./sounds { Drum }
 import ./tape { step_ms }
 import ./timing
 import ./track { Point }
@@ -11,7 +13,7 @@ import ./wheel { Slot, drum_count }
 // A hit is forgotten after this long, by when its drum has stopped glowing.
 const afterglow_ms = 700
 
-pub data RecentHit { slot: Slot, age: F64 }
+pub data RecentHit { slot: Slot, drum: Drum, age: F64 }
 
 // `beats` is the time in the band's beats, and `hits` has the latest last.
 pub data Snapshot {
@@ -22,10 +24,11 @@ pub data Snapshot {
   turn: Int,
   lateness: Int,
   lineup: Lineup,
+  rim: Rim,
   hits: List<RecentHit>,
 }
 
-pub fn Snapshot.new(show: Show, time: F64) -> Snapshot {
+pub fn Snapshot.new(show: Show, rim: Rim, time: F64) -> Snapshot {
   now = time.to_int_clamped(0, show.now())
   (step, next) = (now / step_ms, min(now + step_ms, show.now()) / step_ms)
 
@@ -43,18 +46,20 @@ pub fn Snapshot.new(show: Show, time: F64) -> Snapshot {
     turn,
     lateness: timing.lateness(turn, cage.heading(), now, show.tune.beat),
     lineup: show.lineups[now / show.tune.bar()],
-    hits: hits_before(show, now),
+    rim,
+    hits: hits_before(show, rim, now),
   }
 }
 
 fn between(from: Int, to: Int, into: Int) -> Int { from + (to - from) * into / step_ms }
 
-fn hits_before(show: Show, now: Int) -> List<RecentHit> {
-  cues = show.tape.cues
-  first = cues.partition_point(cue => cue.at <= now - afterglow_ms)
-  end = cues.partition_point(cue => cue.at <= now)
-  cues[first..end].filter_map(cue => {
-    if cue.sound is :drum(slot) { RecentHit { slot, age: F64(now - cue.at) } } else { none }
+fn hits_before(show: Show, rim: Rim, now: Int) -> List<RecentHit> {
+  entries = show.tape.entries
+  first = entries.partition_point(entry => entry.at <= now - afterglow_ms)
+  end = entries.partition_point(entry => entry.at <= now)
+  entries[first..end].filter_map(entry => {
+    :crossing(slot) = entry.event else return none
+    RecentHit { slot, drum: rim.drum_in(slot), age: F64(now - entry.at) }
   })
 }
 

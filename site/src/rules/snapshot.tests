@@ -1,12 +1,13 @@
+import ./rim { standard }
 import ./roadie
 
 test "the drum that sounds is the one that's drawn at the top" {
   var show = Show(:encore)
   roadie.drive_to(edit show, 40_000)
   expect show.landings.size == 2
-  for hit in show.tape.hits() {
-    :drum(slot) = hit.sound else panic("a hit is a drum")
-    shot = Snapshot(show, F64(hit.at))
+  for hit in show.tape.crossings() {
+    :crossing(slot) = hit.event else panic("a hit is a drum")
+    shot = Snapshot(show, standard, F64(hit.at))
     expect (shot.place_of(slot) - shot.place_of(slot).round()).abs() < 0.01
     expect shot.glow_of(slot) == 1.0 and shot.hits.count(it => it.age == 0.0) == 1
   }
@@ -15,13 +16,13 @@ test "the drum that sounds is the one that's drawn at the top" {
 test "looking back at a moment shows what was seen at the time" {
   var show = Show(:soundcheck)
   roadie.drive_to(edit show, 13_000)
-  then = Snapshot(show, 12_993.0)
+  then = Snapshot(show, standard, 12_993.0)
   roadie.drive_to(edit show, 30_000)
-  expect Snapshot(show, 12_993.0) == then and then.lineup == 3
+  expect Snapshot(show, standard, 12_993.0) == then and then.lineup == 3
 }
 
 test "the gauge has the lateness that the show goes by, whichever way the wheel rolls" {
   var show = Show(:soundcheck)
   show.advance_to(2_000, each(:forward, :back))
-  expect Snapshot(show, 2_000.0).lateness == show.lateness()
+  expect Snapshot(show, standard, 2_000.0).lateness == show.lateness()
 }

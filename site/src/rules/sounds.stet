@@ -1,10 +1,6 @@
 // Everything that can be heard, as plain values.
-import ./wheel { Slot }
 
-// The drums, in their order round the rim.
 pub type Drum = kick | hat | snare | ride | bass_drum | tom | clap | open_hat
-
-pub fn drum_in(slot: Slot) -> Drum { Drum.all[slot] }
 
 // All that isn't on the wheel. The click is the band's beat, and the last two are the crowd.
 pub type Instrument = click | bass | guitar | organ | horns | choir | keytar | cheer | groan
@@ -12,7 +8,7 @@ pub type Instrument = click | bass | guitar | organ | horns | choir | keytar | c
 // A pitch is a MIDI note number, where 60 is middle C. A length is in milliseconds.
 pub data Note { instrument: Instrument, pitch: Int = 60, length: Int = 0 }
 
-pub type Sound = drum(Slot) | note(Note)
+pub type Sound = drum(Drum) | note(Note)
 
 // A sound, and how many milliseconds into the show it comes.
 pub data Cue { at: Int, sound: Sound }

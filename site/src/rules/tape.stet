@@ -1,58 +1,72 @@
-// The record of a show: how far the wheel had turned at each step, and all that sounded.
-import ./sounds { Cue, Note }
-import ./wheel
+// The record of a show: how far the wheel had turned at each step, and all that happened.
+//
+// It has the places that crossed the top, and not the drums in them, which rim.stet adds on the way
+// to the speaker. So no show can depend on what the wheel holds.
+import ./sounds { Note }
+import ./wheel { Slot }
 
 // A show moves in steps of this many milliseconds, whatever the screen's frame rate.
 pub const step_ms = 5
 
-// Other files can't write these fields, so only turning the wheel can put a drum on the tape.
-pub type Tape { pub readonly turns: List<Int>, pub readonly cues: List<Cue> }
-  claim @turns.size >= 1
-  // The hits are the crossings of the top, with none missing, none added, and each at its time.
-  claim hits_in(@cues) == hits_for(@turns)
-  claim every cue in @cues { 0 <= cue.at <= (@turns.size - 1) * step_ms }
-  claim is_in_order(@cues)
+pub type Event = crossing(Slot) | note(Note)
 
-pub spec fn is_in_order(cues: [Cue]) -> Bool {
-  every later in 0..cues.size {
-    every earlier in 0..later { cues[earlier].at <= cues[later].at }
+// An event, and how many milliseconds into the show it comes.
+pub data Entry { at: Int, event: Event }
+
+pub fn Entry.is_crossing(self) -> Bool { @event is :crossing(_) }
+
+// Other files can't write these fields, so only turning the wheel can put a crossing on the tape.
+pub type Tape { pub readonly turns: List<Int>, pub readonly entries: List<Entry> }
+  claim @turns.size >= 1
+  // It has the crossings of the top, with none missing, none added, and each at its time.
+  claim crossings_in(@entries) == crossings_for(@turns)
+  claim every entry in @entries { 0 <= entry.at <= (@turns.size - 1) * step_ms }
+  claim is_in_order(@entries)
+
+pub spec fn is_in_order(entries: [Entry]) -> Bool {
+  every later in 0..entries.size {
+    every earlier in 0..later { entries[earlier].at <= entries[later].at }
   }
 }
 
-// The time and the slot of each drum among these cues.
-spec fn hits_in(cues: [Cue]) -> [(Int, Int)] {
-  cues.flat_map(cue => if cue.sound is :drum(slot) { [(cue.at, Int(slot))] } else { [] })
+// The time and the slot of each crossing among these entries.
+spec fn crossings_in(entries: [Entry]) -> [(Int, Int)] {
+  entries.flat_map(entry => if entry.event is :crossing(slot) {
+    [(entry.at, Int(slot))]
+  } else {
+    []
+  })
 }
 
-// The hits that a wheel must make if it goes through these turns, one to a step.
-spec fn hits_for(turns: [Int]) -> [(Int, Int)] {
+// The crossings that a wheel must make if it goes through these turns, one to a step.
+spec fn crossings_for(turns: [Int]) -> [(Int, Int)] {
   if turns.size < 2 { return [] }
   last = turns.size - 1
   pegs = wheel.pegs_crossed(turns[last - 1], turns[last])
-  hits_for(turns[..last]) + pegs.map(peg => (last * step_ms, Int(wheel.slot_of(peg))))
+  crossings_for(turns[..last]) + pegs.map(peg => (last * step_ms, Int(wheel.slot_of(peg))))
 }
 
-pub fn Tape.new(turn: Int) -> Tape { Tape { turns: [turn], cues: [] } }
+pub fn Tape.new(turn: Int) -> Tape { Tape { turns: [turn], entries: [] } }
 
 pub fn Tape.now(self) -> Int { (@turns.size - 1) * step_ms }
 pub fn Tape.turn(self) -> Int { @turns[@turns.size - 1] }
-pub fn Tape.hits(self) -> List<Cue> { @cues.filter(cue => cue.is_hit()) }
+pub fn Tape.crossings(self) -> List<Entry> { @entries.filter(entry => entry.is_crossing()) }
 
 // Moves on by a step, in which the wheel turns by `ticks`.
 pub fn Tape.roll(edit self, ticks: Int) {
   claim @turns == old @turns + [old @turn() + ticks]
-  claim @cues.starts_with(old @cues)
-  claim every cue in @cues[old @cues.size..] { cue.is_hit() and cue.at == @now() }
+  claim @entries.starts_with(old @entries)
+  claim every entry in @entries[old @entries.size..] { entry.is_crossing() and entry.at == @now() }
 
   (from, at) = (@turn(), @now() + step_ms)
   pegs = wheel.pegs_crossed(from, from + ticks)
   @turns.push(from + ticks)
-  @cues.append(pegs.map(peg => Cue { at, sound: :drum(wheel.slot_of(peg)) }))
+  @entries.append(pegs.map(peg => Entry { at, event: :crossing(wheel.slot_of(peg)) }))
 }
 
 pub fn Tape.add(edit self, note: Note) {
   claim @turns == old @turns
-  claim @cues == old @cues + [Cue { at: @now(), sound: :note(note) }]
+  claim @entries == old @entries + [Entry { at: @now(), event: :note(note) }]
 
-  @cues.push(Cue { at: @now(), sound: :note(note) })
+  @entries.push(Entry { at: @now(), event: :note(note) })
 }

@@ -6,18 +6,18 @@ test "each hit is kept with the time of its step, among the band's notes" {
   tape.roll(16_000)
   tape.roll(-6_000)
   expect tape.now() == 20 and tape.turn() == 19_000
-  expect tape.cues == [
-    Cue { at: 5, sound: :drum(0) },
-    Cue { at: 5, sound: :note(Note { instrument: :click }) },
-    Cue { at: 15, sound: :drum(1) },
-    Cue { at: 15, sound: :drum(2) },
-    Cue { at: 20, sound: :drum(2) },
+  expect tape.entries == [
+    Entry { at: 5, event: :crossing(0) },
+    Entry { at: 5, event: :note(Note { instrument: :click }) },
+    Entry { at: 15, event: :crossing(1) },
+    Entry { at: 15, event: :crossing(2) },
+    Entry { at: 20, event: :crossing(2) },
   ]
 }
 
 // The model turns a real ring of drums, a hundred ticks at a time, and knows nothing of pegs.
 test "the hits match a wheel that's turned by hand" (moves: List<i8>) {
-  var tape = Tape(50), expected = List<Cue>()
+  var tape = Tape(50), expected = List<Entry>()
   var last_over = 0, past_top = 50
   for i, move in moves {
     tape.roll(Int(move) * 300)
@@ -25,13 +25,13 @@ test "the hits match a wheel that's turned by hand" (moves: List<i8>) {
       past_top += if move > 0 { 100 } else { -100 }
       if past_top > 10_000 {
         (last_over, past_top) = ((last_over + 1) % 8, 50)
-        expected.push(Cue { at: 5 * i + 5, sound: :drum(last_over) })
+        expected.push(Entry { at: 5 * i + 5, event: :crossing(last_over) })
       } else if past_top < 0 {
-        expected.push(Cue { at: 5 * i + 5, sound: :drum(last_over) })
+        expected.push(Entry { at: 5 * i + 5, event: :crossing(last_over) })
         (last_over, past_top) = ((last_over + 7) % 8, 9_950)
       }
     }
   }
 
-  expect tape.hits() == expected
+  expect tape.crossings() == expected
 }

@@ -1,5 +1,5 @@
 // How the wheel's timing is judged against the band's beat. Times are in milliseconds.
-import ./sounds { Cue }
+import ./tape { Entry }
 import ./wheel
 
 // A big drum is on the beat if it's at most this far from it.
@@ -27,28 +27,30 @@ pub fn mark_for(lateness: Int) -> Mark {
 }
 
 // Each beat answers for the half beat on either side of it, so each big hit belongs to one beat.
-fn belongs_to(cue: Cue, beat_at: Int, beat: BeatLength) -> Bool {
+fn belongs_to(entry: Entry, beat_at: Int, beat: BeatLength) -> Bool {
   claim result
-    == (cue.sound is :drum(slot) and slot % 2 == 0 and -beat <= 2 * (cue.at - beat_at) < beat)
+    == (entry.event is :crossing(slot)
+      and slot % 2 == 0
+      and -beat <= 2 * (entry.at - beat_at) < beat)
 
-  :drum(slot) = cue.sound else return false
-  wheel.is_big(slot) and -beat <= 2 * (cue.at - beat_at) < beat
+  :crossing(slot) = entry.event else return false
+  wheel.is_big(slot) and -beat <= 2 * (entry.at - beat_at) < beat
 }
 
 // Judges the band's beat at `beat_at`. It needs just one big hit, so that a flurry of them can't
 // pass for keeping time.
-pub fn judge_beat(cues: [Cue], beat_at: Int, beat: BeatLength) -> Mark {
-  spec candidates = cues.filter(cue => belongs_to(cue, beat_at, beat))
+pub fn judge_beat(entries: [Entry], beat_at: Int, beat: BeatLength) -> Mark {
+  spec candidates = entries.filter(entry => belongs_to(entry, beat_at, beat))
   claim result == if candidates.size == 1 { mark_for(candidates[0].at - beat_at) } else { :missed }
 
   // Nobody gets the credit for a beat on which no drum sounded.
   claim if result == :on_beat {
-    any cue in cues {
-      cue.is_hit() and beat_at - leeway <= cue.at <= beat_at + leeway
+    any entry in entries {
+      entry.is_crossing() and beat_at - leeway <= entry.at <= beat_at + leeway
     }
   }
 
-  [hit] = cues.filter(cue => belongs_to(cue, beat_at, beat)) else return :missed
+  [hit] = entries.filter(entry => belongs_to(entry, beat_at, beat)) else return :missed
   mark_for(hit.at - beat_at)
 }
 

@@ -1,7 +1,7 @@
 import ./sounds { Note }
 import ./wheel { Slot }
 
-fn hit(slot: Slot, at: Int) -> Cue { Cue { at, sound: :drum(slot) } }
+fn hit(slot: Slot, at: Int) -> Entry { Entry { at, event: :crossing(slot) } }
 
 test "a big drum is on the beat up to 90 ms from it" {
   marks = [909, 910, 1000, 1090, 1091].map(at => judge_beat([hit(2, at)], 1000, 500))
@@ -11,7 +11,7 @@ test "a big drum is on the beat up to 90 ms from it" {
 test "silence, a small drum or the band's own click is a miss" {
   expect judge_beat([], 1000, 500) == :missed
   expect judge_beat([hit(1, 1000)], 1000, 500) == :missed
-  click = Cue { at: 1000, sound: :note(Note { instrument: :click }) }
+  click = Entry { at: 1000, event: :note(Note { instrument: :click }) }
   expect judge_beat([click], 1000, 500) == :missed
 }
 

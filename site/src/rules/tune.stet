@@ -1,8 +1,7 @@
 // What the band plays.
 import ./band { Lineup, Member, full_size, members_of }
-import ./sounds { Note, Sound }
+import ./sounds { Drum, Note, Sound }
 import ./timing { BeatLength }
-import ./wheel
 
 pub const minor = [0, 2, 3, 5, 7, 8, 10]
 pub const dorian = [0, 2, 3, 5, 7, 9, 10]
@@ -56,7 +55,7 @@ pub fn Tune.repertoire(self) -> List<Sound> {
   }
 
   notes.append([Note { instrument: :cheer }, Note { instrument: :groan }] + @last_chord(full_size))
-  var sounds = Set.of(List.filled_by(wheel.drum_count, slot => Sound.drum(slot)))
+  var sounds = Set.of(Drum.all.map(drum => Sound.drum(drum)))
   for note in notes { sounds.add(:note(note)) }
   sounds.keys()
 }
