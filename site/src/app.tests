@@ -3,11 +3,12 @@ import test_tabs { BrowserTab, becomes_true, css, open_tab, wait }
 import ./audio/speaker { Speaker }
 import ./helpers { FakeSpeaker, expect_apart_and_inside, heard, open_small, race, drums_in }
 import ./picture/paint { color_of }
+import ./picture/rig
 import ./rules/sounds { Drum }
 
 // In a window of 1000 by 620, the hub is at (320, 353), and the drums are 53 pixels from it.
-fn color_on_wheel(tab: BrowserTab, laps: F64) -> Text {
-  (x, y) = (320.0 + 53.0 * (tau * laps).sin(), 353.0 - 53.0 * (tau * laps).cos())
+fn color_on_wheel(tab: BrowserTab, laps: F64, reach: F64 = 53.0) -> Text {
+  (x, y) = (320.0 + reach * (tau * laps).sin(), 353.0 - reach * (tau * laps).cos())
   color = tab.color_at(css("canvas"), x, y)
   "#{color.r.hex(2)}{color.g.hex(2)}{color.b.hex(2)}"
 }
@@ -20,6 +21,14 @@ test "the wheel is drawn with its drums in order, and the kick just short of the
   wait(100ms)
   for slot in 0..8 {
     expect color_on_wheel(tab, -(F64(slot) + 0.5) / 8.0) == color_of(Drum.all[slot])
+  }
+
+  // The places between are bare, and only place 1 has its mark on the rim.
+  for place in 1..=16 {
+    laps = -F64(place) / 16.0
+    is_drum = Drum.all.any(drum => color_on_wheel(tab, laps) == color_of(drum))
+    expect is_drum == (place % 2 == 1)
+    expect (color_on_wheel(tab, laps, reach: 68.0) == rig.first_place_color) == (place == 1)
   }
 }
 

@@ -51,7 +51,7 @@ pub view Stage() {
     width={(F64(@picture_size.0) * @sharpness).to_int_clamped()}
     height={(F64(@picture_size.1) * @sharpness).to_int_clamped()}
     role="img"
-    aria-label="A drummer in a wheel of eight drums, on a stadium stage"
+    aria-label="A drummer in a wheel of drums, on a stadium stage"
     on.mount={await animate(element)}
   ></canvas>
 }

@@ -6,7 +6,6 @@ import ./picture/paint { color_of }
 import ./rules/review { clock_text }
 import ./rules/show { Show }
 import ./rules/sounds { Cue, Drum }
-import ./rules/wheel { drum_count }
 
 // There's a lane for each drum, one for missed beats, and three for the band.
 const lane_count = 12
@@ -56,9 +55,8 @@ view Lanes(hits: [Cue]) {
   for landing in game.show.landings key landing.at {
     <rect class="flight" x={landing.took_off} width={landing.at - landing.took_off} height="8"/>
   }
-  for slot in 0..drum_count {
-    drum = game.rim.drum_in(slot)
-    <path class="lane" d={lane_path(hits, drum, slot)} stroke={color_of(drum)}/>
+  for lane, drum in game.rim.drums() key lane {
+    <path class="lane" d={lane_path(hits, drum, lane)} stroke={color_of(drum)}/>
   }
   <path class="off-beat" d={off_beat_path(game.show)}/>
   <path class="lineup" d={lineup_path(game.show)}/>

@@ -3,19 +3,20 @@ import browser
 import math { tau }
 import ../rules/snapshot { Snapshot }
 import ../rules/track { wheel_radius }
-import ../rules/wheel { Slot, drum_count, is_big }
+import ../rules/wheel { Slot, slot_count, is_big }
 import ./paint { Pen, color_of, disc, fill_shape, glow, line, ring, scatter }
 
 // How far the middle of a drum is from the hub.
 pub const drum_reach = 53.0
 
+pub const first_place_color = "#ffe600"
 const skin = "#f2b78d"
 const steel = "#cfcbe6"
 
 pub fn draw(pen: Pen, shot: Snapshot, hue: Int) {
   glow(pen, 0.0, 0.0, 135.0, hue, 0.2 + 0.2 * shot.fever())
   draw_frame(pen, shot)
-  for slot in 0..drum_count { draw_drum(pen, shot, slot) }
+  for slot in 0..slot_count { draw_drum(pen, shot, slot) }
   draw_drummer(pen, shot)
   draw_sparks(pen, shot)
 
@@ -32,9 +33,9 @@ fn around(laps: F64, radius: F64) -> (F64, F64) {
 
 fn draw_frame(pen: Pen, shot: Snapshot) {
   disc(pen, 0.0, 0.0, wheel_radius - 2.0, "#0b0718d8")
-  for slot in 0..drum_count {
-    between = shot.place_of(slot) + 1.0 / 16.0
-    line(pen, [around(between, 37.0), around(between, wheel_radius - 3.0)], 2.0, "#77719b")
+  for slot in 0..slot_count {
+    between = shot.place_of(slot) + 0.5 / F64(slot_count)
+    line(pen, [around(between, 37.0), around(between, wheel_radius - 3.0)], 1.2, "#77719b")
   }
 
   ring(pen, 0.0, 0.0, 37.0, 2.0, "#77719b")
@@ -43,11 +44,16 @@ fn draw_frame(pen: Pen, shot: Snapshot) {
     (x, y) = around(shot.place_of(0) + F64(bolt) / 24.0, wheel_radius - 2.5)
     disc(pen, x, y, 1.2, "#4a4466")
   }
+
+  // The rim is painted where place 1 is.
+  arc = List.filled_by(5, i => around(shot.place_of(0) + F64(i - 2) / 70.0, wheel_radius - 2.0))
+  line(pen, arc, 8.0, first_place_color)
 }
 
 fn draw_drum(pen: Pen, shot: Snapshot, slot: Slot) {
   (x, y) = around(shot.place_of(slot), drum_reach)
-  (color, lit) = (color_of(shot.rim.drum_in(slot)), shot.glow_of(slot))
+  drum = shot.rim.drum_in(slot) else return
+  (color, lit) = (color_of(drum), shot.glow_of(slot))
   radius = (if is_big(slot) { 12.5 } else { 8.0 }) * (1.0 + 0.35 * lit)
 
   pen.global_alpha = 0.45 * lit

@@ -52,8 +52,7 @@ pub data News { at: Int, words: Text, is_good: Bool }
 pub fn news(show: Show, now: Int) -> News? {
   if show.landings.last_where(it => it.at <= now < it.at + news_ms) is some(landing) {
     words = match landing.mark {
-      :on_beat if landing.points > 0 =>
-        "{landing.extra_hits}-hit fill! +{landing.points.with_commas()}"
+      :on_beat if landing.points > 0 => "Fill! +{landing.points.with_commas()}"
       :on_beat => "Landed on the beat"
       :early => "Landed early"
       else => "Landed late"

@@ -65,7 +65,7 @@ test "the news says how a landing went" {
     while show.cage.flight is not none { show.step(:upright) }
 
     hits = show.landings[0].extra_hits
-    fill = "{hits}-hit fill! +{(60 * hits).with_commas()}"
+    fill = "Fill! +{(60 * hits).with_commas()}"
     late = show.lateness()
     expected = if late < -90 { "Landed early" } else if late > 90 { "Landed late" } else { fill }
     expect news(show, show.now())?.words == expected

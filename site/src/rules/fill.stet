@@ -1,15 +1,21 @@
 // What a jump earns. The hits in the air count for nothing until the wheel lands on the beat.
 import ./band { Lineup }
+import ./tape { Entry }
 import ./timing { BeatLength, Mark }
 
 pub const points_a_beat = 10
 
-// `extra_hits` is how many more drums sounded in the air than steady time would have played.
+// `extra_hits` is how many more drums Standard would sound in the air than in steady time.
 pub data Landing { took_off: Int, at: Int, mark: Mark, extra_hits: Size, points: Int }
 
 pub fn Landing.is_clean(self) -> Bool { @mark == :on_beat }
 
 pub fn Landing.is_fill(self) -> Bool { @is_clean() and @extra_hits > 0 }
+
+// A fill is paid by Standard's drums, which are in every other place, whatever the wheel holds.
+pub fn hits_on_standard(entries: [Entry], after: Int) -> Size {
+  entries.count(entry => entry.event is :crossing(slot) and slot % 2 == 0 and entry.at > after)
+}
 
 pub fn extra_hits(hits: Size, air_time: Size, beat: BeatLength) -> Size {
   claim result <= hits

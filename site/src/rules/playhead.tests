@@ -1,7 +1,7 @@
 // A drum sounds at each of 5, 10, 15 and 20 ms.
 fn four_hits() -> Tape {
   var tape = Tape(-1)
-  for _ in 0..4 { tape.roll(10_000) }
+  for _ in 0..4 { tape.roll(5_000) }
   tape
 }
 

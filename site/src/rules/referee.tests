@@ -51,7 +51,8 @@ fn Referee.new(show: Show) -> Referee {
       referee.flights.push(Flight { took_off, landed: now, is_clean })
 
       steady_hits = (now - took_off).ceil_div(beat / 2) + 1
-      extra_hits = hits.count(hit => took_off < hit.at <= now) - steady_hits
+      on_standard = standard.play(hits).count(hit => took_off < hit.at <= now)
+      extra_hits = on_standard - steady_hits
       is_new_ground = not is_retracing[took_off / 5..].has(true)
       if is_clean and is_new_ground and extra_hits > 0 { referee.points += pay * extra_hits }
     }
@@ -75,7 +76,7 @@ fn Referee.new(show: Show) -> Referee {
 fn Referee.is_kept(self, hits: [Entry], at: Int, half_beat: Int) -> Bool {
   flight = @flights.last_where(it => it.took_off - half_beat <= at <= it.landed + half_beat)
   big_hits = hits.filter(hit => {
-    hit.event is :crossing(0 | 2 | 4 | 6) and at - half_beat <= hit.at < at + half_beat
+    hit.event is :crossing(0 | 4 | 8 | 12) and at - half_beat <= hit.at < at + half_beat
   })
 
   flight?.is_clean else (big_hits.size == 1 and (big_hits[0].at - at).abs() <= 90)

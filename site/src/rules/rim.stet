@@ -1,20 +1,30 @@
 // Which drum is in each place on the wheel, and so what a tape sounds like.
 import ./sounds { Cue, Drum }
 import ./tape { Entry }
-import ./wheel { Slot, drum_count }
+import ./wheel { Slot, slot_count }
 
-pub data Rim { places: [Drum; drum_count] }
+// An empty place is none. The big places are judged, so each of them always has a drum to hear.
+pub data Rim { places: List<Drum?> }
+  where places.size == slot_count and [0, 4, 8, 12].all(slot => places[slot] is not none)
 
 pub const standard = Rim {
-  places: [:kick, :hat, :snare, :ride, :bass_drum, :tom, :clap, :open_hat],
+  places: [
+    :kick, none, :hat, none,
+    :snare, none, :ride, none,
+    :bass_drum, none, :tom, none,
+    :clap, none, :open_hat, none,
+  ],
 }
 
-pub fn Rim.drum_in(self, slot: Slot) -> Drum { @places[slot] }
+pub fn Rim.drum_in(self, slot: Slot) -> Drum? { @places[slot] }
+
+// Each different drum, in the order of their first places.
+pub fn Rim.drums(self) -> List<Drum> { Set.of(@places.filter_map(drum => drum)).keys() }
 
 // What's heard of these entries.
 pub fn Rim.play(self, entries: [Entry]) -> List<Cue> {
-  entries.map(entry => match entry.event {
-    :crossing(slot) => Cue { at: entry.at, sound: :drum(@drum_in(slot)) }
+  entries.filter_map(entry => match entry.event {
+    :crossing(slot) => Cue { at: entry.at, sound: :drum(try @drum_in(slot)) }
     :note(note) => Cue { at: entry.at, sound: :note(note) }
   })
 }

@@ -110,7 +110,7 @@ spec fn mark_deserved(
 
 spec fn big_hits(entries: [Entry], from: Int, to: Int) -> [Entry] {
   entries.filter(
-    entry => entry.event is :crossing(slot) and slot % 2 == 0 and from <= entry.at < to
+    entry => entry.event is :crossing(slot) and slot % 4 == 0 and from <= entry.at < to
   )
 }
 
@@ -126,8 +126,8 @@ pub fn Show.new(course: Course) -> Show {
   track = course.track()
   cage = Cage { distance: track.start() }
 
-  // The wheel starts with the kick drum just short of the top.
-  tape = Tape(-peg_ticks / 2)
+  // The wheel starts with the last place just past the top, and the first still to come.
+  tape = Tape(-peg_ticks)
   var show = Show {
     course,
     track,
@@ -146,7 +146,8 @@ pub fn Show.new(course: Course) -> Show {
 pub fn Show.now(self) -> Int { @tape.now() }
 
 pub fn Show.is_over(self) -> Bool {
-  // The playback cuts off a show's sound, so by then all of it has had time to be heard.
+  // The playback cuts off a show's sound, so by then all of it has had time to be heard. An empty
+  // place is waited for too, so that a show ends at the same moment on every wheel.
   claim if result { @tape.entries.all(entry => entry.at + 400 <= @now()) }
 
   ending = @ending else return false
@@ -258,7 +259,7 @@ fn Show.land(edit self) {
 
   (took_off, at) = (@took_off, @now())
   mark = timing.mark_for(@lateness())
-  hits = @tape.entries.count(entry => entry.is_crossing() and entry.at > took_off)
+  hits = fill.hits_on_standard(@tape.entries, took_off)
   extra_hits = fill.extra_hits(hits, at - took_off, @tune.beat)
   points = if @retraced_at < took_off {
     fill.fill_points(mark, extra_hits, @band.lineup)

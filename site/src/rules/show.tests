@@ -74,8 +74,8 @@ test "leaning forward plays the pattern, and leaning back plays it in reverse" {
   var forward = Show(:soundcheck), backward = Show(:soundcheck)
   forward.advance_to(3_500, :forward)
   backward.advance_to(3_500, :back)
-  expect slots_hit(forward)[..10] == [0, 1, 2, 3, 4, 5, 6, 7, 0, 1]
-  expect slots_hit(backward)[..10] == [7, 6, 5, 4, 3, 2, 1, 0, 7, 6]
+  expect slots_hit(forward)[..20] == List.filled_by(20, i => i % 16)
+  expect slots_hit(backward)[..20] == List.filled_by(20, i => 15 - i % 16)
 }
 
 test "a kept beat earns ten points for each member" {
@@ -308,14 +308,14 @@ test "however it's played, no drum is skipped or doubled" (
   var show = Show(course)
   for (push, length) in leans { show.advance_to(show.now() + 10 * Int(length), push) }
 
-  // `next` is the drum that's due if the wheel goes forward. The one before it is due going back.
+  // `next` is the place that's due if the wheel goes forward. The one before it is due going back.
   var next = 0
   for hit in show.tape.crossings() {
     step = hit.at / step_ms
     is_forward = show.tape.turns[step] > show.tape.turns[step - 1]
-    if not is_forward { next = (next + 7) % 8 }
+    if not is_forward { next = (next + 15) % 16 }
     expect hit.event == :crossing(next)
-    if is_forward { next = (next + 1) % 8 }
+    if is_forward { next = (next + 1) % 16 }
   }
 }
 

@@ -8,7 +8,7 @@ import ./sounds { Drum }
 import ./tape { step_ms }
 import ./timing
 import ./track { Point }
-import ./wheel { Slot, drum_count }
+import ./wheel { Slot, slot_count }
 
 // A hit is forgotten after this long, by when its drum has stopped glowing.
 const afterglow_ms = 700
@@ -59,13 +59,13 @@ fn hits_before(show: Show, rim: Rim, now: Int) -> List<RecentHit> {
   end = entries.partition_point(entry => entry.at <= now)
   entries[first..end].filter_map(entry => {
     :crossing(slot) = entry.event else return none
-    RecentHit { slot, drum: rim.drum_in(slot), age: F64(now - entry.at) }
+    RecentHit { slot, drum: try rim.drum_in(slot), age: F64(now - entry.at) }
   })
 }
 
-// Where a drum is, in laps clockwise from the top.
+// Where a place is, in laps clockwise from the top.
 pub fn Snapshot.place_of(self, slot: Slot) -> F64 {
-  F64(@turn) / F64(wheel.lap_ticks) - F64(slot) / F64(drum_count)
+  F64(@turn) / F64(wheel.lap_ticks) - F64(slot) / F64(slot_count)
 }
 
 // This is 1 as a drum sounds, and fades to 0.

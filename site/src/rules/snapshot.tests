@@ -1,15 +1,20 @@
-import ./rim { standard }
+import ./rim { Rim, standard }
 import ./roadie
 
 test "the drum that sounds is the one that's drawn at the top" {
   var show = Show(:encore)
   roadie.drive_to(edit show, 40_000)
   expect show.landings.size == 2
+  rim = each(standard, Rim { places: List.filled(16, some(:tom)) })
   for hit in show.tape.crossings() {
-    :crossing(slot) = hit.event else panic("a hit is a drum")
-    shot = Snapshot(show, standard, F64(hit.at))
+    :crossing(slot) = hit.event else panic("it's a crossing")
+    shot = Snapshot(show, rim, F64(hit.at))
     expect (shot.place_of(slot) - shot.place_of(slot).round()).abs() < 0.01
-    expect shot.glow_of(slot) == 1.0 and shot.hits.count(it => it.age == 0.0) == 1
+    if rim.drum_in(slot) is none {
+      expect shot.glow_of(slot) == 0.0 and shot.hits.all(it => it.age > 0.0)
+    } else {
+      expect shot.glow_of(slot) == 1.0 and shot.hits.count(it => it.age == 0.0) == 1
+    }
   }
 }
 

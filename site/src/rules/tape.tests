@@ -2,10 +2,10 @@ test "each hit is kept with the time of its step, among the band's notes" {
   var tape = Tape(-1)
   tape.roll(1)
   tape.add(Note { instrument: :click })
-  tape.roll(9_000)
-  tape.roll(16_000)
-  tape.roll(-6_000)
-  expect tape.now() == 20 and tape.turn() == 19_000
+  tape.roll(4_500)
+  tape.roll(8_000)
+  tape.roll(-3_000)
+  expect tape.now() == 20 and tape.turn() == 9_500
   expect tape.entries == [
     Entry { at: 5, event: :crossing(0) },
     Entry { at: 5, event: :note(Note { instrument: :click }) },
@@ -15,7 +15,7 @@ test "each hit is kept with the time of its step, among the band's notes" {
   ]
 }
 
-// The model turns a real ring of drums, a hundred ticks at a time, and knows nothing of pegs.
+// The model turns a real ring of places, a hundred ticks at a time, and knows nothing of pegs.
 test "the hits match a wheel that's turned by hand" (moves: List<i8>) {
   var tape = Tape(50), expected = List<Entry>()
   var last_over = 0, past_top = 50
@@ -23,12 +23,12 @@ test "the hits match a wheel that's turned by hand" (moves: List<i8>) {
     tape.roll(Int(move) * 300)
     for _ in 0..Int(move).abs() * 3 {
       past_top += if move > 0 { 100 } else { -100 }
-      if past_top > 10_000 {
-        (last_over, past_top) = ((last_over + 1) % 8, 50)
+      if past_top > 5_000 {
+        (last_over, past_top) = ((last_over + 1) % 16, 50)
         expected.push(Entry { at: 5 * i + 5, event: :crossing(last_over) })
       } else if past_top < 0 {
         expected.push(Entry { at: 5 * i + 5, event: :crossing(last_over) })
-        (last_over, past_top) = ((last_over + 7) % 8, 9_950)
+        (last_over, past_top) = ((last_over + 15) % 16, 4_950)
       }
     }
   }

@@ -30,7 +30,7 @@ pub fn mark_for(lateness: Int) -> Mark {
 fn belongs_to(entry: Entry, beat_at: Int, beat: BeatLength) -> Bool {
   claim result
     == (entry.event is :crossing(slot)
-      and slot % 2 == 0
+      and slot % 4 == 0
       and -beat <= 2 * (entry.at - beat_at) < beat)
 
   :crossing(slot) = entry.event else return false

@@ -4,19 +4,19 @@ import ./wheel { Slot }
 fn hit(slot: Slot, at: Int) -> Entry { Entry { at, event: :crossing(slot) } }
 
 test "a big drum is on the beat up to 90 ms from it" {
-  marks = [909, 910, 1000, 1090, 1091].map(at => judge_beat([hit(2, at)], 1000, 500))
+  marks = [909, 910, 1000, 1090, 1091].map(at => judge_beat([hit(4, at)], 1000, 500))
   expect marks == [:early, :on_beat, :on_beat, :on_beat, :late]
 }
 
 test "silence, a small drum or the band's own click is a miss" {
   expect judge_beat([], 1000, 500) == :missed
-  expect judge_beat([hit(1, 1000)], 1000, 500) == :missed
+  expect judge_beat([hit(each(1, 2, 3), 1000)], 1000, 500) == :missed
   click = Entry { at: 1000, event: :note(Note { instrument: :click }) }
   expect judge_beat([click], 1000, 500) == :missed
 }
 
 test "two big drums to a beat are a miss, even if one is dead on" {
-  expect judge_beat([hit(0, 1000), hit(2, 1240)], 1000, 500) == :missed
+  expect judge_beat([hit(0, 1000), hit(4, 1240)], 1000, 500) == :missed
   expect judge_beat([hit(0, 990), hit(0, 1010)], 1000, 500) == :missed
 }
 

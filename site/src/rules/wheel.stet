@@ -1,27 +1,28 @@
-// Which drums pass the top as the wheel turns.
+// Which places pass the top as the wheel turns.
 //
 // A turn is a whole number of ticks from where the wheel started, and rises as it rolls forward.
-// Unroll the rim, and the drums become an endless row of pegs, one at each multiple of `peg_ticks`.
-// Peg 0 is the first drum, peg 1 is the second, and peg 8 is the first again, one lap later.
+// Unroll the rim, and its places become an endless row of pegs, one at each multiple of
+// `peg_ticks`. Peg 0 is the first place, peg 1 is the second, and peg 16 is the first again, one
+// lap later.
 
-pub const drum_count = 8
-pub const peg_ticks = 10_000
-pub const lap_ticks = drum_count * peg_ticks
+pub const slot_count = 16
+pub const peg_ticks = 5_000
+pub const lap_ticks = slot_count * peg_ticks
 
-// The drums are eighth notes, so a lap is one bar.
-pub const beat_ticks = 2 * peg_ticks
+// The places are sixteenth notes, so a lap is one bar.
+pub const beat_ticks = 4 * peg_ticks
 
-// A place on the rim, which holds one drum.
-pub type Slot = Int where 0 <= it < drum_count
+// A place on the rim. The player counts them from 1, so slot 0 is place 1.
+pub type Slot = Int where 0 <= it < slot_count
 
 pub fn slot_of(peg: Int) -> Slot {
-  claim (peg - result) % drum_count == 0
+  claim (peg - result) % slot_count == 0
 
-  peg.floor_mod(drum_count)
+  peg.floor_mod(slot_count)
 }
 
-// Every other drum is a big one, and those are the ones that belong on the band's beats.
-pub fn is_big(slot: Slot) -> Bool { slot % 2 == 0 }
+// Every fourth place is a big one, and those are the ones that belong on the band's beats.
+pub fn is_big(slot: Slot) -> Bool { slot % 4 == 0 }
 
 // A peg is always on one side of the top or the other, so it can't rest there and sound twice.
 pub spec fn is_past_top(peg: Int, turn: Int) -> Bool { turn >= peg * peg_ticks }

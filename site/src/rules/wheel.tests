@@ -2,16 +2,16 @@ fn slots_crossed(from: Int, to: Int) -> List<Int> {
   pegs_crossed(from, to).map(peg => Int(slot_of(peg)))
 }
 
-test "a lap forward plays every drum in order, and a lap back plays them in reverse" {
-  expect slots_crossed(-1, 79_999) == [0, 1, 2, 3, 4, 5, 6, 7]
-  expect slots_crossed(-1, -80_001) == [7, 6, 5, 4, 3, 2, 1, 0]
+test "a lap forward plays every place in order, and a lap back plays them in reverse" {
+  expect slots_crossed(-1, 79_999) == List.filled_by(16, i => i)
+  expect slots_crossed(-1, -80_001) == List.filled_by(16, i => 15 - i)
 }
 
 test "a drum that stops at the top sounds once, and again only if it goes back over" {
-  expect slots_crossed(9_999, 10_000) == [1]
+  expect slots_crossed(9_999, 10_000) == [2]
   expect slots_crossed(10_000, 10_000) == []
   expect slots_crossed(10_000, 10_001) == []
-  expect slots_crossed(10_000, 9_999) == [1]
+  expect slots_crossed(10_000, 9_999) == [2]
 }
 
 test "it makes no difference where a roll is cut in two" (start: i16, first: u16, second: u16) {
