@@ -24,9 +24,10 @@ pub fn render(sound: Sound) -> List<F64> {
 pub fn pan(sound: Sound) -> F64 {
   match sound {
     :drum(drum) => match drum {
-      :hat | :open_hat => 0.3
+      :hat | :open_hat | :shaker => 0.3
       :ride => -0.3
-      :tom => -0.2
+      :tom | :crash => -0.2
+      :cowbell => 0.2
       else => 0.0
     }
     :note(note) => match note.instrument {

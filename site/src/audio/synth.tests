@@ -34,3 +34,9 @@ test "the click and the crowd can be heard" {
   instrument = each(Instrument.click, :cheer, :groan)
   expect 0.05 < peak(render(:note(Note { instrument, pitch: 86 }))) < 0.5
 }
+
+test "the cowbell rings at two pitches, and the crash outlasts every other drum" {
+  bell = render(:drum(:cowbell))
+  expect min(strength(bell, 560.0), strength(bell, 829.0)) > 4.0 * strength(bell, 690.0)
+  expect Drum.all.filter(drum => render(:drum(drum)).size > 2 * sample_rate) == [:crash]
+}

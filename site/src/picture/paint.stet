@@ -14,6 +14,10 @@ pub table color_of(drum: Drum) -> Literal {
   :tom       => "#5cf2a0"
   :clap      => "#7c9bff"
   :open_hat  => "#fff0b3"
+  :cowbell   => "#c9824f"
+  :rimshot   => "#ff8ae0"
+  :shaker    => "#b4f03c"
+  :crash     => "#1fb8a6"
 }
 
 pub fn hsl(hue: Int, lightness: Int, opacity: F64 = 1.0, saturation: Int = 95) -> Text {

@@ -1,6 +1,19 @@
 // Everything that can be heard, as plain values.
 
-pub type Drum = kick | hat | snare | ride | bass_drum | tom | clap | open_hat
+pub table Drum | label: Str {
+  kick | "Kick"
+  hat | "Hat"
+  snare | "Snare"
+  ride | "Ride"
+  bass_drum | "Bass drum"
+  tom | "Tom"
+  clap | "Clap"
+  open_hat | "Open hat"
+  cowbell | "Cowbell"
+  rimshot | "Rimshot"
+  shaker | "Shaker"
+  crash | "Crash"
+}
 
 // All that isn't on the wheel. The click is the band's beat, and the last two are the crowd.
 pub type Instrument = click | bass | guitar | organ | horns | choir | keytar | cheer | groan
