@@ -1,10 +1,10 @@
 // The show that's on, its clock, and what the page is doing with it.
 import ./audio/speaker { Speaker }
 import ./controls
+import ./my_wheel
 import ./rules/courses { Course }
 import ./rules/playhead { Playhead }
 import ./rules/review { Review }
-import ./rules/rim { standard }
 import ./rules/roadie
 import ./rules/show { Show }
 import ./rules/snapshot { Snapshot }
@@ -32,7 +32,10 @@ pub var is_song_playing = false
 pub var is_paused_for_sound = false
 pub var is_new_record = false
 pub var show = Show(:soundcheck)
-pub live rim = standard
+
+// A show keeps the wheel that it began with, and the lobby has the one that the next show will.
+var show_rim = my_wheel.rim
+pub live rim = if @phase == :lobby { my_wheel.rim } else { @show_rim }
 
 // How many milliseconds into the show the picture is.
 pub var time = 0.0
@@ -68,7 +71,7 @@ fn begin(course: Course, new_driver: Driver) {
   claim Speaker.hush called
 
   (@show, @driver, @time, @is_new_record) = (Show(course), new_driver, 0.0, false)
-  @playhead = Playhead(@show.tape, 0)
+  (@playhead, @show_rim) = (Playhead(@show.tape, 0), my_wheel.latest())
   Speaker.hush()
 }
 

@@ -1,5 +1,6 @@
 import test_tabs { role, wait }
 import ./helpers { FakeSpeaker, heard, open_small, drums_in }
+import ./rules/rim { standard }
 
 with test_tabs, Speaker = FakeSpeaker {}
 

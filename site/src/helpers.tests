@@ -1,7 +1,9 @@
 // What the page tests share.
+import json
 import test_tabs { BrowserTab, css, open_tab, wait }
 import ./audio/speaker { Speaker }
 import ./audio/sync { Feed }
+import ./rules/rim { Rim }
 import ./rules/sounds { Cue, Drum, Sound }
 
 pub data FakeSpeaker {}
@@ -30,6 +32,13 @@ pub fn open_small() -> BrowserTab {
   tab.resize(800, 520)
   tab.set_frame_rate(5)
   tab
+}
+
+// Saves a wheel as another tab would. The changes go by the places' numbers, from 1.
+pub fn store_wheel(tab: BrowserTab, rim: Rim, changes: [(Int, Drum)] = []) {
+  var places = copy rim.places
+  for (place, drum) in changes { places[place - 1] = drum }
+  tab.store(:local, "wheel", json.encode(Rim { places }))
 }
 
 // A long show is quicker to test with next to nothing to draw.

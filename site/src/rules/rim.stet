@@ -1,10 +1,11 @@
 // Which drum is in each place on the wheel, and so what a tape sounds like.
+import json { Json }
 import ./sounds { Cue, Drum }
 import ./tape { Entry }
 import ./wheel { Slot, slot_count }
 
 // An empty place is none. The big places are judged, so each of them always has a drum to hear.
-pub data Rim { places: List<Drum?> }
+pub data Rim is Json { places: List<Drum?> }
   where places.size == slot_count and [0, 4, 8, 12].all(slot => places[slot] is not none)
 
 pub const standard = Rim {

@@ -1,5 +1,7 @@
 // Everything that can be heard, as plain values.
+import json { Json }
 
+// A saved wheel has these drums' names in it.
 pub table Drum | label: Str {
   kick | "Kick"
   hat | "Hat"
@@ -14,6 +16,8 @@ pub table Drum | label: Str {
   shaker | "Shaker"
   crash | "Crash"
 }
+
+pub Drum is Json
 
 // All that isn't on the wheel. The click is the band's beat, and the last two are the crowd.
 pub type Instrument = click | bass | guitar | organ | horns | choir | keytar | cheer | groan

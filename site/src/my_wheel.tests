@@ -1,0 +1,91 @@
+import json
+import test_tabs { css, wait }
+import ./audio/mixdown
+import ./audio/speaker { Speaker }
+import ./helpers { FakeSpeaker, drums_in, finish_show, heard, open_small, shrink, store_wheel }
+import ./rules/sounds { Drum }
+
+with test_tabs, Speaker = FakeSpeaker {}
+
+const cowbells = `"cowbell",`
+
+test "a show starts with place 16 just past the top, and its playback has the same drums" {
+  set_time_limit(180s)
+  tab = open_small()
+  store_wheel(tab, standard, [(14, :shaker), (16, :cowbell)])
+  tab.click("Start the show")
+  shrink(tab)
+  tab.key_down("left")
+  wait(3s)
+  tab.key_up("left")
+  tab.key_down("right")
+  show = finish_show(tab)
+  wait(3s)
+  for cues in [show, heard()[show.size..]] {
+    expect drums_in(cues)[..4] == [:cowbell, :open_hat, :shaker, :clap]
+  }
+
+  tab.resize(800, 520)
+  tab.click("Roll again")
+  before = heard().size
+  wait(2s)
+  expect drums_in(heard()[before..])[..2] == [:kick, :hat]
+}
+
+test "a saved wheel that breaks the rules gives Standard, and leaves the bests alone" {
+  (places, first_drum) = each(
+    (cowbells.repeat(16), Drum.cowbell),
+    (cowbells.repeat(15), Drum.kick),
+    (cowbells.repeat(17), Drum.kick),
+    (cowbells.repeat(15) + `"gong",`, Drum.kick),
+    (cowbells.repeat(8) + "null," + cowbells.repeat(7), Drum.kick),
+    ("]]]", :kick),
+  )
+
+  tab = open_small()
+  tab.store(:local, "bests", `{"courses":{"soundcheck":{"points":1234,"stars":2}}}`)
+  tab.store(:local, "wheel", `{"places":[` + places[..places.size - 1] + "]}")
+  tab.reload()
+  expect tab.texts(css(".best")) == ["1,234"]
+  tab.click("Watch the roadie")
+  wait(1_400ms)
+  expect drums_in(heard())[0] == first_drum
+}
+
+test "a show, its playback and its file keep their wheel, whatever another tab does" {
+  set_time_limit(180s)
+  tab = open_small()
+  tab.click("Start the show")
+  shrink(tab)
+  tab.key_down("right")
+  wait(3s)
+  tab.press("escape")
+  store_wheel(tab, standard, [(1, :cowbell)])
+  tab.click("Carry on")
+  show = finish_show(tab)
+  wait(5s)
+  tab.resize(800, 520)
+  tab.click("Save song")
+  wait(2s)
+  expect drums_in(heard()[show.size..]).has(:kick) and not drums_in(heard()).has(:cowbell)
+  expect tab.downloads()[0].body == mixdown.song_file(show)
+
+  tab.click("Roll again")
+  before = heard().size
+  wait(2s)
+  expect drums_in(heard()[before..])[0] == :cowbell
+}
+
+test "the roadie rides the wheel on any course, even if this tab missed the change" {
+  tab = open_small()
+  tab.click(each("Neon Overpass", "The Big Encore"))
+  tab.store(
+    :local,
+    "wheel",
+    json.encode(Rim { places: List.filled(16, some(:crash)) }),
+    is_heard: false,
+  )
+  tab.click("Watch the roadie")
+  wait(2s)
+  expect drums_in(heard())[..4] == [:crash, :crash, :crash, :crash]
+}
