@@ -1,6 +1,6 @@
 .results {
   position: absolute;
-  top: 49%;
+  top: max(49%, 24rem);
   right: clamp(0.75rem, 4vw, 6rem);
   translate: 0 -50%;
   display: grid;

@@ -1,7 +1,10 @@
 import test_tabs { BrowserTab, css, role, wait }
 import ./audio/mixdown
 import ./audio/speaker { Speaker }
-import ./helpers { FakeSpeaker, finish_show, heard, open_small, race }
+import ./helpers {
+  FakeSpeaker, expect_apart_and_inside, finish_show, heard, open_small, race, store_wheel,
+}
+import ./rules/rim { Rim }
 import ./rules/sounds { Cue, Drum }
 
 with test_tabs, Speaker = FakeSpeaker {}
@@ -133,4 +136,44 @@ test "a playback keeps the speaker a slow frame ahead, and a seek cuts off what 
 
   tab.click(each("Roll again", "Courses"))
   expect Speaker.hush.calls.size == hushes + 2
+}
+
+test "the timeline has a named lane for each different drum, in any window" {
+  set_time_limit(180s)
+  beat: List<Drum?> = [:kick, :hat, :hat, :hat, :snare, :hat, :hat, :hat]
+  (places, names) = each(
+    (beat + beat, "Kick, Hat, Snare"),
+    (List.filled(16, some(Drum.crash)), "Crash"),
+    (
+      List.filled_by(16, i => if i == 1 { none } else { some(Drum.all[(23 - i) % 12]) }),
+      "Crash, Rimshot, Cowbell, Open hat, Clap, Tom, Bass drum, Ride, Snare, Hat, Kick, Shaker",
+    ),
+  )
+
+  tab = open_small()
+  store_wheel(tab, Rim { places })
+  show = race(tab)
+  tab.click("Pause the song")
+  labels = tab.texts(css(".names li"))
+  expect labels.join(", ") == names and tab.count(css(".lane")) == labels.size
+  expect tab.texts(css(".hits")) == ["{show.count(cue => cue.is_hit())} hits"]
+  for lane, label in labels {
+    drum = Drum.all.first_where(it => it.label == label) else panic("{label} isn't a drum")
+    ticks = times_of(show, drum).map(at => "M{at} {lane}v1").join("")
+    expect drawn(tab, ".lane:nth-of-type({lane + 1})", "d") == ticks
+  }
+
+  for (width, height) in [(360, 680), (740, 360), (800, 601), (1280, 681)] {
+    tab.resize(width, height)
+    expect_apart_and_inside(tab, [".timeline", ".results", ".corner"], width, height)
+    parts = [".names span", ".lanes", ".transport", ".legend"]
+    expect_apart_and_inside(tab, parts, width, height)
+
+    // Each name is level with its lane, and large enough to read.
+    lanes = tab.bounding_box(css(".lanes"))
+    for lane, name in tab.bounding_boxes(css(".names span")) {
+      middle = lanes.y + lanes.height * (F64(lane) + 0.5) / F64(labels.size + 4)
+      expect (name.y + name.height / 2.0).is_near(middle, 1.0) and name.height >= 10.0
+    }
+  }
 }

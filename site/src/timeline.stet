@@ -7,15 +7,17 @@ import ./rules/review { clock_text }
 import ./rules/show { Show }
 import ./rules/sounds { Cue, Drum }
 
-// There's a lane for each drum, one for missed beats, and three for the band.
-const lane_count = 12
+live drums = game.rim.drums()
+
+// There's a lane for each different drum, one for missed beats, and three for the band.
+live lane_count = @drums.size + 4
 
 pub view Timeline() {
   live now = game.time.to_int_clamped(0)
   live length = game.show.now()
   live hits = game.song().filter(cue => cue.is_hit())
 
-  <section class="panel timeline" aria-label="Playback">
+  <section class="panel timeline" aria-label="Playback" style.--lanes={@lane_count}>
     <div class="transport">
       <button
         class="icon primary"
@@ -27,10 +29,15 @@ pub view Timeline() {
       </button>
       <span class="clock">"{clock_text(@now)} / {clock_text(@length)}"</span>
     </div>
+    <ol class="names" class.crowded={@drums.size > 4} aria-label="Drums">
+      for drum in @drums key drum.name {
+        <li style.color={color_of(drum)}><span>{drum.label}</span></li>
+      }
+    </ol>
     <div class="lanes">
-      <svg viewBox="0 0 {@length} {lane_count}" preserveAspectRatio="none" aria-hidden="true">
+      <svg viewBox="0 0 {@length} {@lane_count}" preserveAspectRatio="none" aria-hidden="true">
         <Lanes hits={@hits}/>
-        <path class="cursor" d="M{@now} 0V{lane_count}"/>
+        <path class="cursor" d="M{@now} 0V{@lane_count}"/>
       </svg>
       <input
         type="range"
@@ -53,31 +60,31 @@ pub view Timeline() {
 
 view Lanes(hits: [Cue]) {
   for landing in game.show.landings key landing.at {
-    <rect class="flight" x={landing.took_off} width={landing.at - landing.took_off} height="8"/>
+    <rect class="flight" x={landing.took_off} width={landing.at - landing.took_off} height={@drums.size}/>
   }
-  for lane, drum in game.rim.drums() key lane {
+  for lane, drum in @drums key lane {
     <path class="lane" d={lane_path(hits, drum, lane)} stroke={color_of(drum)}/>
   }
-  <path class="off-beat" d={off_beat_path(game.show)}/>
-  <path class="lineup" d={lineup_path(game.show)}/>
+  <path class="off-beat" d={off_beat_path(game.show, @drums.size)}/>
+  <path class="lineup" d={lineup_path(game.show, @lane_count)}/>
 }
 
 fn lane_path(hits: [Cue], drum: Drum, lane: Int) -> Text {
   hits.filter(cue => cue.sound == :drum(drum)).map(cue => "M{cue.at} {lane}v1").join("")
 }
 
-fn off_beat_path(show: Show) -> Text {
+fn off_beat_path(show: Show, lane: Int) -> Text {
   var path = ""
   for i, mark in show.band.marks {
     if mark == :on_beat { continue }
-    path.add("M{show.time_of_mark(i) - show.tune.beat / 2} 8.5h{show.tune.beat}")
+    path.add("M{show.time_of_mark(i) - show.tune.beat / 2} {lane}.5h{show.tune.beat}")
   }
 
   path
 }
 
 // This steps up half a lane for each member of the band.
-fn lineup_path(show: Show) -> Text {
-  bars = show.lineups.map(lineup => "V{F64(lane_count) - F64(lineup) / 2.0}h{show.tune.bar()}")
-  "M0 {lane_count}{bars.join("")}V{lane_count}z"
+fn lineup_path(show: Show, bottom: Int) -> Text {
+  bars = show.lineups.map(lineup => "V{F64(bottom) - F64(lineup) / 2.0}h{show.tune.bar()}")
+  "M0 {bottom}{bars.join("")}V{bottom}z"
 }
