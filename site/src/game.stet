@@ -1,5 +1,6 @@
 // The show that's on, its clock, and what the page is doing with it.
 import ./audio/speaker { Speaker }
+import ./audio/waking { wake_speaker }
 import ./controls
 import ./my_wheel
 import ./rules/courses { Course }
@@ -19,11 +20,8 @@ const longest_frame = 250.0
 // frame can't move one.
 const read_ahead = 300
 
-// The clock waits this long for a sound card to start, and then goes on in silence.
-const longest_waking = 2_000.0
-
 // In the lobby, the roadie rides the chosen course in silence. The encore is a show's playback.
-pub type Phase = lobby | rolling | paused | encore
+pub type Phase = lobby | workshop | rolling | paused | encore
 pub type Driver = player | roadie
 
 pub var phase = Phase.lobby
@@ -40,7 +38,6 @@ pub live rim = if @phase == :lobby { my_wheel.rim } else { @show_rim }
 // How many milliseconds into the show the picture is.
 pub var time = 0.0
 var playhead = Playhead(@show.tape, 0)
-var waking_time_left = 0.0
 
 pub live shot = Snapshot(@show, @rim, @time)
 
@@ -58,6 +55,8 @@ pub fn open_lobby(course: Course) {
   begin(course, :roadie)
   @phase = :lobby
 }
+
+pub fn open_workshop() { @phase = :workshop }
 
 pub fn start(new_driver: Driver) {
   begin(@show.course, new_driver)
@@ -108,11 +107,6 @@ task pause_when_away {
   }
 }
 
-fn wake_speaker() {
-  Speaker.wake()
-  @waking_time_left = longest_waking
-}
-
 pub fn pass_time(frame: F64) {
   is_sounding = @phase == :rolling or (@phase == :encore and @is_song_playing)
   if is_sounding and Speaker.was_interrupted() {
@@ -120,12 +114,7 @@ pub fn pass_time(frame: F64) {
     return
   }
 
-  if @waking_time_left > 0.0 and Speaker.is_asleep() {
-    @waking_time_left -= frame
-    return
-  }
-
-  @waking_time_left = 0.0
+  if waking.waits_through(frame) { return }
   match @phase {
     :lobby | :rolling => roll_on(min(frame, longest_frame))
     :encore if @is_song_playing => play_on(min(frame, longest_frame))

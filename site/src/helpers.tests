@@ -1,6 +1,6 @@
 // What the page tests share.
 import json
-import test_tabs { BrowserTab, css, open_tab, wait }
+import test_tabs { BrowserTab, css, open_tab, role, wait }
 import ./audio/speaker { Speaker }
 import ./audio/sync { Feed }
 import ./rules/rim { Rim }
@@ -34,11 +34,25 @@ pub fn open_small() -> BrowserTab {
   tab
 }
 
+pub fn open_workshop() -> BrowserTab {
+  tab = open_small()
+  tab.click("Build your wheel")
+  tab
+}
+
+pub fn put(tab: BrowserTab, place: Int, drum: Str) {
+  tab.click(css("#place-{place}"))
+  tab.click(role(:menuitemradio, drum))
+}
+
+// What the workshop says is in each place, with a dash for an empty one.
+pub fn places(tab: BrowserTab) -> Text { tab.texts(css(".place .name")).join(", ").replace("Empty", "-") }
+
 // Saves a wheel as another tab would. The changes go by the places' numbers, from 1.
 pub fn store_wheel(tab: BrowserTab, rim: Rim, changes: [(Int, Drum)] = []) {
-  var places = copy rim.places
-  for (place, drum) in changes { places[place - 1] = drum }
-  tab.store(:local, "wheel", json.encode(Rim { places }))
+  var changed = copy rim
+  for (place, drum) in changes { changed.put(place - 1, drum) }
+  tab.store(:local, "wheel", json.encode(changed))
 }
 
 // A long show is quicker to test with next to nothing to draw.

@@ -44,7 +44,11 @@ p { margin: 0 }
 .tempo, .best { justify-self: end }
 .best { display: flex; align-items: center; gap: 0.4rem }
 
+/* This stands under the wheel, or beside it on a narrow phone. */
+.build { position: absolute; top: 80%; left: min(32%, 42% - 6rem); translate: -50% 0; min-height: 2.5rem; border: 1px solid var(--gold); background: #0b0718ea }
+
 @media (max-width: 700px) and (orientation: portrait) {
+  .build { inset: auto 0.6rem calc(68% + 1.1rem) auto; translate: none; font-size: 0.9rem }
   .lobby { inset: auto 0.6rem 0.6rem; translate: none; width: auto; max-height: 68%; gap: 0.7rem; padding: 1.1rem; font-size: 0.9rem }
   .course { padding-block: 0.45rem }
 }

@@ -24,6 +24,9 @@ pub view Lobby() {
       "Lean with " <kbd>"←"</kbd> " " <kbd>"→"</kbd> " or the two pads. Turn your sound on."
     </p>
   </section>
+  <button class="build" on.click={game.open_workshop()}>
+    <Icon name={icons.wrench}/>"Build your wheel"
+  </button>
 }
 
 view CourseButton(course: Course) {

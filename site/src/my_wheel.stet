@@ -1,6 +1,8 @@
 // Keeps the player's wheel in the browser.
 import storage
 import ./rules/rim { Rim, standard }
+import ./rules/sounds { Drum }
+import ./rules/wheel { Slot }
 
 live saved = storage.slot("wheel", standard)
 
@@ -11,3 +13,5 @@ pub fn latest() -> Rim {
   @saved.read_again()
   @saved.value
 }
+
+pub fn put(slot: Slot, drum: Drum?) { @saved.change(it => it.put(slot, drum)) }

@@ -26,6 +26,26 @@ pub fn draw(pen: Pen, shot: Snapshot, hue: Int) {
   fill_shape(pen, [(0.0, top), (-7.0, top + 11.0), (7.0, top + 11.0)])
 }
 
+// The wheel by itself, with each place's number, filling a square canvas.
+pub fn draw_numbered(pen: Pen, shot: Snapshot, hue: Int, side: F64) {
+  scale = side / 208.0
+  pen.set_transform(scale, 0, 0, -scale, side / 2.0, side / 2.0)
+  pen.clear_rect(-side, -side, 2.0 * side, 2.0 * side)
+  pen.line_cap = :round
+  pen.line_join = :round
+  draw(pen, shot, hue)
+
+  pen.scale(1, -1)
+  pen.font = "bold 10px sans-serif"
+  pen.text_align = :center
+  pen.text_baseline = :middle
+  for slot in 0..slot_count {
+    (x, y) = around(shot.place_of(slot), wheel_radius + 22.0)
+    pen.fill_style = if slot == 0 { first_place_color } else if is_big(slot) { "#ffffff" } else { "#b9b2d8" }
+    pen.fill_text("{slot + 1}", x, -y)
+  }
+}
+
 // The point that's `laps` clockwise from the top.
 fn around(laps: F64, radius: F64) -> (F64, F64) {
   (radius * (tau * laps).sin(), radius * (tau * laps).cos())

@@ -2,7 +2,7 @@
 import json { Json }
 import ./sounds { Cue, Drum }
 import ./tape { Entry }
-import ./wheel { Slot, slot_count }
+import ./wheel { Slot, is_big, slot_count }
 
 // An empty place is none. The big places are judged, so each of them always has a drum to hear.
 pub data Rim is Json { places: List<Drum?> }
@@ -18,6 +18,13 @@ pub const standard = Rim {
 }
 
 pub fn Rim.drum_in(self, slot: Slot) -> Drum? { @places[slot] }
+
+// Puts a drum in a place, or empties it.
+pub fn Rim.put(edit self, slot: Slot, drum: Drum?) {
+  require drum is not none or not is_big(slot)
+
+  @places[slot] = drum
+}
 
 // Each different drum, in the order of their first places.
 pub fn Rim.drums(self) -> List<Drum> { Set.of(@places.filter_map(drum => drum)).keys() }

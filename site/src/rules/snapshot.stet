@@ -51,6 +51,21 @@ pub fn Snapshot.new(show: Show, rim: Rim, time: F64) -> Snapshot {
   }
 }
 
+// A wheel that's off the stage, in the workshop.
+pub fn Snapshot.on_the_spot(rim: Rim) -> Snapshot {
+  Snapshot {
+    time: 0.0,
+    beats: 0.0,
+    cage: Cage { distance: 0 },
+    hub: Point {},
+    turn: 0,
+    lateness: 0,
+    lineup: 1,
+    rim,
+    hits: [],
+  }
+}
+
 fn between(from: Int, to: Int, into: Int) -> Int { from + (to - from) * into / step_ms }
 
 fn hits_before(show: Show, rim: Rim, now: Int) -> List<RecentHit> {

@@ -1,0 +1,99 @@
+// The screen on which the player builds a wheel.
+import browser
+import widgets/menus
+import ./game
+import ./my_wheel
+import ./picture/paint { color_of }
+import ./picture/rig
+import ./rules/sounds { Drum }
+import ./rules/wheel { Slot, is_big, slot_count }
+import ./workbench
+
+// The style sheet shrinks the picture to fit.
+const picture_side = 800
+
+pub fn leave() {
+  workbench.stop()
+  game.open_lobby(game.course)
+}
+
+fn put(slot: Slot, drum: Drum) {
+  my_wheel.put(slot, drum)
+  workbench.sound_once(drum)
+}
+
+fn animate(canvas: HTMLCanvasElement) {
+  pen = canvas.get_context("2d") else return
+  var last_frame = await Window.next_frame()
+  loop {
+    rig.draw_numbered(pen, workbench.shot, game.course.hue, F64(picture_side))
+    now = await Window.next_frame()
+    workbench.pass_time(now - last_frame)
+    last_frame = now
+  }
+}
+
+pub view Workshop() {
+  <section class="workshop" aria-label="Workshop">
+    <h2>"Build your wheel"</h2>
+    <div class="bench">
+      <canvas
+        width={picture_side}
+        height={picture_side}
+        role="img"
+        aria-label="Your wheel, with its sixteen places numbered"
+        on.mount={await animate(element)}
+      ></canvas>
+    </div>
+    <div class="tools">
+      <p>"Choose a place to change its drum. Each row is a beat."</p>
+      <div class="places" role="group" aria-label="Places">
+        for slot in 0..slot_count { <Place slot={slot}/> }
+      </div>
+      <div class="buttons">
+        <button class="primary" on.click={leave()}>"Done"</button>
+      </div>
+    </div>
+  </section>
+}
+
+// This isn't a Select, which would take the M that mutes for the start of a name.
+view Place(slot: Slot) {
+  live held = my_wheel.rim.drum_in(slot)
+
+  <menus.Menu
+    class="plain place"
+    class.big={is_big(slot)}
+    id="place-{slot + 1}"
+    aria-label="Place {slot + 1}: {@held?.label else "Empty"}"
+    popup_label="Drum for place {slot + 1}"
+    autofocus={slot == 0}
+  >
+    view label() {
+      <small aria-hidden="true">{slot + 1}</small>
+      <DrumName drum={@held}/>
+    }
+    <div class="drums" role="group">
+      for drum in Drum.all {
+        <menus.RadioItem checked={@held == some(drum)} on.click={put(slot, drum)}>
+          <DrumName drum={drum}/>
+        </menus.RadioItem>
+      }
+      if not is_big(slot) {
+        <menus.RadioItem checked={@held is none} on.click={my_wheel.put(slot, none)}>
+          <DrumName drum={none}/>
+        </menus.RadioItem>
+      }
+    </div>
+  </menus.Menu>
+}
+
+view DrumName(drum: Drum?) {
+  if drum is some(kind) {
+    <span class="swatch" style.background-color={color_of(kind)}></span>
+    <span class="name">{kind.label}</span>
+  } else {
+    <span class="swatch bare"></span>
+    <span class="name bare">"Empty"</span>
+  }
+}

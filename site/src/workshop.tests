@@ -1,0 +1,106 @@
+import test_tabs { css, open_blank_tab, role, wait }
+import ./audio/speaker { Speaker }
+import ./helpers { FakeSpeaker, drums_in, expect_apart_and_inside, heard, open_workshop, places }
+
+with test_tabs, Speaker = FakeSpeaker {}
+
+const standard_places =
+  "Kick, -, Hat, -, Snare, -, Ride, -, Bass drum, -, Tom, -, Clap, -, Open hat, -"
+
+test "with nothing saved the workshop shows Standard, and Done or Esc leaves it" {
+  tab = open_workshop()
+  wait(1s)
+  expect places(tab) == standard_places and heard().is_empty()
+  expect tab.texts(css(".place small")) == List.filled_by(16, i => "{i + 1}")
+  if each(true, false) { tab.click("Done") } else { tab.press("escape") }
+  expect tab.is_visible("Start the show") and not tab.is_visible("Done")
+}
+
+test "a drum sounds once as it's put in a place, and then it's in the show" {
+  tab = open_workshop()
+  for (place, drum) in [(14, "Shaker"), (16, "Cowbell"), (3, "Empty"), (16, "Cowbell")] {
+    helpers.put(tab, place, drum)
+    wait(1s)
+  }
+
+  expect drums_in(heard()) == [:shaker, :cowbell, :cowbell] and heard().size == 3
+  tab.click("Done")
+  tab.click("Start the show")
+  tab.key_down("left")
+  wait(3s)
+  tab.key_up("left")
+  expect drums_in(heard())[3..7] == [:cowbell, :open_hat, :shaker, :clap]
+
+  tab.press("escape")
+  tab.click("Start over")
+  before = heard().size
+  tab.key_down("right")
+  wait(2s)
+  expect drums_in(heard()[before..])[..2] == [:kick, :snare]
+}
+
+test "only a small place can be emptied" {
+  tab = open_workshop()
+  for place in 1..=16 {
+    tab.click(css("#place-{place}"))
+    is_small = place is not 1 | 5 | 9 | 13
+    expect tab.is_visible(role(:menuitemradio, "Empty")) == is_small
+    expect tab.count(role(:menuitemradio)) == if is_small { 13 } else { 12 }
+    tab.press("escape")
+  }
+}
+
+test "the workshop works by keyboard, and Esc closes a list before it leaves" {
+  tab = open_workshop()
+  expect tab.is_focused("Place 1: Kick")
+  for key in ["tab", "enter", "c", "o", "enter", "tab", "enter", "home", "down", "down", "enter"] {
+    tab.press(key)
+  }
+
+  expect places(tab).starts_with("Kick, Cowbell, Snare, -,")
+  for key in ["enter", "down", "escape", "m"] { tab.press(key) }
+  expect places(tab).starts_with("Kick, Cowbell, Snare, -,") and tab.is_focused("Place 3: Snare")
+  expect Speaker.set_muted.calls.last()?.args.is_muted == some(true)
+  tab.press("escape")
+  expect tab.is_visible("Start the show")
+}
+
+test "the workshop and its lists fit any window, and work by touch" {
+  (width, height) = each((360, 680), (740, 360), (701, 900), (1280, 760))
+  tab = open_blank_tab()
+  tab.add_touch_screen()
+  tab.visit("/")
+  tab.resize(width, height)
+  tab.set_frame_rate(5)
+  expect_apart_and_inside(tab, [".build", ".lobby"], width, height)
+  tab.tap("Build your wheel")
+  for place in [2, 13, 16] {
+    tab.tap(css("#place-{place}"))
+    wait(400ms)
+    expect_apart_and_inside(tab, ["[role=menuitemradio]"], width, height)
+    tab.tap(role(:menuitemradio, "Crash"))
+  }
+
+  expect places(tab).ends_with("Crash, -, Open hat, Crash")
+  expect_apart_and_inside(tab, ["button", "canvas", "p"], width, height)
+  expect not tab.overflows_horizontally(css(".workshop"))
+    and not tab.overflows_horizontally(css(".place"))
+}
+
+test "if nothing can be saved, the wheel lasts until a reload" {
+  tab = open_workshop()
+  tab.set_storage_full(true)
+  helpers.put(tab, 1, "Crash")
+  helpers.put(tab, 2, "Tom")
+  expect places(tab).starts_with("Crash, Tom, Hat,")
+  tab.click("Done")
+  tab.click("Watch the roadie")
+  before = heard().size
+  wait(2s)
+  expect drums_in(heard()[before..])[..3] == [:crash, :tom, :hat]
+  tab.press("escape")
+  tab.click("Choose a course")
+  tab.reload()
+  tab.click("Build your wheel")
+  expect places(tab) == standard_places
+}
