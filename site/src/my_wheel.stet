@@ -1,12 +1,17 @@
-// Keeps the player's wheel in the browser.
+// Keeps the player's wheel in the browser, and the changes to it that can be undone.
+import extra/undo
 import storage
 import ./rules/rim { Rim, standard }
 import ./rules/sounds { Drum }
 import ./rules/wheel { Slot }
 
-live saved = storage.slot("wheel", standard)
+var history = undo.History<Rim>.new(max_steps: Size.largest())
+
+// Undo brings back a whole wheel, so going back past another tab's change would erase that too.
+live saved = storage.slot("wheel", standard, on.outside_change: forget_changes())
 
 pub live rim = @saved.value
+pub live can_undo = @history.can_undo()
 
 // A tab that was frozen may have missed another tab's change.
 pub fn latest() -> Rim {
@@ -14,4 +19,21 @@ pub fn latest() -> Rim {
   @saved.value
 }
 
-pub fn put(slot: Slot, drum: Drum?) { @saved.change(it => it.put(slot, drum)) }
+pub fn put(slot: Slot, drum: Drum?) {
+  var changed = latest()
+  changed.put(slot, drum)
+  change_to(changed)
+}
+
+pub fn change_to(changed: Rim) {
+  before = latest()
+  if changed != before { @history.record(before) }
+  @saved.set(changed)
+}
+
+pub fn undo_change() {
+  var earlier = latest()
+  if @history.undo(edit earlier) { @saved.set(earlier) }
+}
+
+pub fn forget_changes() { @history.clear() }

@@ -19,7 +19,8 @@ canvas { position: static; object-fit: contain; mask: radial-gradient(circle clo
 
 .tools { display: grid; align-content: center; gap: 0.9rem }
 .buttons { display: flex; justify-content: center; gap: 0.4rem }
-.buttons button { flex: 1; min-height: 2.5rem; padding-inline: 0.5rem }
+.buttons button { flex: 1; min-height: 2.5rem; padding-inline: 0.4rem; font-size: 0.9rem }
+.buttons [aria-pressed="true"] { background: #ffd84d22; box-shadow: inset 0 0 0 1px var(--gold); color: var(--gold) }
 .places { display: grid; grid-template-columns: repeat(4, minmax(0, 1fr)); gap: 0.3rem }
 
 .places :global(.place) {
@@ -60,6 +61,7 @@ small { font-size: 0.85em; color: var(--quiet) }
 @media (max-height: 500px) and (orientation: landscape) {
   .workshop { gap: 0 1rem; padding-bottom: 0.5rem }
   .tools { gap: 0.3rem }
+  .places :global(.place) { height: 2.4rem }
   .drums { --rows: 3 }
   h2 { font-size: 1.3rem }
 }

@@ -1,10 +1,12 @@
 // The screen on which the player builds a wheel.
 import browser
+import icons { Icon }
 import widgets/menus
 import ./game
 import ./my_wheel
 import ./picture/paint { color_of }
 import ./picture/rig
+import ./rules/grooves { Groove }
 import ./rules/sounds { Drum }
 import ./rules/wheel { Slot, is_big, slot_count }
 import ./workbench
@@ -14,6 +16,7 @@ const picture_side = 800
 
 pub fn leave() {
   workbench.stop()
+  my_wheel.forget_changes()
   game.open_lobby(game.course)
 }
 
@@ -50,7 +53,20 @@ pub view Workshop() {
       <div class="places" role="group" aria-label="Places">
         for slot in 0..slot_count { <Place slot={slot}/> }
       </div>
+      <div class="buttons" role="group" aria-label="Ready-made wheels">
+        for groove in Groove.all {
+          <button
+            aria-pressed={my_wheel.rim == groove.rim()}
+            on.click={my_wheel.change_to(groove.rim())}
+          >
+            {groove.title}
+          </button>
+        }
+      </div>
       <div class="buttons">
+        <button disabled={not my_wheel.can_undo} on.click={my_wheel.undo_change()}>
+          <Icon name={icons.undo_2}/>"Undo"
+        </button>
         <button class="primary" on.click={leave()}>"Done"</button>
       </div>
     </div>

@@ -1,6 +1,8 @@
+import json
 import test_tabs { css, open_blank_tab, role, wait }
 import ./audio/speaker { Speaker }
 import ./helpers { FakeSpeaker, drums_in, expect_apart_and_inside, heard, open_workshop, places }
+import ./rules/rim { standard }
 
 with test_tabs, Speaker = FakeSpeaker {}
 
@@ -92,6 +94,8 @@ test "if nothing can be saved, the wheel lasts until a reload" {
   tab.set_storage_full(true)
   helpers.put(tab, 1, "Crash")
   helpers.put(tab, 2, "Tom")
+  tab.click("Disco")
+  tab.click("Undo")
   expect places(tab).starts_with("Crash, Tom, Hat,")
   tab.click("Done")
   tab.click("Watch the roadie")
@@ -103,4 +107,67 @@ test "if nothing can be saved, the wheel lasts until a reload" {
   tab.reload()
   tab.click("Build your wheel")
   expect places(tab) == standard_places
+}
+
+test "Undo takes back one change at a time, and a reload shows whichever step was last" {
+  crashed = standard_places.replace("Kick", "Crash")
+  emptied = standard_places.replace("Kick, -, Hat", "Crash, -, -")
+  rock = "Kick, -, Hat, -, Snare, -, Hat, -, Kick, -, Kick, -, Snare, -, Hat, -"
+  wheels = [crashed, emptied, rock, emptied, crashed, standard_places]
+  last_step = each(0..6)
+  tab = open_workshop()
+  for step in 0..=last_step {
+    match step {
+      0 => helpers.put(tab, 1, "Crash")
+      1 => helpers.put(tab, 3, "Empty")
+      2 => tab.click("Rock")
+      else => tab.click("Undo")
+    }
+
+    expect places(tab) == wheels[step] and tab.is_disabled("Undo") == (step == 5)
+  }
+
+  tab.reload()
+  tab.click("Build your wheel")
+  expect places(tab) == wheels[last_step] and tab.is_disabled("Undo")
+}
+
+test "Undo goes no further back than the opening, and skips what changed nothing" {
+  tab = open_workshop()
+  var wheels = Set<Text>()
+  for title in ["Rock", "Disco", "Standard", "Reggaeton"] {
+    tab.click(title)
+    expect tab.texts(css(".tools [aria-pressed=true]")) == [title]
+    wheels.add(places(tab))
+  }
+
+  wait(1s)
+  expect wheels.size == 4 and heard().is_empty()
+  tab.click("Done")
+  tab.click("Build your wheel")
+  tab.click("Reggaeton")
+  helpers.put(tab, 1, "Kick")
+  expect tab.is_disabled("Undo")
+}
+
+test "two tabs can build at once, and neither's change or Undo erases the other's work" {
+  (first, second) = (open_workshop(), open_workshop())
+  helpers.put(first, 2, "Tom")
+  helpers.put(second, 4, "Crash")
+  expect first.is_disabled("Undo")
+  helpers.put(first, 1, "Cowbell")
+  expect places(second).starts_with("Cowbell, Tom, Hat, Crash,")
+  first.click("Undo")
+  expect [first, second].all(tab => places(tab).starts_with("Kick, Tom, Hat, Crash,"))
+}
+
+test "nor is a change erased by a tab that didn't hear of it" {
+  tab = open_workshop()
+  helpers.put(tab, 2, "Tom")
+  var elsewhere = copy standard
+  elsewhere.put(3, :crash)
+  tab.store(:local, "wheel", json.encode(elsewhere), is_heard: false)
+  if each(true, false) { helpers.put(tab, 6, "Clap") }
+  tab.click("Undo")
+  expect places(tab).starts_with("Kick, -, Hat, Crash, Snare, -,") and tab.is_disabled("Undo")
 }
