@@ -1,0 +1,42 @@
+// The wheel turning on the spot at a steady tempo, as it does under Listen. It may go on for hours,
+// so it keeps no tape. Times are in milliseconds.
+import ./tape { Entry }
+import ./timing { BeatLength, Heading }
+import ./tune { click }
+import ./wheel { beat_ticks }
+
+// `rolled` is how much longer the wheel has turned forward than backward.
+pub type Rehearsal {
+  pub readonly beat: BeatLength,
+  pub readonly heading: Heading,
+  pub readonly now: Int,
+  rolled: Int,
+}
+
+// It starts a moment early, so that place 1 crosses the top with the first click.
+pub fn Rehearsal.new(beat: BeatLength) -> Rehearsal {
+  Rehearsal { beat, heading: :forward, now: -1, rolled: -1 }
+}
+
+pub fn Rehearsal.turn(self) -> Int { (@rolled * beat_ticks).floor_div(@beat) }
+
+pub fn Rehearsal.turn_round(edit self) {
+  @heading = if @heading == :forward { :backward } else { :forward }
+}
+
+// Gives all that happens on the way to `time`.
+pub fn Rehearsal.advance_to(edit self, time: Int) -> List<Entry> {
+  var entries = List<Entry>()
+  while @now < time { entries.append(@step()) }
+  entries
+}
+
+fn Rehearsal.step(edit self) -> List<Entry> {
+  from = @turn()
+  (@now, @rolled) = (@now + 1, @rolled + @heading.sign())
+  at = @now
+  crossings =
+    wheel.pegs_crossed(from, @turn()).map(peg => Entry { at, event: :crossing(wheel.slot_of(peg)) })
+  if at % @beat != 0 { return crossings }
+  crossings + [Entry { at, event: :note(click(at / @beat)) }]
+}
