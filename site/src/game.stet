@@ -14,7 +14,7 @@ import ./rules/tape { step_ms }
 import ./trophies
 
 // A stall of the page counts for no more than this, so the wheel can't run far unattended.
-const longest_frame = 250.0
+pub const longest_frame = 250.0
 
 // A playback knows what's coming, so it hands the speaker its cues this much early. Then a slow
 // frame can't move one.

@@ -47,6 +47,21 @@ pub view Workshop() {
         aria-label="Your wheel, with its sixteen places numbered"
         on.mount={await animate(element)}
       ></canvas>
+      <div class="buttons">
+        <button
+          aria-pressed={workbench.is_listening}
+          on.click={if workbench.is_listening { workbench.stop() } else { workbench.listen() }}
+        >
+          <Icon name={if workbench.is_listening { icons.square } else { icons.play }}/>"Listen"
+        </button>
+        <button
+          aria-pressed={workbench.is_reversed}
+          disabled={not workbench.is_listening}
+          on.click={workbench.turn_round()}
+        >
+          <Icon name={icons.rotate_ccw}/>"Reverse"
+        </button>
+      </div>
     </div>
     <div class="tools">
       <p>"Choose a place to change its drum. Each row is a beat."</p>

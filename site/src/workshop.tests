@@ -63,6 +63,10 @@ test "the workshop works by keyboard, and Esc closes a list before it leaves" {
   for key in ["enter", "down", "escape", "m"] { tab.press(key) }
   expect places(tab).starts_with("Kick, Cowbell, Snare, -,") and tab.is_focused("Place 3: Snare")
   expect Speaker.set_muted.calls.last()?.args.is_muted == some(true)
+
+  // The keys are still heard when the button that had the focus has been disabled.
+  for _ in 0..2 { tab.press_in("Undo", "enter") }
+  expect places(tab) == standard_places and tab.is_disabled("Undo")
   tab.press("escape")
   expect tab.is_visible("Start the show")
 }

@@ -2,16 +2,17 @@
 // the show did.
 import ./band { Lineup }
 import ./cage { Cage }
+import ./rehearsal { Rehearsal }
 import ./rim { Rim }
 import ./show { Show }
 import ./sounds { Drum }
-import ./tape { step_ms }
+import ./tape { Entry, step_ms }
 import ./timing
 import ./track { Point }
 import ./wheel { Slot, slot_count }
 
 // A hit is forgotten after this long, by when its drum has stopped glowing.
-const afterglow_ms = 700
+pub const afterglow_ms = 700
 
 pub data RecentHit { slot: Slot, drum: Drum, age: F64 }
 
@@ -47,29 +48,28 @@ pub fn Snapshot.new(show: Show, rim: Rim, time: F64) -> Snapshot {
     lateness: timing.lateness(turn, cage.heading(), now, show.tune.beat),
     lineup: show.lineups[now / show.tune.bar()],
     rim,
-    hits: hits_before(show, rim, now),
+    hits: hits_before(show.tape.entries, rim, now),
   }
 }
 
 // A wheel that's off the stage, in the workshop.
-pub fn Snapshot.on_the_spot(rim: Rim) -> Snapshot {
+pub fn Snapshot.on_the_spot(rehearsal: Rehearsal, rim: Rim, recent: [Entry]) -> Snapshot {
   Snapshot {
-    time: 0.0,
-    beats: 0.0,
+    time: F64(rehearsal.now),
+    beats: F64(rehearsal.now) / F64(rehearsal.beat),
     cage: Cage { distance: 0 },
     hub: Point {},
-    turn: 0,
+    turn: rehearsal.turn(),
     lateness: 0,
     lineup: 1,
     rim,
-    hits: [],
+    hits: hits_before(recent, rim, rehearsal.now),
   }
 }
 
 fn between(from: Int, to: Int, into: Int) -> Int { from + (to - from) * into / step_ms }
 
-fn hits_before(show: Show, rim: Rim, now: Int) -> List<RecentHit> {
-  entries = show.tape.entries
+fn hits_before(entries: [Entry], rim: Rim, now: Int) -> List<RecentHit> {
   first = entries.partition_point(entry => entry.at <= now - afterglow_ms)
   end = entries.partition_point(entry => entry.at <= now)
   entries[first..end].filter_map(entry => {
