@@ -20,7 +20,7 @@ dd small { font-size: 0.5em; color: var(--quiet) }
   pointer-events: none;
 }
 
-.gauge:is(.in_the_pocket, .in_reverse) { --tone: var(--green) }
+.gauge:is(.in_the_pocket, .on_the_one, .in_reverse) { --tone: var(--green) }
 .gauge.land { --tone: #fff }
 .gauge p { margin: 0; font-size: 0.9rem; font-weight: 700; text-align: center; white-space: nowrap; color: var(--tone) }
 .gauge svg { display: block; width: 100% }

@@ -1,6 +1,6 @@
 import test_tabs { BrowserTab, css, wait }
 import ./audio/speaker { Speaker }
-import ./helpers { FakeSpeaker, open_small }
+import ./helpers { FakeSpeaker, open_small, shrink }
 
 with test_tabs, Speaker = FakeSpeaker {}
 
@@ -52,4 +52,16 @@ test "the gauge's dot is on the side that the hint says to lean away from" {
   }
 
   expect ["Lean forward →", "← Lean back", "In the pocket"].all(hint => hints.has(hint))
+}
+
+test "the hint says when the roadie is on the one" {
+  set_time_limit(120s)
+  tab = open_small()
+  tab.click("The Big Encore")
+  tab.click("Watch the roadie")
+  shrink(tab)
+  wait(6s)
+  expect tab.texts(css(".gauge p")) == ["In the pocket"]
+  wait(68s)
+  expect tab.texts(css(".gauge p")) == ["On the one"]
 }

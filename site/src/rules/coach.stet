@@ -15,6 +15,7 @@ pub table Advice | words: Str {
   get_rolling    | "Hold → to get rolling"
   ease_off       | "Too fast! Let go"
   in_the_pocket  | "In the pocket"
+  on_the_one     | "On the one"
   in_reverse     | "In the pocket, in reverse"
   lean_forward   | "Lean forward →"
   lean_back      | "← Lean back"
@@ -32,7 +33,8 @@ pub fn advice(show: Show, shot: Snapshot) -> Advice {
   if cage.pace.abs() < 0.5 { return :get_rolling }
   if cage.pace.abs() > 1.5 { return :ease_off }
   if timing.mark_for(shot.lateness) == :on_beat {
-    return if cage.pace > 0.0 { :in_the_pocket } else { :in_reverse }
+    if cage.pace < 0.0 { return :in_reverse }
+    return if shot.is_on_the_one { :on_the_one } else { :in_the_pocket }
   }
 
   if drift(shot) < 0 { :lean_forward } else { :lean_back }

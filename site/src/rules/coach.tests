@@ -2,12 +2,13 @@ import ./cage { Cage }
 import ./rim { standard }
 import ./roadie
 
-fn advice_for(pace: F64, lateness: Int) -> Advice {
+fn advice_for(pace: F64, lateness: Int, is_on_the_one: Bool = false) -> Advice {
   show = Show(:soundcheck)
   advice(show, Snapshot {
     ..Snapshot(show, standard, 0.0),
     cage: Cage { distance: 0, pace },
     lateness,
+    is_on_the_one,
   })
 }
 
@@ -17,6 +18,27 @@ test "the advice is the lean that brings the wheel back to the beat" {
   expect [-91, 90, 91].map(late => advice_for(-1.0, late))
     == [:lean_forward, :in_reverse, :lean_back]
   expect advice_for(0.1, 0) == :get_rolling and advice_for(-2.0, 0) == :ease_off
+}
+
+test "only a wheel that's in the pocket going forward is on the one" {
+  expect [1.0, -1.0, 0.1, 2.0].map(pace => advice_for(pace, 0, is_on_the_one: true))
+    == [:on_the_one, :in_reverse, :get_rolling, :ease_off]
+}
+
+test "the roadie gets on the one in The Big Encore's third jump, and stays there all bar" {
+  var show = Show(:encore), beats = Set<Int>()
+  while show.ending is none {
+    show.step(roadie.choose_push(show))
+    hint = advice(show, Snapshot(show, standard, F64(show.now())))
+    if show.landings.size == 3 {
+      expect hint != :in_the_pocket
+      if hint == :on_the_one { beats.add(show.now() / 480 % 4) }
+    } else if show.now() >= 8 * 480 {
+      expect hint != :on_the_one
+    }
+  }
+
+  expect beats.size == 4
 }
 
 // This player looks up five times a second, and acts on what was there at the last look.

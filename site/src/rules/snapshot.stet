@@ -24,6 +24,7 @@ pub data Snapshot {
   hub: Point,
   turn: Int,
   lateness: Int,
+  is_on_the_one: Bool,
   lineup: Lineup,
   rim: Rim,
   hits: List<RecentHit>,
@@ -46,6 +47,7 @@ pub fn Snapshot.new(show: Show, rim: Rim, time: F64) -> Snapshot {
     hub: show.track.at(distance),
     turn,
     lateness: timing.lateness(turn, cage.heading(), now, show.tune.beat),
+    is_on_the_one: timing.is_on_the_one(turn, now, show.tune.beat),
     lineup: show.lineups[now / show.tune.bar()],
     rim,
     hits: hits_before(show.tape.entries, rim, now),
@@ -61,6 +63,7 @@ pub fn Snapshot.on_the_spot(rehearsal: Rehearsal, rim: Rim, recent: [Entry]) -> 
     hub: Point {},
     turn: rehearsal.turn(),
     lateness: 0,
+    is_on_the_one: false,
     lineup: 1,
     rim,
     hits: hits_before(recent, rim, rehearsal.now),

@@ -70,3 +70,10 @@ pub fn lateness(turn: Int, heading: Heading, now: Int, beat: BeatLength) -> Int 
   wheel_time = (turn * heading.sign()).floor_mod(wheel.beat_ticks) * beat / wheel.beat_ticks
   (now - wheel_time + beat / 2).floor_mod(beat) - beat / 2
 }
+
+// Whether the wheel, if it rolls forward at the band's tempo, has place 1 on the bar's first beat.
+pub fn is_on_the_one(turn: Int, now: Int, beat: BeatLength) -> Bool {
+  bar = 4 * beat
+  wheel_time = turn.floor_mod(wheel.lap_ticks) * beat / wheel.beat_ticks
+  ((now - wheel_time + bar / 2).floor_mod(bar) - bar / 2).abs() <= leeway
+}

@@ -48,3 +48,10 @@ test "lateness is how late the next big drum comes, if the wheel rolls on at the
   // Going back, a drum that stops just at the top sounds in the next millisecond.
   expect (at - lateness(turn, heading, now, beat)).floor_mod(beat) <= 1
 }
+
+test "the wheel is on the one just if place 1 is within 90 ms of the bar line" {
+  expect [1_909, 1_910, 2_000, 2_090, 2_091].map(now => is_on_the_one(80_000, now, 500))
+    == [false, true, true, true, false]
+  expect [0, 1, 2, 3].map(beat => is_on_the_one(-20_000, 4_000 + 500 * beat, 500))
+    == [false, false, false, true]
+}
