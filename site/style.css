@@ -28,7 +28,7 @@ canvas { position: absolute; inset: 0; width: 100%; height: 100% }
 @media (max-width: 700px) and (orientation: portrait) {
   main:has(.lobby) canvas { translate: 0 -36% }
   main:has(.lobby) .gauge { margin-top: -36dvh }
-  main:has(.results) canvas { translate: 0 -12% }
+  main:has(.results) canvas { translate: 0 -6% }
   main:has(.results) .band { display: none }
 }
 

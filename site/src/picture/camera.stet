@@ -10,6 +10,9 @@ import ./deck { floor }
 pub const shortest_side = 100
 pub type Side = Int where it >= shortest_side
 
+// However narrow the window, this much of the stage shows, with over four beats of it ahead.
+const narrowest_view = 670.0
+
 // `x` and `y` are the point of the stage that's at the window's anchor. `scale` is how many pixels
 // there are to a unit of the stage.
 pub data Camera { width: F64, height: F64, scale: F64, x: F64, y: F64 }
@@ -22,7 +25,7 @@ pub fn Camera.new(show: Show, shot: Snapshot, size: (Side, Side), band_top: F64?
   step = shot.time.to_int_clamped(0, show.now()) / step_ms
   heights = List.filled_by(16, i => show.track.at(show.past_cages[max(0, step - 9 * i)].distance).y)
   rise = heights.sum() / 16.0
-  scale = min(height / 620.0, width / 520.0) / (1.0 + rise / 800.0)
+  scale = min(height / 620.0, width / narrowest_view) / (1.0 + rise / 800.0)
   camera = Camera { width, height, scale, x: shot.hub.x, y: 0.62 * rise }
   limit = band_top else return camera
   camera.with_floor_above(limit - 0.015 * height, rise + wheel_radius)

@@ -1,7 +1,7 @@
 import ../rules/courses { Course }
 import ../rules/rim { standard }
 import ../rules/roadie
-import ../rules/track { wheel_radius }
+import ../rules/track { tick_length, wheel_radius }
 import ./deck
 
 type Width = Int where 360 <= it <= 3_840
@@ -34,4 +34,13 @@ test "wherever the wheel goes, the floor is above the band and the wheel is in v
   // Making room for the band never takes the wheel higher up the window, where the figures are.
   highest = tops_with_no_band.min() else panic("a show has frames")
   expect highest > 0.0 and wheel_tops.all(top => top > highest - 0.001)
+}
+
+test "on the flat, any window shows four beats ahead of the hub" (width: Width, height: Height) {
+  show = Show(:soundcheck)
+  shot = Snapshot(show, standard, 0.0)
+  for size in [(Int(width), Int(height)), (360, 680), (390, 844)] {
+    camera = Camera(show, shot, (size.0, size.1), none)
+    expect camera.screen_x(shot.hub.x + 4.0 * 20_000.0 * tick_length) < F64(size.0)
+  }
 }
