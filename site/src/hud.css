@@ -68,3 +68,9 @@ dd small { font-size: 0.5em; color: var(--quiet) }
   .countdown { top: 7rem; font-size: 0.85rem; padding-block: 0 }
   .headline { top: 19% }
 }
+
+@media (max-height: 500px) and (min-width: 701px) {
+  .scoreboard { top: 0.6rem }
+  dd { font-size: 1.6rem }
+  .map { top: 0.5rem }
+}

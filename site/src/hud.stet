@@ -1,9 +1,9 @@
 // The figures and hints that lie over the stage.
 import ./game
+import ./picture/camera { gauge_foot }
 import ./picture/outline { Outline }
 import ./rules/coach
 import ./rules/timing { leeway }
-import ./rules/track { wheel_radius }
 import ./stage
 
 pub view Scoreboard() {
@@ -39,7 +39,7 @@ pub view Gauge() {
   <div
     class="gauge {@advice.name}"
     style.left="{stage.camera.screen_x(game.shot.hub.x)}px"
-    style.top="{stage.camera.screen_y(game.shot.hub.y + wheel_radius + 20.0)}px"
+    style.top="{stage.camera.screen_y(gauge_foot(game.shot))}px"
   >
     if game.phase != :lobby { <p>{@advice.words}</p> }
     <svg viewBox="-54 -5 108 10" aria-hidden="true">

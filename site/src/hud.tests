@@ -1,6 +1,6 @@
 import test_tabs { BrowserTab, css, wait }
 import ./audio/speaker { Speaker }
-import ./helpers { FakeSpeaker, open_small, shrink }
+import ./helpers { FakeSpeaker, expect_apart_and_inside, open_small, shrink }
 
 with test_tabs, Speaker = FakeSpeaker {}
 
@@ -64,4 +64,22 @@ test "the hint says when the roadie is on the one" {
   expect tab.texts(css(".gauge p")) == ["In the pocket"]
   wait(68s)
   expect tab.texts(css(".gauge p")) == ["On the one"]
+}
+
+test "in a low window, the gauge keeps clear of the figures and the map in the highest jump" {
+  set_time_limit(120s)
+  tab = open_small()
+  tab.click("Neon Overpass")
+  tab.click("Watch the roadie")
+  shrink(tab)
+  wait(40s)
+  tab.resize(740, 360)
+  var hints = Set<Text>()
+  for _ in 0..30 {
+    wait(200ms)
+    expect_apart_and_inside(tab, [".scoreboard", ".map", ".gauge"], 740, 360)
+    hints.add(tab.texts(css(".gauge p"))[0])
+  }
+
+  expect hints.has("Hold a lean to spin a fill") and hints.has("Let go, and land on the beat")
 }

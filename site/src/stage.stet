@@ -8,8 +8,9 @@ import ./picture/scene
 var picture_size = measure_window()
 var sharpness = 1.0
 var band_top: F64? = none
+var ceiling: F64? = none
 
-pub live camera = Camera(game.show, game.shot, @picture_size, @band_top)
+pub live camera = Camera(game.show, game.shot, @picture_size, @band_top, @ceiling)
 
 // A window can be squeezed to nothing, and then the style sheet shrinks the picture to fit.
 fn measure_window() -> (Side, Side) {
@@ -33,6 +34,20 @@ task follow_band {
 
   await next_draw()
   @band_top = if page.rect(".band") is some(box) and box.height > 0.0 { box.y } else { none }
+}
+
+// It sizes the gauge and the figures too. The gauge is gone once the judging has ended.
+task follow_figures {
+  restart on game.phase, @picture_size, game.show.ending
+
+  await next_draw()
+  @ceiling = measure_ceiling()
+}
+
+fn measure_ceiling() -> F64? {
+  (figures, map) = (try page.rect(".scoreboard"), try page.rect(".map"))
+  gauge = try page.rect(".gauge")
+  max(figures.y + figures.height, map.y + map.height) + 2.0 + gauge.height
 }
 
 fn animate(canvas: HTMLCanvasElement) {

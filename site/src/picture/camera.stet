@@ -17,8 +17,15 @@ const narrowest_view = 670.0
 // there are to a unit of the stage.
 pub data Camera { width: F64, height: F64, scale: F64, x: F64, y: F64 }
 
-// `band_top` is how far down the window the band's heads are, if the band is on show.
-pub fn Camera.new(show: Show, shot: Snapshot, size: (Side, Side), band_top: F64?) -> Camera {
+// `band_top` is how far down the window the band's heads are, if the band is on show. `ceiling` is
+// how far down the gauge's foot has to stay, if there are figures above it.
+pub fn Camera.new(
+  show: Show,
+  shot: Snapshot,
+  size: (Side, Side),
+  band_top: F64?,
+  ceiling: F64?,
+) -> Camera {
   (width, height) = (F64(size.0), F64(size.1))
 
   // It follows the wheel's recent height, and pulls back as that rises to keep the floor in view.
@@ -26,17 +33,26 @@ pub fn Camera.new(show: Show, shot: Snapshot, size: (Side, Side), band_top: F64?
   heights = List.filled_by(16, i => show.track.at(show.past_cages[max(0, step - 9 * i)].distance).y)
   rise = heights.sum() / 16.0
   scale = min(height / 620.0, width / narrowest_view) / (1.0 + rise / 800.0)
-  camera = Camera { width, height, scale, x: shot.hub.x, y: 0.62 * rise }
-  limit = band_top else return camera
-  camera.with_floor_above(limit - 0.015 * height, rise + wheel_radius)
+  var camera = Camera { width, height, scale, x: shot.hub.x, y: 0.62 * rise }
+  if band_top.map(top => top - 0.015 * height) is some(limit) and camera.screen_y(floor) > limit {
+    camera.pull_back(floor, limit, rise + wheel_radius)
+  }
+
+  if ceiling is some(limit) and camera.screen_y(gauge_foot(shot)) < limit {
+    camera.pull_back(gauge_foot(shot), limit, floor)
+  }
+
+  camera
 }
 
-// Pulls back until the floor is no further down the window than `limit`. What's at the height
+// The height on the stage at which the gauge rides.
+pub fn gauge_foot(shot: Snapshot) -> F64 { shot.hub.y + wheel_radius + 20.0 }
+
+// Pulls back until the height `level` is `limit` pixels down the window. What's at the height
 // `pivot` stays where it is. A window that's too small to play in may have no room for that.
-fn Camera.with_floor_above(self, limit: F64, pivot: F64) -> Camera {
-  if @screen_y(floor) <= limit { return self }
-  scale = max((limit - @screen_y(pivot)) / (pivot - floor), @scale / 4.0)
-  Camera { ..self, scale, y: pivot - (pivot - @y) * @scale / scale }
+fn Camera.pull_back(edit self, level: F64, limit: F64, pivot: F64) {
+  scale = max((limit - @screen_y(pivot)) / (pivot - level), @scale / 4.0)
+  (@scale, @y) = (scale, pivot - (pivot - @y) * @scale / scale)
 }
 
 // The wheel stays left of the middle, so that there's time to see what's coming.
