@@ -1,6 +1,6 @@
 // Keeps the player's wheel in the browser, and the changes to it that can be undone.
-import extra/undo
 import storage
+import extra/undo
 import ./rules/rim { Rim, standard }
 import ./rules/sounds { Drum }
 import ./rules/wheel { Slot }

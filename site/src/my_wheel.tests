@@ -32,6 +32,22 @@ test "a show starts with place 16 just past the top, and its playback has the sa
   expect drums_in(heard()[before..])[..2] == [:kick, :hat]
 }
 
+test "the roadie earns the same with four drums as with sixteen" {
+  set_time_limit(180s)
+  (small, hits) = each((none, 138), (some(Drum.shaker), 549))
+  tab = open_small()
+  store_wheel(tab, Rim {
+    places: List.filled_by(16, i => if i % 4 == 0 { some(:tom) } else { small }),
+  })
+
+  tab.click("Watch the roadie")
+  shrink(tab)
+  expect drums_in(finish_show(tab)).size == hits
+  tab.resize(800, 520)
+  expect tab.texts(css(".hits")) == ["{hits} hits"] and tab.is_visible("Legendary")
+  expect tab.texts(css(".results dd")) == ["7,900", "100%", "6 of 6", "2 of 2"]
+}
+
 test "a saved wheel that breaks the rules gives Standard, and leaves the bests alone" {
   (places, first_drum) = each(
     (cowbells.repeat(16), Drum.cowbell),

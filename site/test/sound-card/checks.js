@@ -117,6 +117,11 @@ async function put(place, drum) {
   await click(drum)
 }
 
+// A show reads the saved wheel as it begins.
+function fillWheelWith(drum) {
+  localStorage.setItem("wheel", JSON.stringify({ places: Array(16).fill(drum) }))
+}
+
 function isListening() {
   return control("Listen").ariaPressed === "true"
 }
@@ -158,6 +163,24 @@ const checks = {
         expect(likeness > 0.98, `at ${at} ms, its likeness to the song is only ${likeness}`)
       }
     }
+  },
+
+  async "sixteen crashes don't clip, live or in the saved song"() {
+    useLimiterAndStereo()
+    fillWheelWith("crash")
+    await click("The Big Encore")
+    await click("Watch the roadie")
+    await playUntil(() => control("Pause the song"), [100])
+    expect(document.querySelector(".hits").textContent === "769 hits", "it's the wrong wheel")
+
+    const [song, left] = [await savedSong(), await card.finish()]
+    for (const ear of [left, (await card.rendering).getChannelData(1)]) {
+      expect(ear.every(sample => Math.abs(sample) < 1), "the sound clips")
+    }
+
+    // A song that's turned down to fit touches the top just once.
+    const loudest = song.filter(sample => Math.abs(sample) >= 1)
+    expect(loudest.length <= 1, `${loudest.length} of the file's samples are at the top`)
   },
 
   async "stalls lose no sound of a show, swap none, and move none in its playback"() {
