@@ -46,7 +46,9 @@ pub fn put(tab: BrowserTab, place: Int, drum: Str) {
 }
 
 // What the workshop says is in each place, with a dash for an empty one.
-pub fn places(tab: BrowserTab) -> Text { tab.texts(css(".place .name")).join(", ").replace("Empty", "-") }
+pub fn places(tab: BrowserTab) -> Text {
+  tab.texts(css(".place .name")).join(", ").replace("Empty", "-")
+}
 
 // Saves a wheel as another tab would. The changes go by the places' numbers, from 1.
 pub fn store_wheel(tab: BrowserTab, rim: Rim, changes: [(Int, Drum)] = []) {

@@ -60,7 +60,12 @@ pub view Timeline() {
 
 view Lanes(hits: [Cue]) {
   for landing in game.show.landings key landing.at {
-    <rect class="flight" x={landing.took_off} width={landing.at - landing.took_off} height={@drums.size}/>
+    <rect
+      class="flight"
+      x={landing.took_off}
+      width={landing.at - landing.took_off}
+      height={@drums.size}
+    />
   }
   for lane, drum in @drums key lane {
     <path class="lane" d={lane_path(hits, drum, lane)} stroke={color_of(drum)}/>

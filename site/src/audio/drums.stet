@@ -4,7 +4,13 @@ import ./signal { Filter, Noise, Oscillator, fade, hertz, sample_count, seconds_
 
 // The tone starts `bend` times higher than its pitch, and falls to it. `bell` mixes in a second
 // tone that's a little flat of a fifth above.
-data Tone { level: F64 = 0.0, pitch: F64 = 100.0, bend: F64 = 0.0, decay: F64 = 0.01, bell: F64 = 0.0 }
+data Tone {
+  level: F64 = 0.0,
+  pitch: F64 = 100.0,
+  bend: F64 = 0.0,
+  decay: F64 = 0.01,
+  bell: F64 = 0.0,
+}
 
 // The noise is centered on `pitch`. `metal` mixes in the clang of a cymbal, and `flams` is how many
 // times it starts again, as a clap does.
@@ -16,8 +22,8 @@ table tone_of(drum: Drum) -> Tone {
   :snare     => Tone { level: 0.7, pitch: 185.0, bend: 0.6, decay: 0.05 }
   :clap      => Tone { level: 0.5, pitch: 205.0, bend: 0.5, decay: 0.04 }
   :tom       => Tone { level: 0.6, pitch: 128.0, bend: 0.8, decay: 0.12 }
-  :cowbell => Tone { level: 0.5, pitch: 560.0, bend: 0.02, decay: 0.075, bell: 0.9 }
-  :rimshot => Tone { level: 0.9, pitch: 440.0, bend: 0.3, decay: 0.014, bell: 0.5 }
+  :cowbell   => Tone { level: 0.5, pitch: 560.0, bend: 0.02, decay: 0.075, bell: 0.9 }
+  :rimshot   => Tone { level: 0.9, pitch: 440.0, bend: 0.3, decay: 0.014, bell: 0.5 }
   else       => Tone {}
 }
 
@@ -29,10 +35,10 @@ table hiss_of(drum: Drum) -> Hiss {
   :hat                => Hiss { level: 0.75, pitch: 13_000.0, decay: 0.025, metal: 0.4 }
   :ride               => Hiss { level: 0.5, pitch: 8_000.0, decay: 0.11, metal: 0.8 }
   :open_hat           => Hiss { level: 0.55, pitch: 12_000.0, decay: 0.1, metal: 0.4 }
-  :cowbell => Hiss { level: 0.5, pitch: 2_600.0, decay: 0.012, metal: 0.7 }
-  :rimshot => Hiss { level: 1.8, pitch: 2_200.0, decay: 0.009 }
-  :shaker => Hiss { level: 0.55, pitch: 7_000.0, decay: 0.035, flams: 1.0 }
-  :crash => Hiss { level: 0.75, pitch: 6_000.0, decay: 0.36, metal: 0.25 }
+  :cowbell            => Hiss { level: 0.5, pitch: 2_600.0, decay: 0.012, metal: 0.7 }
+  :rimshot            => Hiss { level: 1.8, pitch: 2_200.0, decay: 0.009 }
+  :shaker             => Hiss { level: 0.55, pitch: 7_000.0, decay: 0.035, flams: 1.0 }
+  :crash              => Hiss { level: 0.75, pitch: 6_000.0, decay: 0.36, metal: 0.25 }
 }
 
 // These pitches have nothing in common, which is what makes metal sound like metal.

@@ -41,7 +41,14 @@ pub fn draw_numbered(pen: Pen, shot: Snapshot, hue: Int, side: F64) {
   pen.text_baseline = :middle
   for slot in 0..slot_count {
     (x, y) = around(shot.place_of(slot), wheel_radius + 22.0)
-    pen.fill_style = if slot == 0 { first_place_color } else if is_big(slot) { "#ffffff" } else { "#b9b2d8" }
+    pen.fill_style = if slot == 0 {
+      first_place_color
+    } else if is_big(slot) {
+      "#ffffff"
+    } else {
+      "#b9b2d8"
+    }
+
     pen.fill_text("{slot + 1}", x, -y)
   }
 }

@@ -2,10 +2,10 @@
 import ./rim { Rim, standard }
 
 pub table Groove | title: Str {
-  standard | "Standard"
-  rock | "Rock"
-  disco | "Disco"
-  reggaeton | "Reggaeton"
+  standard       | "Standard"
+  rock           | "Rock"
+  disco          | "Disco"
+  reggaeton      | "Reggaeton"
 }
 
 pub fn Groove.rim(self) -> Rim {

@@ -3,18 +3,18 @@ import json { Json }
 
 // A saved wheel has these drums' names in it.
 pub table Drum | label: Str {
-  kick | "Kick"
-  hat | "Hat"
-  snare | "Snare"
-  ride | "Ride"
-  bass_drum | "Bass drum"
-  tom | "Tom"
-  clap | "Clap"
-  open_hat | "Open hat"
-  cowbell | "Cowbell"
-  rimshot | "Rimshot"
-  shaker | "Shaker"
-  crash | "Crash"
+  kick         | "Kick"
+  hat          | "Hat"
+  snare        | "Snare"
+  ride         | "Ride"
+  bass_drum    | "Bass drum"
+  tom          | "Tom"
+  clap         | "Clap"
+  open_hat     | "Open hat"
+  cowbell      | "Cowbell"
+  rimshot      | "Rimshot"
+  shaker       | "Shaker"
+  crash        | "Crash"
 }
 
 pub Drum is Json
