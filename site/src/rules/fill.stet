@@ -1,5 +1,6 @@
 // What a jump earns. The hits in the air count for nothing until the wheel lands on the beat.
 import ./band { Lineup }
+import ./rim { standard }
 import ./tape { Entry }
 import ./timing { BeatLength, Mark }
 
@@ -14,6 +15,10 @@ pub fn Landing.is_fill(self) -> Bool { @is_clean() and @extra_hits > 0 }
 
 // A fill is paid by Standard's drums, which are in every other place, whatever the wheel holds.
 pub fn hits_on_standard(entries: [Entry], after: Int) -> Size {
+  claim result == entries.count(entry => {
+    entry.at > after and entry.event is :crossing(slot) and standard.places[slot] is not none
+  })
+
   entries.count(entry => entry.event is :crossing(slot) and slot % 2 == 0 and entry.at > after)
 }
 

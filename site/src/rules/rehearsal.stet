@@ -21,6 +21,8 @@ pub fn Rehearsal.new(beat: BeatLength) -> Rehearsal {
 pub fn Rehearsal.turn(self) -> Int { (@rolled * beat_ticks).floor_div(@beat) }
 
 pub fn Rehearsal.turn_round(edit self) {
+  claim @heading != old @heading and @turn() == old @turn() and @now == old @now
+
   @heading = if @heading == :forward { :backward } else { :forward }
 }
 
@@ -32,6 +34,17 @@ pub fn Rehearsal.advance_to(edit self, time: Int) -> List<Entry> {
 }
 
 fn Rehearsal.step(edit self) -> List<Entry> {
+  claim @now == old @now + 1 and @heading == old @heading
+  claim every entry in result { entry.at == @now }
+
+  // The places that cross the top are there once each, in order, and no others are.
+  claim result.flat_map(entry => if entry.event is :crossing(slot) { [Int(slot)] } else { [] })
+    == wheel.pegs_crossed(old @turn(), @turn()).map(peg => Int(wheel.slot_of(peg)))
+
+  // The click is on each beat, and there's no band.
+  claim result.filter(entry => not entry.is_crossing()).map(entry => entry.event)
+    == if @now % @beat == 0 { [:note(click(@now / @beat))] } else { [] }
+
   from = @turn()
   (@now, @rolled) = (@now + 1, @rolled + @heading.sign())
   at = @now

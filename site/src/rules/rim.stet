@@ -17,11 +17,19 @@ pub const standard = Rim {
   ],
 }
 
-pub fn Rim.drum_in(self, slot: Slot) -> Drum? { @places[slot] }
+pub fn Rim.drum_in(self, slot: Slot) -> Drum? {
+  // Nobody is judged by a place that can't be heard.
+  claim if slot % 4 == 0 { result is not none }
+
+  @places[slot]
+}
 
 // Puts a drum in a place, or empties it.
 pub fn Rim.put(edit self, slot: Slot, drum: Drum?) {
   require drum is not none or not is_big(slot)
+  claim every i, place in @places {
+    place == if i == slot { drum } else { old @places[i] }
+  }
 
   @places[slot] = drum
 }
@@ -31,8 +39,36 @@ pub fn Rim.drums(self) -> List<Drum> { Set.of(@places.filter_map(drum => drum)).
 
 // What's heard of these entries.
 pub fn Rim.play(self, entries: [Entry]) -> List<Cue> {
+  claim result == entries.flat_map(entry => heard_of(entry, @places))
+
+  // No drum is heard unless a place that holds it crosses the top at that moment.
+  claim every cue in result {
+    if cue.sound is :drum(drum) {
+      any entry in entries {
+        entry.at == cue.at and entry.event is :crossing(slot) and @places[slot] == some(drum)
+      }
+    }
+  }
+
   entries.filter_map(entry => match entry.event {
     :crossing(slot) => Cue { at: entry.at, sound: :drum(try @drum_in(slot)) }
     :note(note) => Cue { at: entry.at, sound: :note(note) }
   })
+}
+
+// A note is heard as it is, a drum once as it crosses the top, and an empty place not at all.
+spec fn heard_of(entry: Entry, places: [Drum?]) -> [Cue] {
+  match entry.event {
+    :note(note) => [Cue { at: entry.at, sound: :note(note) }]
+    :crossing(slot) => match places[slot] {
+      some(drum) => [Cue { at: entry.at, sound: :drum(drum) }]
+      none => []
+    }
+  }
+}
+
+// A show and its playback are played a frame at a time, and the saved file all at once.
+pub proof fn frames_make_no_difference(rim: Rim, earlier: [Entry], later: [Entry]) {
+  require earlier.size + later.size <= Size.max_items()
+  claim rim.play(earlier) + rim.play(later) == rim.play(earlier + later)
 }

@@ -73,6 +73,11 @@ pub fn lateness(turn: Int, heading: Heading, now: Int, beat: BeatLength) -> Int 
 
 // Whether the wheel, if it rolls forward at the band's tempo, has place 1 on the bar's first beat.
 pub fn is_on_the_one(turn: Int, now: Int, beat: BeatLength) -> Bool {
+  // The wheel is as far past place 1 as the band is past a bar line, give or take 90 ms.
+  spec past_place_one = turn.floor_mod(80_000) * beat / 20_000
+  spec behind = (now - past_place_one).floor_mod(4 * beat)
+  claim result == (behind <= 90 or behind >= 4 * beat - 90)
+
   bar = 4 * beat
   wheel_time = turn.floor_mod(wheel.lap_ticks) * beat / wheel.beat_ticks
   ((now - wheel_time + bar / 2).floor_mod(bar) - bar / 2).abs() <= leeway

@@ -55,3 +55,13 @@ test "the wheel is on the one just if place 1 is within 90 ms of the bar line" {
   expect [0, 1, 2, 3].map(beat => is_on_the_one(-20_000, 4_000 + 500 * beat, 500))
     == [false, false, false, true]
 }
+
+test "a wheel that's on the beat is on the one for just one of its four big drums" (
+  turn: i32,
+  now: u16,
+) {
+  beat = each(480, 540, 600)
+  turns = [0, 1, 2, 3].map(beats => Int(turn) + 20_000 * beats)
+  is_on_beat = lateness(turn, :forward, now, beat).abs() <= 90
+  expect turns.count(it => is_on_the_one(it, now, beat)) == if is_on_beat { 1 } else { 0 }
+}
