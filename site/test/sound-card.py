@@ -121,7 +121,7 @@ def main():
             titles = browser.evaluate(address, "Object.keys(checks)")
 
         # Each check has its own clocks, so a busy machine doesn't change its answer.
-        with concurrent.futures.ThreadPoolExecutor(3) as pool:
+        with concurrent.futures.ThreadPoolExecutor(4) as pool:
             results = list(pool.map(functools.partial(passes, address), titles))
     return 0 if all(results) else 1
 

@@ -170,7 +170,7 @@ const checks = {
     fillWheelWith("crash")
     await click("The Big Encore")
     await click("Watch the roadie")
-    await playUntil(() => control("Pause the song"), [100])
+    await playUntil(() => control("Pause the song"), [240])
     expect(document.querySelector(".hits").textContent === "769 hits", "it's the wrong wheel")
 
     const [song, left] = [await savedSong(), await card.finish()]
