@@ -1,7 +1,9 @@
 import math { tau }
 import test_tabs { BrowserTab, becomes_true, css, open_tab, wait }
 import ./audio/speaker { Speaker }
-import ./helpers { FakeSpeaker, expect_apart_and_inside, heard, open_small, race, drums_in }
+import ./helpers {
+  FakeSpeaker, expect_apart_and_inside, heard, open_small, open_workshop, race, drums_in,
+}
 import ./picture/paint { color_of }
 import ./picture/rig
 import ./rules/sounds { Drum }
@@ -68,6 +70,13 @@ test "every screen fits a phone, either way up" with test_tabs, Speaker = FakeSp
 test "clicking about at random, with real sound, breaks nothing" with test_tabs {
   set_time_limit(180s)
   open_small().run_random_steps(40)
+}
+
+test "nor does clicking about in the workshop, under Listen" with test_tabs {
+  set_time_limit(180s)
+  tab = open_workshop()
+  tab.click("Listen")
+  tab.run_random_steps(40)
 }
 
 // This has the real speaker, since a fake one can't be reached from a page that's unloading.

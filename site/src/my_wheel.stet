@@ -8,9 +8,11 @@ import ./rules/wheel { Slot }
 var history = undo.History<Rim>.new(max_steps: Size.largest())
 
 // Undo brings back a whole wheel, so going back past another tab's change would erase that too.
-live saved = storage.slot("wheel", standard, on.outside_change: forget_changes())
+live saved =
+  storage.slot("wheel", standard, shows_notice: false, on.outside_change: forget_changes())
 
 pub live rim = @saved.value
+pub live is_unsaved = @saved.has_failed
 pub live can_undo = @history.can_undo()
 
 // A tab that was frozen may have missed another tab's change.

@@ -13,6 +13,7 @@
 
 h2 { grid-column: 1 / -1; margin: 0; line-height: 2.75rem; font-size: 1.7rem; font-style: italic; font-weight: 900; text-transform: uppercase; color: var(--gold); text-shadow: 0.06em 0.06em 0 #d8246f }
 p { margin: 0; font-size: 0.85rem; color: var(--quiet) }
+p[role="alert"] { color: var(--red) }
 
 .bench { display: grid; grid-template: minmax(0, 1fr) auto / minmax(0, 1fr); gap: 0.4rem }
 canvas { position: static; object-fit: contain; mask: radial-gradient(circle closest-side, #000 96%, transparent) }

@@ -52,7 +52,7 @@ pub view Workshop() {
           aria-pressed={workbench.is_listening}
           on.click={if workbench.is_listening { workbench.stop() } else { workbench.listen() }}
         >
-          <Icon name={if workbench.is_listening { icons.square } else { icons.play }}/>"Listen"
+          <Icon name={if workbench.is_listening { icons.circle_stop } else { icons.play }}/>"Listen"
         </button>
         <button
           aria-pressed={workbench.is_reversed}
@@ -64,7 +64,12 @@ pub view Workshop() {
       </div>
     </div>
     <div class="tools">
-      <p>"Choose a place to change its drum. Each row is a beat."</p>
+      // The usual notice of a failed save would cover Undo and Done in a small window.
+      if my_wheel.is_unsaved {
+        <p role="alert">"This wheel can't be saved, so it lasts until a reload."</p>
+      } else {
+        <p>"Choose a place to change its drum. Each row is a beat."</p>
+      }
       <div class="places" role="group" aria-label="Places">
         for slot in 0..slot_count { <Place slot={slot}/> }
       </div>
