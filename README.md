@@ -24,13 +24,13 @@ It's written in Stet, whose pages are experimental. It has been tried only in Ch
 
 **Drums.** On any wheel, in a show or under Listen, each drum sounds exactly once each time it crosses the top, in either direction, in the order that the rotation dictates. An empty place never sounds.
 
-**Every wheel rides alike.** The same leans give the same ride, band, points and stars on every wheel. One wheel serves every course, and the roadie too. A show, its playback and its saved file use the wheel that the show began with, whatever another tab does. Start over and Roll again begin a new show.
+**Every wheel rides alike.** The same leans give the same ride, band, points and stars on every wheel, and the show ends at the same moment. One wheel serves every course, and the roadie too. A show, its playback and its saved file use the wheel that the show began with, whatever another tab does. Start over and Roll again begin a new show.
 
 **The workshop.** Putting a drum in a place sounds it once, unless Listen is on. The ready-made wheels are Standard, Rock, Disco and Reggaeton. Undo takes back one change at a time, as far as the workshop's opening, and choosing a ready-made wheel is one change. Choosing what's already there isn't a change. If another tab changes the wheel, Undo starts afresh from there, so that it can't erase that tab's work.
 
 **Listen** turns the wheel on the spot, forward from place 1, at the chosen course's tempo, with the click and no band. Reverse changes its direction where it stands, and the click goes on as it was. A change is heard when its place next crosses the top. Leaving, hiding the page or losing the sound turns Listen off, and it stays off.
 
-**The saved wheel.** The browser remembers each change at once. A saved wheel that's unreadable, or breaks the rules above, gives Standard and leaves the bests alone. If nothing can be saved, the wheel lasts until a reload.
+**The saved wheel.** The browser remembers each change at once. A saved wheel that's unreadable, or breaks the rules above, gives Standard and leaves the bests alone. If nothing can be saved, the workshop says so, and the wheel lasts until a reload.
 
 **Timing.** Only the drums in the four big places are judged, whatever they are. They belong on the band's beats, and any of them will do on any beat. A beat is kept if just one big drum sounds within half a beat of it, and that one is within 90 ms. The first two bars aren't judged. When the wheel is in the pocket going forward, and lined up so that place 1 falls on the first beat of the band's bar, the hint says "On the one". That earns nothing.
 
@@ -48,7 +48,7 @@ It's written in Stet, whose pages are experimental. It has been tried only in Ch
 
 **The timeline** has a named lane for each different drum on the wheel, in the order of their first places. It counts the hits that really sounded.
 
-**The picture.** On the flat, it shows at least four beats of the stage ahead of the wheel's hub. The gauge stays clear of the figures and the map.
+**The picture.** On the flat, it shows at least four beats of the stage ahead of the wheel's hub. It pulls back as far as it takes to keep the gauge clear of the figures and the map.
 
 **Waking the sound.** Starting, carrying on, playing the song and the workshop's sounds each wait up to two seconds for the sound card, and then go on in silence.
 
@@ -60,12 +60,16 @@ It's written in Stet, whose pages are experimental. It has been tried only in Ch
 
 These hold for every input, in any call that returns. The files are in site/src/rules, apart from those in the last two points.
 
-- The hits on a show's tape are exactly the crossings of the top by the turns on that tape. None is missing or added, they're in the rotation's order, and each has the time of its 5 ms step. Rolling back over the same drums gives them in reverse. On the ground, the wheel turns just as far as it travels (wheel.stet, tape.stet, show.stet).
-- Every mark in a show is the one that the rules give its beat, by the tape and the landings. A landing decides only the beats within half a beat of its flight. Any other beat is never kept unless a drum sounded within 90 ms of it. No beat is judged early, and until the show ends, none is left waiting while the wheel is on the ground (timing.stet, show.stet).
+- A show's tape has exactly the places that its turns carried across the top. None is missing or added, they're in the rotation's order, and each has the time of its 5 ms step. Rolling back over the same places gives them in reverse. On the ground, the wheel turns just as far as it travels (wheel.stet, tape.stet, show.stet).
+- On any wheel, each crossing that's played sounds the drum in its place once, at its time and in its order, and an empty place sounds nothing. It makes no difference whether they're played a frame at a time or all at once. A big place is never empty, and changing one place leaves the others alone (rim.stet). That a show, its playback and its file are all given the same wheel is only tested.
+- Each millisecond of Listen gives just the places that crossed the top, in order, and the click if it's on a beat. Reversing doesn't move the wheel (rehearsal.stet). Listen's tempo, and that the page plays every one of those milliseconds, are only tested.
+- A fill's hits are counted as Standard would sound them (fill.stet). Nothing else in a show can depend on the wheel either, since a show is never told what the wheel holds. That follows from the code's shape, and isn't a claim.
+- Every mark in a show is the one that the rules give its beat, by the tape and the landings. A landing decides only the beats within half a beat of its flight. Any other beat is never kept unless a big place crossed the top within 90 ms of it. No beat is judged early, and until the show ends, none is left waiting while the wheel is on the ground (timing.stet, show.stet).
 - Each flight that lands before the show ends is recorded once, with its times, and is judged by the wheel's lateness in the direction that it flew (cage.stet, show.stet). That lateness is how long ago the band was as far past a beat as the wheel is past a big drum (timing.stet). Where and how long the wheel flies is only tested.
+- The wheel counts as on the one just when it's as far past place 1 as the band is past a bar line, give or take 90 ms (timing.stet). That the hint then says so, and only in the pocket going forward, is only tested.
 - The band changes just when and how the rule says. Nobody leaves a drummer who kept the last eight beats, and nobody joins one who kept none. Nobody who's off stage starts a note, even in the last chord (band.stet, show.stet). That those on stage do play their parts is only tested.
-- A step of a show never changes what's already on the tape. A playhead gives each sound on a tape once, in order, never early and never held back, however the frames fall (show.stet, playhead.stet). That the page reads the live show and its playback that way, and reads a playback far enough ahead, is only tested.
-- A landing that's judged off the beat is recorded with no points. The judging ends just when the wheel is on the ground at the flag or after four minutes, and the points don't change after that. A show isn't over until 400 ms after its last sound (fill.stet, review.stet, show.stet). Adding up the points, paying only for new ground and getting to the end of a show are only tested.
+- A step of a show never changes what's already on the tape. A playhead gives each crossing and note on a tape once, in order, never early and never held back, however the frames fall (show.stet, playhead.stet). That the page reads the live show and its playback that way, and reads a playback far enough ahead, is only tested.
+- A landing that's judged off the beat is recorded with no points. The judging ends just when the wheel is on the ground at the flag or after four minutes, and the points don't change after that. A show isn't over until 400 ms after its last note or crossing (fill.stet, review.stet, show.stet). Adding up the points, paying only for new ground and getting to the end of a show are only tested.
 - A beat counts as kept toward the stars at most once, and only if it was kept with the wheel on new ground from half a beat before it to half a beat after. Every lost beat counts, and the stars follow from that share (show.stet, review.stet). That each kept beat on new ground does count is only tested.
 - The count of seconds to the curfew is right, and there's one just from 3:30 until the judging ends (coach.stet). That the page shows it is only tested.
 - Recording a result never lowers the best points or stars on any course, and raises them only to that result's own, on its own course. A result with no stars, as after a curfew, is never recorded (bests.stet). That the result is the player's own show's, and that it's recorded at the flag, are only tested.
@@ -74,13 +78,13 @@ These hold for every input, in any call that returns. The files are in site/src/
 
 ## What's only tested
 
-Pausing when the sound is taken away, the physics, the courses, the tunes, the hints, the synthesizer, the WAV file and the rest of what the page shows and does.
+Pausing when the sound is taken away, the physics, the courses, the tunes, the hints, the workshop with its Undo and its saving, the camera, the synthesizer, the WAV file and the rest of what the page shows and does.
 
 - **A plain referee** works out the landings, beats, band, points and share on the beat of generated shows over again, and has to agree (site/src/rules/referee.tests).
 - **The page tests** play whole shows in Chromium and listen through a fake speaker. They check that the playback and the saved file match what was heard, that the drum last heard is the one drawn at the top, and that no flame or loop is drawn behind the band.
-- **A script** records what the built page plays through Chromium's Web Audio, on clocks that it controls (site/test/sound-card.py). A show and its playback have to match the saved song, sample for sample. It also tries stalls, seeking, pausing, muting, slow synthesis, a window with no size, and a sound card that's slow to start, or that's taken away at many places and for different times. It reads the gauge's color too.
+- **A script** records what the built page plays through Chromium's Web Audio, on clocks that it controls (site/test/sound-card.py). A show and its playback have to match the saved song, sample for sample. It also tries stalls, seeking, pausing, muting, slow synthesis, a window with no size, and a sound card that's slow to start, or that's taken away at many places and for different times. It listens to the workshop, and reads the gauge's color too.
 
-Those recordings bypass the limiter and the stereo. One more goes through both, and has to be close to the song in each ear, without clipping. No test uses a real sound card, and the sounds have been checked for pitch and level, and not by ear.
+Those recordings bypass the limiter and the stereo. One more goes through both, and has to be close to the song in each ear, without clipping. Another checks that sixteen crashes don't clip. No test uses a real sound card, and the sounds have been checked for pitch and level, and not by ear.
 
 ## The code
 
@@ -90,5 +94,6 @@ Those recordings bypass the limiter and the stereo. One more goes through both, 
 | audio/ | The synthesizer, the speaker and the WAV file. |
 | picture/ | What's drawn on the canvas. |
 | game.stet | The page's state and clock. The files beside it are its views and controls. |
+| workshop.stet | The workshop's screen. my_wheel.stet saves the wheel, and workbench.stet runs Listen. |
 
-The page uses Stet's look, icons, dialog, shortcuts and tooltips. It leaves out toasts, since its headlines follow the show's clock and have to stop when that's paused. It also leaves out tabs, since the courses are a choice with no panels to switch between.
+The page uses Stet's look, icons, dialog, menus, shortcuts, tooltips and undo. The workshop isn't a dialog, which would shut out Mute, and each place is a Menu, since a Select takes the M key. It leaves out toasts, since its headlines follow the show's clock and have to stop when that's paused. It also leaves out tabs, since the courses are a choice with no panels to switch between.
