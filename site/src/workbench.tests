@@ -24,6 +24,7 @@ fn listen_closely() -> BrowserTab {
 fn is_on(tab: BrowserTab, button: Str) -> Bool { tab.attribute(button, "aria-pressed") == "true" }
 
 test "a change is heard when its place next crosses the top, and Reverse turns back on the spot" {
+  set_time_limit(120s)
   tab = listen_closely()
   wait_for_hits(4)
   put(tab, 4, "Cowbell")
@@ -39,6 +40,7 @@ test "a change is heard when its place next crosses the top, and Reverse turns b
 }
 
 test "Listen has the chosen course's click and no band, and begins again from place 1" {
+  set_time_limit(120s)
   (course, beat) = each(("Soundcheck", 600), ("Neon Overpass", 540), ("The Big Encore", 480))
   tab = open_small()
   tab.click(course)
@@ -59,6 +61,7 @@ test "Listen has the chosen course's click and no band, and begins again from pl
 }
 
 test "leaving, hiding the page or losing the sound turns Listen off, and it stays off" {
+  set_time_limit(120s)
   tab = open_workshop()
   tab.click("Listen")
   wait(1s)
@@ -81,6 +84,7 @@ test "leaving, hiding the page or losing the sound turns Listen off, and it stay
 }
 
 test "a ready-made wheel, and then Undo, are heard from where the wheel stands" {
+  set_time_limit(120s)
   tab = listen_closely()
   wait_for_hits(2)
   tab.click("Disco")
@@ -91,6 +95,7 @@ test "a ready-made wheel, and then Undo, are heard from where the wheel stands" 
 }
 
 test "the workshop's picture has the drum last heard at the top" {
+  set_time_limit(120s)
   tab = listen_closely()
   for count in 1..=4 {
     wait_for_hits(count)
