@@ -16,7 +16,7 @@ It's written in Stet, whose pages are experimental. It has been tried only in Ch
 - **Keep the dot in the green.** Near the band's tempo the wheel settles onto the beat, which is enough on the flat. Lean into a climb, and lean back on the way down. Taps work better than holding. On the ground, the green turns gray at under half or over one and a half times the band's tempo, in either direction.
 - **In the air,** hold a lean to spin a fill, and let go in time to land on the beat.
 - **Watch the roadie** drives a course for you, with the same controls.
-- **Build your wheel,** in the lobby, opens the workshop. Done or Esc leaves it.
+- **Build your wheel,** in the lobby or the pause menu, opens the workshop. Done or Esc leaves it.
 
 ## The rules
 
@@ -24,7 +24,9 @@ It's written in Stet, whose pages are experimental. It has been tried only in Ch
 
 **Drums.** On any wheel, in a show or under Listen, each drum sounds exactly once each time it crosses the top, in either direction, in the order that the rotation dictates. An empty place never sounds.
 
-**Every wheel rides alike.** The same leans give the same ride, band, points and stars on every wheel, and the show ends at the same moment. One wheel serves every course, and the roadie too. A show, its playback and its saved file use the wheel that the show began with, whatever another tab does. Start over and Roll again begin a new show.
+**Every wheel rides alike.** The same leans give the same ride, band, points and stars on every wheel, and the show ends at the same moment. One wheel serves every course, and the roadie too. A show begins with the saved wheel, and Start over and Roll again begin a new show.
+
+**Changing the wheel in a show.** From any pause, the workshop opens on the saved wheel, and Done or Esc returns to the pause menu as it was. The show then takes whichever wheel the workshop showed, and a change is heard when its place next crosses the top. Apart from that, another tab can't change a show that's under way. A visit, however long, never changes the ride, the band, the points or the stars, and loses and repeats none of the show's sounds. The show stays paused until you carry on.
 
 **The workshop.** Putting a drum in a place sounds it once, unless Listen is on. The ready-made wheels are Standard, Rock, Disco and Reggaeton. Undo takes back one change at a time, as far as the workshop's opening, and choosing a ready-made wheel is one change. Choosing what's already there isn't a change. If another tab changes the wheel, Undo starts afresh from there, so that it can't erase that tab's work.
 
@@ -44,9 +46,9 @@ It's written in Stet, whose pages are experimental. It has been tried only in Ch
 
 **The curfew.** A show that hasn't finished in four minutes is ended, with no stars, and isn't saved as a best. From 3:30 until the judging ends, the page shows the seconds left, rounded up. A wheel that's in the air at 4:00 is judged until it lands, and the count stays at 0.
 
-**Playback.** It has the same hits at the same times, with the same band, even if frames take up to 250 ms. Seeking cuts off the sound from the old place. Pausing lets the sounds that have started ring out, and keeps the rest until you play again. Roll again, Courses and a reload drop a song that hasn't been saved, without asking.
+**Playback.** It has the same hits at the same times, with the same band, even if frames take up to 250 ms. If the wheel was changed, the playback and the saved file have each drum as it was heard, and the picture changes wheels where the show did. Seeking cuts off the sound from the old place. Pausing lets the sounds that have started ring out, and keeps the rest until you play again. Roll again, Courses and a reload drop a song that hasn't been saved, without asking.
 
-**The timeline** has a named lane for each different drum on the wheel, in the order of their first places. It counts the hits that really sounded.
+**The timeline** has a named lane for each different drum on the wheel, in the order of their first places. The drums that later wheels brought come after those, and a wheel that was replaced before the show moved on adds none. It counts the hits that really sounded.
 
 **The picture.** On the flat, it shows at least four beats of the stage ahead of the wheel's hub. It pulls back as far as it takes to keep the gauge clear of the figures and the map.
 
