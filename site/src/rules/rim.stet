@@ -57,7 +57,7 @@ pub fn Rim.play(self, entries: [Entry]) -> List<Cue> {
 }
 
 // A note is heard as it is, a drum once as it crosses the top, and an empty place not at all.
-spec fn heard_of(entry: Entry, places: [Drum?]) -> [Cue] {
+pub spec fn heard_of(entry: Entry, places: [Drum?]) -> [Cue] {
   match entry.event {
     :note(note) => [Cue { at: entry.at, sound: :note(note) }]
     :crossing(slot) => match places[slot] {
@@ -67,7 +67,7 @@ spec fn heard_of(entry: Entry, places: [Drum?]) -> [Cue] {
   }
 }
 
-// A show and its playback are played a frame at a time, and the saved file all at once.
+// Listen plays a wheel a frame at a time.
 pub proof fn frames_make_no_difference(rim: Rim, earlier: [Entry], later: [Entry]) {
   require earlier.size + later.size <= Size.max_items()
   claim rim.play(earlier) + rim.play(later) == rim.play(earlier + later)
