@@ -6,6 +6,7 @@ import ./my_wheel
 import ./rules/courses { Course }
 import ./rules/playhead { Playhead }
 import ./rules/review { Review }
+import ./rules/rims { Rims }
 import ./rules/roadie
 import ./rules/show { Show }
 import ./rules/snapshot { Snapshot }
@@ -31,18 +32,18 @@ pub var is_paused_for_sound = false
 pub var is_new_record = false
 pub var show = Show(:soundcheck)
 
-// A show keeps the wheel that it began with, and the lobby has the one that the next show will.
-var show_rim = my_wheel.rim
-pub live rim = if @phase == :lobby { my_wheel.rim } else { @show_rim }
+// A show keeps its own wheels, and the lobby has the one that the next show will begin with.
+var show_rims = Rims(my_wheel.rim)
+pub live rims = if @phase == :lobby { Rims(my_wheel.rim) } else { @show_rims }
 
 // How many milliseconds into the show the picture is.
 pub var time = 0.0
 var playhead = Playhead(@show.tape, 0)
 
-pub live shot = Snapshot(@show, @rim, @time)
+pub live shot = Snapshot(@show, @rims, @time)
 
 // All that has sounded in the show.
-pub fn song() -> List<Cue> { @rim.play(@show.tape.entries) }
+pub fn song() -> List<Cue> { @rims.play(@show.tape.entries) }
 
 // From the moment that a player finishes, there's no way to leave that loses the result.
 tested claim if @driver == :player and @show.ending?.is_finished == some(true) {
@@ -70,7 +71,7 @@ fn begin(course: Course, new_driver: Driver) {
   claim Speaker.hush called
 
   (@show, @driver, @time, @is_new_record) = (Show(course), new_driver, 0.0, false)
-  (@playhead, @show_rim) = (Playhead(@show.tape, 0), my_wheel.latest())
+  (@playhead, @show_rims) = (Playhead(@show.tape, 0), Rims(my_wheel.latest()))
   Speaker.hush()
 }
 
@@ -138,7 +139,7 @@ fn roll_on(frame: F64) {
   if @phase == :lobby { open_lobby(@show.course) } else { open_encore() }
 }
 
-fn cues_until(time: Int) -> List<Cue> { @rim.play(@playhead.read(@show.tape, time)) }
+fn cues_until(time: Int) -> List<Cue> { @rims.play(@playhead.read(@show.tape, time)) }
 
 // The result is saved at the flag, since the player may not stay for the applause.
 fn steer_to(until: Int) {

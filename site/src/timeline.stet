@@ -7,7 +7,7 @@ import ./rules/review { clock_text }
 import ./rules/show { Show }
 import ./rules/sounds { Cue, Drum }
 
-live drums = game.rim.drums()
+live drums = game.rims.drums()
 
 // There's a lane for each different drum, one for missed beats, and three for the band.
 live lane_count = @drums.size + 4

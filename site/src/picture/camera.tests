@@ -1,5 +1,6 @@
 import ../rules/courses { Course }
 import ../rules/rim { standard }
+import ../rules/rims { Rims }
 import ../rules/roadie
 import ../rules/track { tick_length, wheel_radius }
 import ./deck
@@ -27,7 +28,7 @@ test "wherever the wheel goes, it's in view, under the figures, and the floor is
   ceiling = if has_figures { some(120.0) } else { none }
   var wheel_tops = List<F64>(), tops_with_no_band = List<F64>()
   for time in 0..show.now() by 100 {
-    shot = Snapshot(show, standard, F64(time))
+    shot = Snapshot(show, Rims(standard), F64(time))
     camera = Camera(show, shot, (width, height), band_top, ceiling)
     expect camera.screen_y(deck.floor) < band_top
     expect camera.screen_y(gauge_foot(shot)) > (ceiling else 0.0) - 0.001
@@ -43,7 +44,7 @@ test "wherever the wheel goes, it's in view, under the figures, and the floor is
 
 test "on the flat, any window shows four beats ahead of the hub" (width: Width, height: Height) {
   show = Show(:soundcheck)
-  shot = Snapshot(show, standard, 0.0)
+  shot = Snapshot(show, Rims(standard), 0.0)
   for size in [(Int(width), Int(height)), (360, 680), (390, 844)] {
     camera = Camera(show, shot, (size.0, size.1), none, none)
     expect camera.screen_x(shot.hub.x + 4.0 * 20_000.0 * tick_length) < F64(size.0)

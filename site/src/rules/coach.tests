@@ -1,11 +1,12 @@
 import ./cage { Cage }
 import ./rim { standard }
+import ./rims { Rims }
 import ./roadie
 
 fn advice_for(pace: F64, lateness: Int, is_on_the_one: Bool = false) -> Advice {
   show = Show(:soundcheck)
   advice(show, Snapshot {
-    ..Snapshot(show, standard, 0.0),
+    ..Snapshot(show, Rims(standard), 0.0),
     cage: Cage { distance: 0, pace },
     lateness,
     is_on_the_one,
@@ -29,7 +30,7 @@ test "the roadie gets on the one in The Big Encore's third jump, and stays there
   var show = Show(:encore), beats = Set<Int>()
   while show.ending is none {
     show.step(roadie.choose_push(show))
-    hint = advice(show, Snapshot(show, standard, F64(show.now())))
+    hint = advice(show, Snapshot(show, Rims(standard), F64(show.now())))
     if show.landings.size == 3 {
       expect hint != :in_the_pocket
       if hint == :on_the_one { beats.add(show.now() / 480 % 4) }
@@ -51,7 +52,7 @@ test "a slow player who just does as the coach says gets the whole band, and lan
       else => :upright
     }
 
-    seen = advice(show, Snapshot(show, standard, F64(show.now())))
+    seen = advice(show, Snapshot(show, Rims(standard), F64(show.now())))
     show.advance_to(show.now() + 200, push)
   }
 

@@ -5,6 +5,7 @@ import ./cage { Push }
 import ./courses { Course }
 import ./review { Review }
 import ./rim { standard }
+import ./rims { Rims }
 import ./roadie
 import ./show { Show }
 import ./snapshot { Snapshot }
@@ -143,7 +144,7 @@ test "a referee agrees with a whole show's beats, band, notes and points" (
   bar_length = 4 * show.tune.beat
   for bar in 0..show.now() / bar_length {
     for time in [bar * bar_length, (bar + 1) * bar_length - 1] {
-      expect Snapshot(show, standard, F64(time)).lineup == referee.members_in(bar)
+      expect Snapshot(show, Rims(standard), F64(time)).lineup == referee.members_in(bar)
     }
   }
 }

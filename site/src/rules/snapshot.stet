@@ -4,6 +4,7 @@ import ./band { Lineup }
 import ./cage { Cage }
 import ./rehearsal { Rehearsal }
 import ./rim { Rim }
+import ./rims { Rims }
 import ./show { Show }
 import ./sounds { Drum }
 import ./tape { Entry, step_ms }
@@ -30,7 +31,7 @@ pub data Snapshot {
   hits: List<RecentHit>,
 }
 
-pub fn Snapshot.new(show: Show, rim: Rim, time: F64) -> Snapshot {
+pub fn Snapshot.new(show: Show, rims: Rims, time: F64) -> Snapshot {
   now = time.to_int_clamped(0, show.now())
   (step, next) = (now / step_ms, min(now + step_ms, show.now()) / step_ms)
 
@@ -49,8 +50,10 @@ pub fn Snapshot.new(show: Show, rim: Rim, time: F64) -> Snapshot {
     lateness: timing.lateness(turn, cage.heading(), now, show.tune.beat),
     is_on_the_one: timing.is_on_the_one(turn, now, show.tune.beat),
     lineup: show.lineups[now / show.tune.bar()],
-    rim,
-    hits: hits_before(show.tape.entries, rim, now),
+
+    // The picture trails the show by up to a step, and a change has to be seen while it's paused.
+    rim: rims.at(next * step_ms + 1),
+    hits: hits_before(show.tape.entries, rims, now),
   }
 }
 
@@ -66,18 +69,18 @@ pub fn Snapshot.on_the_spot(rehearsal: Rehearsal, rim: Rim, recent: [Entry]) -> 
     is_on_the_one: false,
     lineup: 1,
     rim,
-    hits: hits_before(recent, rim, rehearsal.now),
+    hits: hits_before(recent, Rims(rim), rehearsal.now),
   }
 }
 
 fn between(from: Int, to: Int, into: Int) -> Int { from + (to - from) * into / step_ms }
 
-fn hits_before(entries: [Entry], rim: Rim, now: Int) -> List<RecentHit> {
+fn hits_before(entries: [Entry], rims: Rims, now: Int) -> List<RecentHit> {
   first = entries.partition_point(entry => entry.at <= now - afterglow_ms)
   end = entries.partition_point(entry => entry.at <= now)
   entries[first..end].filter_map(entry => {
     :crossing(slot) = entry.event else return none
-    RecentHit { slot, drum: try rim.drum_in(slot), age: F64(now - entry.at) }
+    RecentHit { slot, drum: try rims.at(entry.at).drum_in(slot), age: F64(now - entry.at) }
   })
 }
 

@@ -1,3 +1,4 @@
+import ./grooves { Groove }
 import ./rim { Rim, standard }
 import ./roadie
 
@@ -8,7 +9,7 @@ test "the drum that sounds is the one that's drawn at the top" {
   rim = each(standard, Rim { places: List.filled(16, some(:tom)) })
   for hit in show.tape.crossings() {
     :crossing(slot) = hit.event else panic("it's a crossing")
-    shot = Snapshot(show, rim, F64(hit.at))
+    shot = Snapshot(show, Rims(rim), F64(hit.at))
     expect (shot.place_of(slot) - shot.place_of(slot).round()).abs() < 0.01
     if rim.drum_in(slot) is none {
       expect shot.glow_of(slot) == 0.0 and shot.hits.all(it => it.age > 0.0)
@@ -21,13 +22,30 @@ test "the drum that sounds is the one that's drawn at the top" {
 test "looking back at a moment shows what was seen at the time" {
   var show = Show(:soundcheck)
   roadie.drive_to(edit show, 13_000)
-  then = Snapshot(show, standard, 12_993.0)
+  then = Snapshot(show, Rims(standard), 12_993.0)
   roadie.drive_to(edit show, 30_000)
-  expect Snapshot(show, standard, 12_993.0) == then and then.lineup == 3
+  expect Snapshot(show, Rims(standard), 12_993.0) == then and then.lineup == 3
 }
 
 test "the gauge has the lateness that the show goes by, whichever way the wheel rolls" {
   var show = Show(:soundcheck)
   show.advance_to(2_000, each(:forward, :back))
-  expect Snapshot(show, standard, 2_000.0).lateness == show.lateness()
+  expect Snapshot(show, Rims(standard), 2_000.0).lateness == show.lateness()
+}
+
+test "a changed wheel is drawn at once, but the hits before it keep their drums" {
+  var show = Show(:soundcheck), rims = Rims(standard)
+  disco = Groove.disco.rim()
+
+  // As on the page, the show is kept a step ahead of the picture.
+  time = each(1_200, 1_201, 1_204)
+  roadie.drive_to(edit show, time + 5)
+  rims.change_to(disco, show.tape)
+  paused = Snapshot(show, rims, F64(time))
+  expect paused.rim == disco and paused.hits.map(hit => hit.drum) == [:kick, :hat, :snare]
+
+  roadie.drive_to(edit show, 3_000)
+  expect Snapshot(show, rims, F64(time)) == paused
+  expect Snapshot(show, rims, 1_199.0).rim == standard
+  expect Snapshot(show, rims, 1_500.0).hits.map(hit => hit.drum) == [:hat, :snare, :hat, :open_hat]
 }
