@@ -38,7 +38,7 @@ var listener = shortcuts.Listener()
 
 fn key_down(event: KeyEvent) {
   match @listener.press(event, commands) {
-    some(:pause) => if game.phase == :workshop { workshop.leave() } else { game.pause() }
+    some(:pause) => if game.phase is :workshop(_) { workshop.leave() } else { game.pause() }
     some(:mute) => toggle_mute()
     none => if game.phase == :rolling { controls.key_down(event) }
   }
@@ -46,7 +46,7 @@ fn key_down(event: KeyEvent) {
 
 view Page() {
   <main class="dark" on.keydown={key_down(event)} on.keyup={controls.key_up(event)}>
-    if game.phase == :workshop { <Workshop/> } else { <Stage/> }
+    if game.phase is :workshop(_) { <Workshop/> } else { <Stage/> }
     <div class="corner">
       <button
         class="icon"

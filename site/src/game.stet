@@ -22,7 +22,7 @@ pub const longest_frame = 250.0
 const read_ahead = 300
 
 // In the lobby, the roadie rides the chosen course in silence. The encore is a show's playback.
-pub type Phase = lobby | workshop | rolling | paused | encore
+pub type Phase = lobby | workshop(is_mid_show: Bool) | rolling | paused | encore
 pub type Driver = player | roadie
 
 pub var phase = Phase.lobby
@@ -57,7 +57,19 @@ pub fn open_lobby(course: Course) {
   @phase = :lobby
 }
 
-pub fn open_workshop() { @phase = :workshop }
+pub fn open_workshop() {
+  // It opens on the saved wheel, even if this tab missed another's change.
+  _ = my_wheel.latest()
+  @phase = :workshop(is_mid_show: @phase == :paused)
+}
+
+// A show takes the wheel that's on the screen, and not one that the player hasn't seen.
+pub fn close_workshop() {
+  if @phase != :workshop(is_mid_show: true) { return open_lobby(@show.course) }
+  @show_rims.change_to(my_wheel.rim, @show.tape)
+  Speaker.hush()
+  @phase = :paused
+}
 
 pub fn start(new_driver: Driver) {
   begin(@show.course, new_driver)

@@ -26,6 +26,10 @@ pub fn drums_in(cues: [Cue]) -> List<Drum> {
   cues.filter_map(cue => if cue.sound is :drum(drum) { drum } else { none })
 }
 
+pub fn hits_in(cues: [Cue]) -> List<(Int, Drum)> {
+  cues.filter_map(cue => if cue.sound is :drum(drum) { (cue.at, drum) } else { none })
+}
+
 // A small window with few frames makes a whole show quick to test.
 pub fn open_small() -> BrowserTab {
   tab = open_tab("/")

@@ -7,6 +7,7 @@ pub view PauseMenu() {
       <h2>"Paused"</h2>
       if game.is_paused_for_sound { <p role="alert">"The sound was interrupted"</p> }
       <button class="primary" autofocus on.click={game.resume()}>"Carry on"</button>
+      <button on.click={game.open_workshop()}>"Build your wheel"</button>
       <button on.click={game.start(game.driver)}>"Start over"</button>
       <button on.click={game.open_lobby(game.show.course)}>"Choose a course"</button>
     </div>

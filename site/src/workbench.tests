@@ -1,14 +1,12 @@
 import test_tabs { BrowserTab, css, wait }
 import ./audio/speaker { Speaker }
-import ./helpers { FakeSpeaker, drums_in, heard, open_small, open_workshop, put }
+import ./helpers { FakeSpeaker, drums_in, heard, hits_in, open_small, open_workshop, put }
 import ./picture/paint { color_of }
 import ./rules/tune { click }
 
 with test_tabs, Speaker = FakeSpeaker {}
 
-fn hits() -> List<(Int, Drum)> {
-  heard().filter_map(cue => if cue.sound is :drum(drum) { (cue.at, drum) } else { none })
-}
+fn hits() -> List<(Int, Drum)> { hits_in(heard()) }
 
 fn wait_for_hits(count: Int) {
   while hits().size < count { wait(20ms) }

@@ -17,7 +17,7 @@ const picture_side = 800
 pub fn leave() {
   workbench.stop()
   my_wheel.forget_changes()
-  game.open_lobby(game.course)
+  game.close_workshop()
 }
 
 fn put(slot: Slot, drum: Drum) {

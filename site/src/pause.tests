@@ -1,0 +1,149 @@
+import json
+import test_tabs { BrowserTab, css, wait }
+import ./audio/speaker { Speaker }
+import ./helpers {
+  FakeSpeaker, drums_in, expect_apart_and_inside, heard, hits_in, open_small, places, put,
+}
+import ./rules/rim { standard }
+import ./rules/sounds { Cue }
+
+with test_tabs, Speaker = FakeSpeaker {}
+
+// The first snare is at 1,195 ms, and place 6 crosses the top at 1,345.
+fn pause_after_first_snare() -> BrowserTab {
+  tab = open_small()
+  tab.set_frame_rate(10)
+  tab.click("Watch the roadie")
+  while not drums_in(heard()).has(:snare) { wait(50ms) }
+  tab.click("Pause")
+  tab
+}
+
+// Returns what's heard meanwhile.
+fn carry_on(tab: BrowserTab, time: Duration) -> List<Cue> {
+  before = heard().size
+  tab.click("Carry on")
+  wait(time)
+  heard()[before..]
+}
+
+test "a show rolls on with the ready-made wheel that was chosen in its pause" {
+  set_time_limit(120s)
+  tab = pause_after_first_snare()
+  expect tab.texts(css(".pause button"))
+    == ["Carry on", "Build your wheel", "Start over", "Choose a course"]
+  for button in ["Build your wheel", "Disco", "Done"] { tab.click(button) }
+  expect hits_in(carry_on(tab, 1s))[..4]
+    == [(1_345, :hat), (1_495, :open_hat), (1_645, :hat), (1_795, :kick)]
+}
+
+test "a change is heard when its place next crosses the top" {
+  set_time_limit(120s)
+  tab = pause_after_first_snare()
+  tab.click("Build your wheel")
+  put(tab, 5, "Cowbell")
+  put(tab, 7, "Empty")
+  tab.click("Done")
+  hits = hits_in(carry_on(tab, 3s))
+  expect hits[0] == (1_795, :bass_drum)
+  expect hits.filter(hit => hit.1 == :cowbell) == [(3_600, :cowbell)]
+}
+
+test "a change in a pause is saved, and Undo goes back only as far as each opening" {
+  set_time_limit(120s)
+  tab = open_small()
+  for button in ["Start the show", "Pause", "Build your wheel"] { tab.click(button) }
+  put(tab, 1, "Crash")
+  expect not tab.is_disabled("Undo")
+  tab.click("Done")
+  tab.click("Build your wheel")
+  expect places(tab).starts_with("Crash, -, Hat,") and tab.is_disabled("Undo")
+  tab.click("Disco")
+  tab.click("Undo")
+  expect places(tab).starts_with("Crash, -, Hat,") and tab.is_disabled("Undo")
+
+  tab.click("Done")
+  tab.click("Start over")
+  before = heard().size
+  tab.key_down("right")
+  wait(2s)
+  tab.key_up("right")
+  expect drums_in(heard()[before..])[..2] == [:crash, :hat]
+
+  // A show that's rolling would pause as the page unloads, when a fake speaker can't be reached.
+  tab.click("Pause")
+  tab.reload()
+  tab.click("Build your wheel")
+  expect places(tab).starts_with("Crash, -, Hat,")
+}
+
+test "another tab's change reaches a show only through the workshop" {
+  set_time_limit(120s)
+  tab = pause_after_first_snare()
+  other = helpers.open_workshop()
+  put(other, 1, "Cowbell")
+  other.close()
+  first_lap = drums_in(carry_on(tab, 2_400ms))
+  expect first_lap.has(:kick) and not first_lap.has(:cowbell)
+
+  tab.click("Pause")
+  tab.click("Build your wheel")
+  expect places(tab).starts_with("Cowbell, -, Hat,")
+  tab.click("Done")
+  expect drums_in(carry_on(tab, 3s))[..8]
+    == first_lap[..8].map(drum => if drum == :kick { :cowbell } else { drum })
+}
+
+test "a show takes the wheel that the workshop showed, even in a tab that misses changes" {
+  set_time_limit(120s)
+  tab = pause_after_first_snare()
+  var elsewhere = copy standard
+  elsewhere.put(6, :cowbell)
+  tab.store(:local, "wheel", json.encode(elsewhere), is_heard: false)
+  tab.click("Build your wheel")
+  elsewhere.put(6, :crash)
+  is_heard = each(false, true)
+  tab.store(:local, "wheel", json.encode(elsewhere), is_heard: is_heard)
+  expect tab.is_visible(if is_heard { "Place 7: Crash" } else { "Place 7: Cowbell" })
+  tab.click("Done")
+  expect drums_in(carry_on(tab, 1s))[0] == if is_heard { :crash } else { :cowbell }
+}
+
+test "the workshop is reached and left by keyboard, and a lean that's let go there stays let go" {
+  tab = open_small()
+  tab.click("Start the show")
+  tab.key_down("right")
+  for key in ["escape", "tab", "enter"] { tab.press(key) }
+  expect tab.is_focused("Place 1: Kick")
+  tab.key_up("right")
+  tab.press("escape")
+  expect tab.is_focused("Carry on")
+  tab.press("escape")
+  expect not tab.is_visible("Paused") and tab.count(css(".pad[aria-pressed=true]")) == 0
+}
+
+test "the menu's four buttons are in view on a phone, whatever caused the pause" {
+  set_time_limit(120s)
+  (width, height) = each((360, 680), (740, 360))
+  is_interrupted = each(false, true)
+  tab = open_small()
+  tab.resize(width, height)
+  tab.click("Start the show")
+  if is_interrupted {
+    for _ in 0..2 { Speaker.was_interrupted.answer_next(true) }
+  } else {
+    tab.hide()
+    tab.show()
+  }
+
+  // It's the same menu after a visit to the workshop.
+  for _ in 0..2 {
+    wait(400ms)
+    expect tab.is_visible("The sound was interrupted") == is_interrupted
+    expect_apart_and_inside(tab, [".menu > *"], width, height)
+    (dialog, last) = (tab.bounding_box(css(".pause")), tab.bounding_box("Choose a course"))
+    expect last.y + last.height <= dialog.y + dialog.height
+    tab.click("Build your wheel")
+    tab.click("Done")
+  }
+}
