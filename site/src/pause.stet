@@ -2,7 +2,12 @@ import widgets/dialog
 import ./game
 
 pub view PauseMenu() {
-  <dialog.Dialog class="pause" aria-label="Paused" on.close={game.resume()}>
+  <dialog.Dialog
+    class="pause"
+    aria-label="Paused"
+    on.keydown={if event.repeat and event.key is "Escape" | "Enter" { event.prevent_default() }}
+    on.close={game.resume()}
+  >
     <div class="menu">
       <h2>"Paused"</h2>
       if game.is_paused_for_sound { <p role="alert">"The sound was interrupted"</p> }

@@ -147,3 +147,31 @@ test "the menu's four buttons are in view on a phone, whatever caused the pause"
     tab.click("Done")
   }
 }
+
+test "a held key or a double click that leaves the workshop doesn't carry on too" {
+  set_time_limit(120s)
+  tab = open_small()
+  for button in ["Watch the roadie", "Pause", "Build your wheel"] { tab.click(button) }
+  if each(some("escape"), some("enter"), none) is some(key) {
+    tab.focus("Done")
+    tab.key_down(key)
+    for _ in 0..3 { tab.key_repeat(key) }
+    tab.key_up(key)
+  } else {
+    tab.double_click("Done")
+  }
+
+  wait(1s)
+  expect tab.is_visible("Paused") and heard().is_empty()
+
+  // A fresh Esc, or a click outside the menu, still does.
+  if each(true, false) {
+    tab.press("escape")
+  } else {
+    tab.point_at(css(".pause"), -50.0, 0.0)
+    tab.pointer_down()
+    tab.pointer_up()
+  }
+
+  expect not tab.is_visible("Paused")
+}
