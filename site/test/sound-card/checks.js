@@ -1,131 +1,5 @@
 // What must come out of the sound card. Each check gets a fresh page, in the studio of studio.js.
 
-const unevenFrames = [16, 40, 36, 8, 40, 32]
-const stallingFrames = [248, 16, 16, 200, 248, 16, 40, 16, 16, 132]
-
-// A sound that's cut off fades, and can't be measured after this long.
-const fadeTime = 160
-
-// Rounding to 16 bits moves a sample by less than this. Every sound peaks at over 0.04.
-const tolerance = 0.001
-
-function expect(isTrue, complaint) {
-  if (!isTrue) throw new Error(complaint)
-}
-
-function between(samples, from, to) {
-  return samples.subarray(from * samplesAMs, to * samplesAMs)
-}
-
-function dot(a, b) {
-  return a.reduce((sum, sample, i) => sum + sample * (b[i] ?? 0), 0)
-}
-
-// When the song began in a recording, given that it was within 800 ms of `earliest`.
-function findStart(recording, song, earliest) {
-  const opening = between(song, 0, 300)
-  const likeness = Array.from({ length: 800 }, (_, delay) => {
-    return dot(opening, between(recording, earliest + delay, Infinity))
-  })
-  return earliest + likeness.indexOf(Math.max(...likeness))
-}
-
-// From `from` to `to`, the recording has the song that began at `start`, sample for sample, and
-// nothing else. A sound that's missing, doubled or a millisecond out of place fails this.
-function expectSong(recording, song, start, from, to) {
-  const heard = between(recording, from, to)
-  const wanted = between(song, from - start, to - start)
-
-  // The file was turned down to fit its loudest sample.
-  const gain = dot(heard, wanted) / dot(wanted, wanted)
-  expect(gain > 0.99, `the recording has only ${gain} of the song's level`)
-  const wrong = heard.findIndex((sample, i) => Math.abs(sample - gain * (wanted[i] ?? 0)) > tolerance)
-  expect(wrong < 0, `the sound is wrong ${from - start + wrong / samplesAMs} ms into the song`)
-}
-
-function expectSilence(recording, from, to) {
-  const loud = between(recording, from, to).findIndex(sample => Math.abs(sample) > tolerance)
-  expect(loud < 0, `there's a sound ${loud / samplesAMs} ms into what should be silence`)
-}
-
-function expectSameSounds(heard, wanted) {
-  expect(heard.length === wanted.length, `there were ${heard.length} sounds, not ${wanted.length}`)
-  const wrong = heard.findIndex((sound, i) => sound.buffer !== wanted[i].buffer)
-  expect(wrong < 0, `sound ${wrong} is the wrong one`)
-}
-
-// Plays the quickest show, and stops at the frame in which its playback begins.
-async function race(frames) {
-  await click("Start the show")
-  holdKey("ArrowRight")
-  await playUntil(() => control("Pause the song"), frames)
-}
-
-// Where the wheel is on the course's map, or else where the playback's cursor is.
-function place() {
-  const [wheel, cursor] = [".map circle", ".cursor"].map(name => document.querySelector(name))
-  return wheel?.getAttribute("cx") ?? cursor.getAttribute("d")
-}
-
-function tempo() {
-  return parseInt(document.querySelector(".tempo").textContent)
-}
-
-// A page test can't read a color that comes from a style sheet, so the gauge's is checked here.
-function isGaugeGreen() {
-  const style = getComputedStyle(document.querySelector(".pocket"))
-  const [red, green, blue] = style.fill.match(/\d+/g).map(Number)
-  return green > Math.max(red, blue) + 20
-}
-
-function saysInterrupted() {
-  return document.body.textContent.includes("The sound was interrupted")
-}
-
-// Plays a playback to its end, and takes all the sounds that have been started.
-async function finishPlayback() {
-  await playUntil(() => control("Play the song"), [240])
-  return starts.splice(0)
-}
-
-// Takes the sound away at 24 places, one of them before the first frame and some just as the player
-// has gone on. Each time, nothing may move or start to sound until `goOn` is pressed.
-async function interruptOften(goOn) {
-  const heard = () => starts.filter(sound => sound.at <= cardNow).length
-  for (let round = 0; round < 24; round++) {
-    await playFor(round % 5 * 430, round % 2 === 0 ? unevenFrames : stallingFrames)
-    card.become("suspended")
-    const [stoppedAt, heardBefore] = [place(), heard()]
-
-    // It comes back before the next frame, or later, or only once it's asked to.
-    const absence = [0, 500, 2_400, Infinity][round % 4]
-    await playFor(Math.min(absence, 2_400), [100])
-    if (absence < Infinity) card.become("running")
-    await playFor(400, [100])
-    expect(place() === stoppedAt && control(goOn), `it rolled on by itself in round ${round}`)
-    expect(heard() === heardBefore, `a sound started during the pause in round ${round}`)
-    expect(saysInterrupted() === (goOn === "Carry on"), `the words are wrong in round ${round}`)
-
-    wakingTime = round * 80
-    await click(goOn)
-    await playUntil(() => card.state === "running", [40])
-  }
-}
-
-async function put(place, drum) {
-  document.querySelector(`#place-${place}`).click()
-  await click(drum)
-}
-
-// A show reads the saved wheel as it begins.
-function fillWheelWith(drum) {
-  localStorage.setItem("wheel", JSON.stringify({ places: Array(16).fill(drum) }))
-}
-
-function isListening() {
-  return control("Listen").ariaPressed === "true"
-}
-
 const checks = {
   async "a show and its playback both sound just like the saved song"() {
     await race(unevenFrames)

@@ -1,0 +1,125 @@
+"""Runs a file of checks that listen to the built page in Chromium.
+
+A page test can't hear Web Audio, so these are the only tests of audio/speaker.stet.
+"""
+import concurrent.futures
+import contextlib
+import functools
+import http.server
+import json
+import os
+import pathlib
+import shutil
+import subprocess
+import sys
+import tempfile
+import threading
+
+PARTS = pathlib.Path(__file__).parent
+
+
+class QuietHandler(http.server.SimpleHTTPRequestHandler):
+    def log_message(self, *_):
+        pass
+
+
+@contextlib.contextmanager
+def serve(folder):
+    handler = functools.partial(QuietHandler, directory=folder)
+    with http.server.ThreadingHTTPServer(("127.0.0.1", 0), handler) as server:
+        threading.Thread(target=server.serve_forever, daemon=True).start()
+        yield f"http://127.0.0.1:{server.server_port}/"
+        server.shutdown()
+
+
+def chromium_command(profile):
+    names = [os.environ.get("CHROME_PATH", ""), "chromium", "chromium-browser", "google-chrome"]
+    program = next(filter(shutil.which, names), None) or sys.exit("This test needs Chromium.")
+    flags = ["--headless", "--remote-debugging-pipe", "--disable-background-networking"]
+
+    # Chromium won't start as root with its sandbox on. It opens only this project's own page.
+    if os.geteuid() == 0:
+        flags.append("--no-sandbox")
+    return [program, *flags, "--window-size=640,480", f"--user-data-dir={profile}"]
+
+
+class Browser:
+    """Speaks the DevTools protocol, whose messages are JSON with a zero byte after each."""
+
+    def __init__(self, process):
+        self.process = process
+
+    def send(self, method, session=None, **params):
+        message = {"id": 1, "method": method, "params": params}
+        if session:
+            message["sessionId"] = session
+        self.process.stdin.write(json.dumps(message).encode() + b"\0")
+        self.process.stdin.flush()
+
+    def receive(self, is_wanted):
+        while True:
+            text = bytearray()
+            while (byte := self.process.stdout.read(1)) != b"\0":
+                text += byte or sys.exit("Chromium has stopped.")
+            if is_wanted(message := json.loads(text)):
+                return message
+
+    def call(self, method, session=None, **params):
+        self.send(method, session, **params)
+        reply = self.receive(lambda message: "id" in message)
+        return reply["result"] if "result" in reply else sys.exit(f"{method}: {reply['error']}")
+
+    def evaluate(self, address, checks, expression):
+        """Opens the page in a tab with nothing saved, and gives the expression's value there."""
+        context = self.call("Target.createBrowserContext")
+        self.call("Browser.setDownloadBehavior", behavior="deny", **context)
+        target = self.call("Target.createTarget", url="about:blank", **context)
+        tab = self.call("Target.attachToTarget", flatten=True, **target)["sessionId"]
+        source = "\n".join((PARTS / name).read_text() for name in ["studio.js", "helpers.js", checks])
+        self.call("Page.enable", tab)
+        self.call("Emulation.setFocusEmulationEnabled", tab, enabled=True)
+        self.call("Page.addScriptToEvaluateOnNewDocument", tab, source=source)
+        self.call("Page.navigate", tab, url=address)
+        self.receive(lambda message: message.get("method") == "Page.loadEventFired")
+        reply = self.call(
+            "Runtime.evaluate", tab, expression=expression, awaitPromise=True, returnByValue=True
+        )
+        self.call("Target.disposeBrowserContext", **context)
+        if "exceptionDetails" in reply:
+            raise AssertionError(reply["exceptionDetails"]["exception"]["description"])
+        return reply["result"].get("value")
+
+
+@contextlib.contextmanager
+def open_browser():
+    with tempfile.TemporaryDirectory(ignore_cleanup_errors=True) as profile:
+        # Chromium reads the protocol from descriptor 3, and writes it to 4.
+        command = ["sh", "-c", 'exec "$@" 3<&0 4>&1 >/dev/null 2>&1', "sh"]
+        pipes = {"stdin": subprocess.PIPE, "stdout": subprocess.PIPE}
+        with subprocess.Popen(command + chromium_command(profile), **pipes) as process:
+            try:
+                yield Browser(process)
+            finally:
+                process.terminate()
+
+
+def passes(address, checks, title):
+    with open_browser() as browser:
+        try:
+            browser.evaluate(address, checks, f"checks[{json.dumps(title)}]()")
+        except AssertionError as error:
+            print(f"FAILED: {title}\n{error}")
+            return False
+    print(f"passed: {title}")
+    return True
+
+
+def run(checks):
+    with serve(os.environ["SITE"]) as address:
+        with open_browser() as browser:
+            titles = browser.evaluate(address, checks, "Object.keys(checks)")
+
+        # Each check has its own clocks, so a busy machine doesn't change its answer.
+        with concurrent.futures.ThreadPoolExecutor(4) as pool:
+            results = list(pool.map(functools.partial(passes, address, checks), titles))
+    return 0 if all(results) else 1
