@@ -60,6 +60,9 @@ pub fn open_lobby(course: Course) {
 pub fn open_workshop() {
   // It opens on the saved wheel, even if this tab missed another's change.
   _ = my_wheel.latest()
+
+  // The workshop hushes the speaker, which may still have some of the show's sounds to play.
+  if @phase == :paused { Speaker.set_aside() }
   @phase = :workshop(is_mid_show: @phase == :paused)
 }
 
@@ -67,7 +70,7 @@ pub fn open_workshop() {
 pub fn close_workshop() {
   if @phase != :workshop(is_mid_show: true) { return open_lobby(@show.course) }
   @show_rims.change_to(my_wheel.rim, @show.tape)
-  Speaker.hush()
+  Speaker.bring_back()
   @phase = :paused
 }
 

@@ -16,6 +16,8 @@ pub FakeSpeaker is Speaker {
   fn play(self, _cues: [Cue], _feed: Feed, _now: Int) {}
   fn hold(self) {}
   fn hush(self) {}
+  fn set_aside(self) {}
+  fn bring_back(self) {}
   fn set_muted(self, _is_muted: Bool) {}
 }
 

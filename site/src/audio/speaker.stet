@@ -27,6 +27,12 @@ pub port Speaker {
 
   // Cuts off all that's sounding or about to.
   hush()
+
+  // Takes back the cues that haven't started, and keeps them out of reach of `play` and `hush`.
+  set_aside()
+
+  // Hushes, and then holds the cues that were set aside.
+  bring_back()
   set_muted(is_muted: Bool)
 }
 
@@ -42,6 +48,7 @@ const too_late_to_hold = 20
 var output: Output? = none
 var bookings: List<Booking> = []
 var held: List<Cue> = []
+var aside: List<Cue> = []
 var buffers = Map<Sound, AudioBuffer>()
 var clocks = Sync()
 var level = 1.0
@@ -62,6 +69,8 @@ pub WebAudio is Speaker {
   fn play(self, cues: [Cue], feed: Feed, now: Int) { schedule(cues, feed, now) }
   fn hold(self) { take_back() }
   fn hush(self) { replace_bus() }
+  fn set_aside(self) { set_held_aside() }
+  fn bring_back(self) { bring_held_back() }
   fn set_muted(self, is_muted: Bool) {
     set_level(if is_muted { 0.0 } else { 1.0 })
   }
@@ -173,6 +182,16 @@ fn replace_bus() {
   fresh.connect(volume)
   (@output, @clocks) = (Output { context, bus: fresh, volume }, Sync())
   (@bookings, @held) = ([], [])
+}
+
+fn set_held_aside() {
+  take_back()
+  @aside = replace(edit @held, [])
+}
+
+fn bring_held_back() {
+  replace_bus()
+  @held = replace(edit @aside, [])
 }
 
 fn set_level(new_level: F64) {
