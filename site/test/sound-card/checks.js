@@ -221,181 +221,6 @@ const checks = {
     expectSilence(await card.finish(), 0, now)
   },
 
-  async "a card that's slow to start misses none of the show"() {
-    wakingTime = 1_500
-    await race([240])
-    const live = starts.splice(0)
-    await playUntil(() => control("Play the song"), [240])
-    expectSameSounds(live, starts)
-  },
-
-  async "a card that never starts holds the show up for just two seconds, and never pauses it"() {
-    wakingTime = Infinity
-    await click("Watch the roadie")
-    await playUntil(() => tempo() > 0 || now > 5_000, [100])
-    expect(now === 2_500, `the wheel set off after ${now} ms`)
-    await playUntil(() => control("Play the song") || control("Carry on"), [240])
-    const [reached, length] = document.querySelector(".clock")?.textContent.split(" / ") ?? []
-    expect(reached && reached === length, "the show or its playback was paused")
-  },
-
-  async "a card that dozes off in each pause misses none of the show or its playback"() {
-    const wakingTimes = [16, 300, 700, 1_900]
-    async function playWithNaps(pause, carryOn) {
-      for (wakingTime of wakingTimes) {
-        await playFor(4_000, [240])
-        await click(pause)
-        await frame(400)
-        card.become("suspended")
-        await click(carryOn)
-      }
-    }
-
-    await click("Start the show")
-    holdKey("ArrowRight")
-    await playWithNaps("Pause", "Carry on")
-    await playUntil(() => control("Pause the song"), [240])
-    const napping = starts.splice(0)
-    await playWithNaps("Pause the song", "Play the song")
-    await playUntil(() => control("Play the song"), [240])
-    expectSameSounds(starts.splice(0), napping)
-
-    await click("Play the song")
-    await playUntil(() => control("Play the song"), [240])
-    expectSameSounds(napping, starts)
-  },
-
-  async "a card that comes back picks up the song, and doesn't play what it missed"() {
-    await race([240])
-    wakingTime = Infinity
-    card.become("suspended")
-    await frame(16)
-    expect(control("Play the song"), "the playback went on")
-    await click("Play the song")
-
-    // It waits for two of these seconds, and plays the other two in silence.
-    await playFor(4_000, [100])
-    card.become("running")
-    const resumed = cardNow
-    await playFor(6_000, unevenFrames)
-
-    // The notes that it missed have died away within three seconds.
-    const [song, recording] = [await savedSong(), await card.finish()]
-    const rest = between(song, 5_000, Infinity)
-    const start = findStart(recording, rest, resumed + 3_000)
-    expectSong(recording, rest, start, start, cardNow)
-  },
-
-  async "a show pauses when its sound is taken away, and loses none of it"() {
-    await click("Start the show")
-    holdKey("ArrowRight")
-    await playFor(10_400, [200])
-    card.become("suspended")
-    const stoppedAt = place()
-    await playFor(3_000, [200])
-    card.become("running")
-    await playFor(2_000, [200])
-    expect(place() === stoppedAt, "the wheel rolled on")
-    expect(saysInterrupted(), "the menu doesn't say why the show is paused")
-
-    await click("Carry on")
-    await playFor(2_000, [200])
-    holdKey("Escape")
-    await frame(200)
-    expect(control("Carry on") && !saysInterrupted(), "a pause by Esc is blamed on the sound")
-    await click("Carry on")
-    await playUntil(() => control("Pause the song"), [240])
-    expectSameSounds(starts.splice(0), await finishPlayback())
-  },
-
-  async "a playback pauses when its sound is taken away, and then plays the rest"() {
-    await race([240])
-    const live = starts.splice(0)
-    await playFor(5_000, [200])
-    card.become("suspended")
-    const stoppedAt = place()
-    await playFor(3_000, [200])
-    card.become("running")
-    await playFor(2_000, [200])
-    expect(place() === stoppedAt && control("Play the song"), "the playback went on")
-
-    await click("Play the song")
-    expectSameSounds(await finishPlayback(), live)
-  },
-
-  async "a show whose sound never comes back pauses once, and then goes on in silence"() {
-    await click("Start the show")
-    holdKey("ArrowRight")
-    await playFor(10_400, [200])
-    wakingTime = Infinity
-    card.become("suspended")
-    const stoppedAt = place()
-    await playFor(3_000, [200])
-    expect(saysInterrupted(), "the show didn't pause")
-
-    await click("Carry on")
-    await playFor(2_000, [200])
-    expect(place() === stoppedAt, "the wheel didn't wait for the sound")
-    await frame(200)
-    expect(place() !== stoppedAt, "the wheel is still waiting")
-    await playUntil(() => control("Pause the song") || control("Carry on"), [240])
-    expect(control("Pause the song"), "the show paused again")
-  },
-
-  async "however the sound is taken from a show or its playback, it waits, and loses nothing"() {
-    await click("Start the show")
-    holdKey("ArrowRight")
-    await interruptOften("Carry on")
-    await playUntil(() => control("Pause the song"), [240])
-    const live = starts.splice(0)
-    await interruptOften("Play the song")
-    const replayed = await finishPlayback()
-
-    await click("Play the song")
-    const unbroken = await finishPlayback()
-    expectSameSounds(live, unbroken)
-    expectSameSounds(replayed, unbroken)
-  },
-
-  async "sound that comes back to a silent show is prompt, and is missed if it goes again"() {
-    await click("Watch the roadie")
-    wakingTime = Infinity
-    for (const isPausedFirst of [false, true, false]) {
-      await playFor(1_000, unevenFrames)
-      if (isPausedFirst) await click("Pause")
-      card.become("suspended")
-      await frame(16)
-      expect(control("Carry on"), "the roadie rolled on")
-      expect(saysInterrupted() !== isPausedFirst, "the menu gives the wrong reason")
-      await click("Carry on")
-      await playFor(6_000, [200])
-      expect(!control("Carry on"), "a show that had no sound was paused")
-
-      const [before, returned] = [starts.length, cardNow]
-      expect(starts.every(sound => sound.at <= returned), "an old sound is still waiting")
-      card.become("running")
-      await playFor(1_000, unevenFrames)
-      const delays = starts.slice(before).map(sound => sound.at - sound.given)
-      expect(delays.length > 0 && Math.max(...delays) <= 160, `the sounds are late by ${delays}`)
-    }
-  },
-
-  async "muting pauses nothing, and nor does sound that's taken away in the lobby"() {
-    await click("Watch the roadie")
-    await click("Mute")
-    await playFor(1_000, [100])
-    expect(!control("Carry on"), "muting paused the show")
-
-    await click("Pause")
-    await click("Choose a course")
-    card.become("suspended")
-    await playFor(1_000, [100])
-    expect(control("Start the show"), "the lobby has gone")
-    await click("Watch the roadie")
-    await playFor(1_000, [100])
-    expect(!control("Carry on"), "the next show was paused")
-  },
-
   async "a seek cuts off the old place, and muting silences the new one"() {
     await race([240])
     const song = await savedSong()

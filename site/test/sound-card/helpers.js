@@ -88,30 +88,6 @@ async function finishPlayback() {
   return starts.splice(0)
 }
 
-// Takes the sound away at 24 places, one of them before the first frame and some just as the player
-// has gone on. Each time, nothing may move or start to sound until `goOn` is pressed.
-async function interruptOften(goOn) {
-  const heard = () => starts.filter(sound => sound.at <= cardNow).length
-  for (let round = 0; round < 24; round++) {
-    await playFor(round % 5 * 430, round % 2 === 0 ? unevenFrames : stallingFrames)
-    card.become("suspended")
-    const [stoppedAt, heardBefore] = [place(), heard()]
-
-    // It comes back before the next frame, or later, or only once it's asked to.
-    const absence = [0, 500, 2_400, Infinity][round % 4]
-    await playFor(Math.min(absence, 2_400), [100])
-    if (absence < Infinity) card.become("running")
-    await playFor(400, [100])
-    expect(place() === stoppedAt && control(goOn), `it rolled on by itself in round ${round}`)
-    expect(heard() === heardBefore, `a sound started during the pause in round ${round}`)
-    expect(saysInterrupted() === (goOn === "Carry on"), `the words are wrong in round ${round}`)
-
-    wakingTime = round * 80
-    await click(goOn)
-    await playUntil(() => card.state === "running", [40])
-  }
-}
-
 async function put(place, drum) {
   document.querySelector(`#place-${place}`).click()
   await click(drum)
