@@ -1,9 +1,7 @@
 import math { tau }
 import test_tabs { BrowserTab, becomes_true, css, open_tab, wait }
 import ./audio/speaker { Speaker }
-import ./helpers {
-  FakeSpeaker, expect_apart_and_inside, heard, open_small, open_workshop, race, drums_in,
-}
+import ./helpers { FakeSpeaker, expect_apart_and_inside, heard, open_small, race, drums_in }
 import ./picture/paint { color_of }
 import ./picture/rig
 import ./rules/sounds { Drum }
@@ -31,6 +29,19 @@ test "the wheel is drawn with its drums in order, and the kick just short of the
     is_drum = Drum.all.any(drum => color_on_wheel(tab, laps) == color_of(drum))
     expect is_drum == (place % 2 == 1)
     expect (color_on_wheel(tab, laps, reach: 68.0) == rig.first_place_color) == (place == 1)
+  }
+}
+
+test "a wheel that's changed in a pause is on the stage at once" with test_tabs {
+  tab = open_small()
+  tab.resize(1000, 620)
+  tab.click("Start the show")
+  wait(each(0s, 1s))
+  for button in ["Pause", "Build your wheel", "Disco", "Done"] { tab.click(button) }
+  wait(600ms)
+  expect tab.is_visible("Paused")
+  for i, drum in [Drum.kick, :hat, :open_hat, :hat] {
+    expect color_on_wheel(tab, -F64(i + 1) / 16.0) == color_of(drum)
   }
 }
 
@@ -74,7 +85,14 @@ test "clicking about at random, with real sound, breaks nothing" with test_tabs 
 
 test "nor does clicking about in the workshop, under Listen" with test_tabs {
   set_time_limit(180s)
-  tab = open_workshop()
+  tab = open_small()
+  if each(false, true) {
+    tab.click("Watch the roadie")
+    wait(2s)
+    tab.click("Pause")
+  }
+
+  tab.click("Build your wheel")
   tab.click("Listen")
   tab.run_random_steps(40)
 }

@@ -75,12 +75,12 @@ pub fn expect_apart_and_inside(tab: BrowserTab, selectors: [Str], width: Int, he
   }
 }
 
-// Waits for the show to end, and returns what was heard of it.
-pub fn finish_show(tab: BrowserTab) -> List<Cue> {
+// Waits for the show to end, and returns what was heard of it, from cue number `from`.
+pub fn finish_show(tab: BrowserTab, from: Int = 0) -> List<Cue> {
   while tab.count(css(".results")) == 0 { wait(2s) }
 
   // The playback may have begun already, and that's where the cues' times go back.
-  all = heard()
+  all = heard()[from..]
   for i in 1..all.size {
     if all[i].at < all[i - 1].at { return all[..i] }
   }

@@ -1,10 +1,15 @@
 import json
-import test_tabs { BrowserTab, css, wait }
+import test_tabs { BrowserTab, css, role, wait }
+import ./audio/mixdown
 import ./audio/speaker { Speaker }
 import ./helpers {
-  FakeSpeaker, drums_in, expect_apart_and_inside, heard, hits_in, open_small, places, put,
+  FakeSpeaker, drums_in, expect_apart_and_inside, finish_show, heard, hits_in, open_small, places,
+  put, shrink,
 }
+import ./rules/grooves { Groove }
 import ./rules/rim { standard }
+import ./rules/roadie
+import ./rules/show { Show }
 import ./rules/sounds { Cue }
 
 with test_tabs, Speaker = FakeSpeaker {}
@@ -174,4 +179,67 @@ test "a held key or a double click that leaves the workshop doesn't carry on too
   }
 
   expect not tab.is_visible("Paused")
+}
+
+test "a visit in mid-air changes only the drums, and the playback and the file have both wheels" {
+  set_time_limit(180s)
+  tab = open_small()
+  tab.click("Watch the roadie")
+  shrink(tab)
+  wait(27_400ms)
+  expect tab.count(css(".gauge:is(.spin, .land)")) == 1
+  tab.press("escape")
+  first_part = heard()
+  paused_at = Speaker.play.calls.last()?.args.now else panic("the show has begun")
+  for button in ["Build your wheel", "Reggaeton", "Listen"] { tab.press_in(button, "enter") }
+  wait(10s)
+  tab.press_in("Done", "enter")
+  listened = heard().size
+  wait(2s)
+  expect listened > first_part.size + 40 and heard().size == listened
+
+  tab.press_in("Carry on", "enter")
+  while tab.count(css(".headline p")) == 0 { wait(200ms) }
+  expect tab.texts(css(".headline p")) == ["Fill! +780"]
+  second_part = finish_show(tab, from: listened)
+  var unbroken = Show(:soundcheck)
+  roadie.drive_to(edit unbroken, 999_000)
+  entries = unbroken.tape.entries
+  expect first_part == standard.play(entries.filter(entry => entry.at <= paused_at))
+  expect second_part == Groove.reggaeton.rim().play(entries.filter(entry => entry.at > paused_at))
+
+  show = first_part + second_part
+  wait(32s)
+  replayed = heard()[listened + second_part.size..]
+  expect drums_in(replayed).has(:shaker) and show.starts_with(replayed)
+  tab.resize(800, 520)
+  expect tab.texts(css(".results dd")) == ["7,900", "100%", "6 of 6", "2 of 2"]
+  expect tab.is_visible(role(:img, "3 of 3 stars"))
+  expect tab.texts(css(".hits")) == ["{hits_in(show).size} hits"]
+  expect tab.texts(css(".names li")).join(", ")
+    == "Kick, Hat, Snare, Ride, Bass drum, Tom, Clap, Open hat, Shaker"
+  tab.click("Save song")
+  wait(2s)
+  expect tab.downloads()[0].body == mixdown.song_file(show)
+}
+
+test "the curfew's count stands still in the workshop, and until the second Esc" {
+  set_time_limit(180s)
+  tab = open_small()
+  tab.click("Start the show")
+  shrink(tab)
+  tab.set_frame_rate(4)
+  wait(226s)
+  tab.press("escape")
+  expect tab.texts(css(".countdown")) == ["Curfew in 15"]
+  before = heard()
+  tab.press_in("Build your wheel", "enter")
+  wait(30s)
+  tab.press("escape")
+  wait(5s)
+  expect tab.is_visible("Paused") and tab.texts(css(".countdown")) == ["Curfew in 15"]
+  expect heard() == before
+  tab.press("escape")
+  wait(1s)
+  expect not tab.is_visible("Paused") and tab.texts(css(".countdown")) == ["Curfew in 14"]
 }
