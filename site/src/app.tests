@@ -78,6 +78,23 @@ test "every screen fits a phone, either way up" with test_tabs, Speaker = FakeSp
   expect not tab.overflows_horizontally(css(".panel"))
 }
 
+test "the whole lobby is in view on a phone, with or without bests" with test_tabs {
+  (width, height) = each((360, 680), (740, 360))
+  tab = open_small()
+  tab.resize(width, height)
+  best = `{"points":12345,"stars":3}`
+  for courses in ["", ["soundcheck", "overpass", "encore"].map(it => "\"{it}\":{best}").join(",")] {
+    tab.store(:local, "bests", `{"courses":{` + courses + "}}")
+    expect tab.count(css(".best")) == if courses.is_empty() { 0 } else { 3 }
+    expect_apart_and_inside(tab, [".lobby", ".build"], width, height)
+
+    // There's nothing to scroll to if the panel has as much room below its lines as above them.
+    [panel, first, last] = [".lobby", "h1", ".keys"].map(it => tab.bounding_box(css(it)))
+      else panic("there are three boxes")
+    expect (panel.y + panel.height - last.y - last.height).is_near(first.y - panel.y, 0.5)
+  }
+}
+
 test "clicking about at random, with real sound, breaks nothing" with test_tabs {
   set_time_limit(180s)
   open_small().run_random_steps(40)

@@ -50,12 +50,13 @@ p { margin: 0 }
 @media (max-width: 700px) and (orientation: portrait) {
   .build { inset: auto 0.6rem calc(68% + 1.1rem) auto; translate: none; font-size: 0.9rem }
   .lobby { inset: auto 0.6rem 0.6rem; translate: none; width: auto; max-height: 68%; gap: 0.7rem; padding: 1.1rem; font-size: 0.9rem }
-  .course { padding-block: 0.45rem }
+  .course { column-gap: 0.3rem; padding: 0.45rem 0.55rem }
 }
 
 @media (max-height: 500px) {
-  .lobby { right: 0.75rem; gap: 0.5rem; padding: 0.9rem; font-size: 0.85rem }
+  .lobby { right: 0.75rem; gap: 0.45rem; padding: 0.7rem 0.9rem; font-size: 0.85rem; line-height: 1.3 }
   h1 { font-size: 1.4rem }
   h1 small { display: inline; font-size: 1em; letter-spacing: inherit }
+  .courses { gap: 0.3rem }
   .course { padding-block: 0.2rem }
 }
