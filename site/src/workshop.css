@@ -47,6 +47,9 @@ canvas { position: static; object-fit: contain; mask: radial-gradient(circle clo
 /* The drums are in columns, so that all of them show at once in a small window. */
 .drums { display: grid; grid-auto-flow: column; grid-template-rows: repeat(var(--rows, 5), auto) }
 .drums :global([role=menuitemradio]) { gap: 0.35rem; min-height: 2.2rem; padding: 0 0.4rem; font-size: 0.85rem }
+/* A tick at the end of its row would be nearer to the next column's drum than to its own. */
+.drums :global([aria-checked=true])::after { margin-inline-start: 0 }
+.drums :global([aria-checked=true]) { box-shadow: inset 0 0 0 1px var(--gold); color: var(--gold) }
 
 small { font-size: 0.85em; color: var(--quiet) }
 .swatch { flex: none; width: 0.8em; height: 0.8em; border-radius: 50% }

@@ -300,6 +300,17 @@ const checks = {
     expectSilence(recording, muted + fadeTime, cardNow)
   },
 
+  async "just the chosen drum in a place's list is outlined, and its tick is beside its name"() {
+    await click("Build your wheel")
+    document.querySelector("#place-7").click()
+    const chosen = await waitFor("the list", () => control("Ride"))
+    const outlined = [...document.querySelectorAll("[role=menuitemradio]")]
+      .filter(item => getComputedStyle(item).boxShadow !== "none")
+    expect(outlined.length === 1 && outlined[0] === chosen, `${outlined.length} drums are outlined`)
+    const tick = getComputedStyle(chosen, "::after")
+    expect(tick.content !== "none" && tick.marginLeft === "0px", `the tick is ${tick.marginLeft} away`)
+  },
+
   async "the gauge has no green for a racer, until the wheel slows down"() {
     await click("Start the show")
     holdKey("ArrowRight")
