@@ -35,7 +35,11 @@ pub fn Rim.put(edit self, slot: Slot, drum: Drum?) {
 }
 
 // Each different drum, in the order of their first places.
-pub fn Rim.drums(self) -> List<Drum> { Set.of(@places.filter_map(drum => drum)).keys() }
+pub fn Rim.drums(self) -> List<Drum> {
+  claim every drum: Drum { result.has(drum) == @places.has(some(drum)) }
+
+  Set.of(@places.filter_map(drum => drum)).keys()
+}
 
 // What's heard of these entries.
 pub fn Rim.play(self, entries: [Entry]) -> List<Cue> {

@@ -5,7 +5,7 @@ import ./sounds { Cue, Drum }
 import ./tape { Entry, Tape }
 
 // This wheel sounds the crossings that come after the time `after`.
-data Change { after: Int, rim: Rim }
+data Change { after: Int, rim: Rim } where after > 0
 
 pub type Rims { first: Rim, changes: List<Change> = [] }
 
@@ -43,7 +43,25 @@ pub fn Rims.change_to(edit self, rim: Rim, tape: Tape) {
 
 // Each different drum, in the order of the wheels and then of their places.
 pub fn Rims.drums(self) -> List<Drum> {
-  Set.of(@first.drums() + @changes.flat_map(change => change.rim.drums())).keys()
+  // No hit is left without a lane on the timeline.
+  claim every time: Int {
+    every drum: Drum {
+      if @at(time).places.has(some(drum)) { result.has(drum) }
+    }
+  }
+
+  all = @first.drums() + @changes.flat_map(change => change.rim.drums())
+  prove every drum: Drum {
+    if @first.places.has(some(drum)) { all.has(drum) }
+  }
+
+  prove every change in @changes {
+    every drum: Drum {
+      if change.rim.places.has(some(drum)) { all.has(drum) }
+    }
+  }
+
+  Set.of(all).keys()
 }
 
 // What's heard of these entries.

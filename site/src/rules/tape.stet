@@ -21,6 +21,9 @@ pub type Tape { pub readonly turns: List<Int>, pub readonly entries: List<Entry>
   // It has the crossings of the top, with none missing, none added, and each at its time.
   claim crossings_in(@entries) == crossings_for(@turns)
   claim every entry in @entries { 0 <= entry.at <= (@turns.size - 1) * step_ms }
+  claim every entry in @entries {
+    if entry.is_crossing() { entry.at > 0 }
+  }
   claim is_in_order(@entries)
 
 pub spec fn is_in_order(entries: [Entry]) -> Bool {
