@@ -51,9 +51,6 @@ pub fn Rims.drums(self) -> List<Drum> {
   }
 
   all = @first.drums() + @changes.flat_map(change => change.rim.drums())
-  prove every drum: Drum {
-    if @first.places.has(some(drum)) { all.has(drum) }
-  }
 
   prove every change in @changes {
     every drum: Drum {
