@@ -26,9 +26,9 @@ It's written in Stet, whose pages are experimental. It has been tried only in Ch
 
 **Every wheel rides alike.** The same leans give the same ride, band, points and stars on every wheel, and the show ends at the same moment. One wheel serves every course, and the roadie too. A show begins with the saved wheel, and Start over and Roll again begin a new show.
 
-**Changing the wheel in a show.** From any pause, the workshop opens on the saved wheel, and Done or Esc returns to the pause menu as it was. The show then takes whichever wheel the workshop showed, and a change is heard when its place next crosses the top. Apart from that, another tab can't change a show that's under way. A visit, however long, never changes the ride, the band, the points or the stars, and loses and repeats none of the show's sounds. The show stays paused until you carry on.
+**Changing the wheel in a show.** From any pause, the workshop opens on the saved wheel, and Done or Esc returns to the pause menu as it was. The show then takes whichever wheel the workshop showed, and a change is heard when its place next crosses the top. Apart from that, another tab can't change a show that's under way. A visit, however long, never changes the ride, the band, the points or the stars, and loses and repeats none of the show's sounds. The show stays paused until you carry on, and holding Esc or Enter down doesn't do that.
 
-**The workshop.** Putting a drum in a place sounds it once, unless Listen is on. The ready-made wheels are Standard, Rock, Disco and Reggaeton. Undo takes back one change at a time, as far as the workshop's opening, and choosing a ready-made wheel is one change. Choosing what's already there isn't a change. If another tab changes the wheel, Undo starts afresh from there, so that it can't erase that tab's work.
+**The workshop.** A place's list outlines and ticks the drum that's in it. Putting a drum in a place sounds it once, unless Listen is on. The ready-made wheels are Standard, Rock, Disco and Reggaeton. Undo takes back one change at a time, as far as the workshop's opening, and choosing a ready-made wheel is one change. Choosing what's already there isn't a change. If another tab changes the wheel, Undo starts afresh from there, so that it can't erase that tab's work.
 
 **Listen** turns the wheel on the spot, forward from place 1, at the chosen course's tempo, with the click and no band. Reverse changes its direction where it stands, and the click goes on as it was. A change is heard when its place next crosses the top. Leaving, hiding the page or losing the sound turns Listen off, and it stays off.
 
@@ -63,7 +63,8 @@ It's written in Stet, whose pages are experimental. It has been tried only in Ch
 These hold for every input, in any call that returns. The files are in site/src/rules, apart from those in the last two points.
 
 - A show's tape has exactly the places that its turns carried across the top. None is missing or added, they're in the rotation's order, and each has the time of its 5 ms step. Rolling back over the same places gives them in reverse. On the ground, the wheel turns just as far as it travels (wheel.stet, tape.stet, show.stet).
-- On any wheel, each crossing that's played sounds the drum in its place once, at its time and in its order, and an empty place sounds nothing. It makes no difference whether they're played a frame at a time or all at once. A big place is never empty, and changing one place leaves the others alone (rim.stet). That a show, its playback and its file are all given the same wheel is only tested.
+- On any wheel, each crossing that's played sounds the drum in its place once, at its time and in its order, and an empty place sounds nothing. It makes no difference whether they're played a frame at a time or all at once. A big place is never empty, and changing one place leaves the others alone (rim.stet).
+- Changing a show's wheel leaves all that's on its tape so far sounding as it did, and every later crossing sounds the new wheel, until the next change. Each drum on a wheel that can sound in the show is among the timeline's drums (rims.stet). That the show takes the workshop's wheel, that its playback and its file are given the same wheels, and that a visit leaves it paused where it was, are only tested.
 - Each millisecond of Listen gives just the places that crossed the top, in order, and the click if it's on a beat. Reversing doesn't move the wheel (rehearsal.stet). Listen's tempo, and that the page plays every one of those milliseconds, are only tested.
 - A fill's hits are counted as Standard would sound them (fill.stet). Nothing else in a show can depend on the wheel either, since a show is never told what the wheel holds. That follows from the code's shape, and isn't a claim.
 - Every mark in a show is the one that the rules give its beat, by the tape and the landings. A landing decides only the beats within half a beat of its flight. Any other beat is never kept unless a big place crossed the top within 90 ms of it. No beat is judged early, and until the show ends, none is left waiting while the wheel is on the ground (timing.stet, show.stet).
@@ -76,7 +77,7 @@ These hold for every input, in any call that returns. The files are in site/src/
 - The count of seconds to the curfew is right, and there's one just from 3:30 until the judging ends (coach.stet). That the page shows it is only tested.
 - Recording a result never lowers the best points or stars on any course, and raises them only to that result's own, on its own course. A result with no stars, as after a curfew, is never recorded (bests.stet). That the result is the player's own show's, and that it's recorded at the flag, are only tested.
 - Each sound that's scheduled gets one start time, no earlier than the sound card's clock as it was just read, and nothing is synthesized after that reading. Sounds that are given in order stay in order, up to a seek, a pause of the playback or a loss of the sound. Their gaps are exact, unless there's been a pause, a sound would be late, or the sound trails the picture by over 160 ms, or by a second in a playback (sync.stet and speaker.stet, in site/src/audio). That they start soon, that Web Audio is given those times, and that a pause keeps each waiting sound for later, are only tested. Nothing is scheduled while the card isn't running.
-- Seeking or beginning a show always tells the speaker to cut off the old sound (site/src/game.stet). The speaker then keeps no sound that was waiting (site/src/audio/speaker.stet). This rests on Stet's experimental model of a page. That what's already on the card falls silent is only tested.
+- Seeking or beginning a show always tells the speaker to cut off the old sound (site/src/game.stet). The speaker then keeps no sound that was waiting to play (site/src/audio/speaker.stet), apart from those that a paused show has set aside while the workshop is open. This rests on Stet's experimental model of a page. That what's already on the card falls silent is only tested.
 
 ## What's only tested
 
@@ -84,7 +85,7 @@ Pausing when the sound is taken away, the physics, the courses, the tunes, the h
 
 - **A plain referee** works out the landings, beats, band, points and share on the beat of generated shows over again, and has to agree (site/src/rules/referee.tests).
 - **The page tests** play whole shows in Chromium and listen through a fake speaker. They check that the playback and the saved file match what was heard, that the drum last heard is the one drawn at the top, and that no flame or loop is drawn behind the band.
-- **A script** records what the built page plays through Chromium's Web Audio, on clocks that it controls (site/test/sound-card.py). A show and its playback have to match the saved song, sample for sample. It also tries stalls, seeking, pausing, muting, slow synthesis, a window with no size, and a sound card that's slow to start, or that's taken away at many places and for different times. It listens to the workshop, and reads the gauge's color too.
+- **Three scripts** in site/test record what the built page plays through Chromium's Web Audio, on clocks that they control. A show and its playback have to match the saved song, sample for sample. They also try stalls, seeking, pausing, muting, slow synthesis, a window with no size, and a sound card that's slow to start, or that's taken away at many places and for different times. They listen to the workshop, check that a visit to it loses none of a show's sounds, and read the gauge's color and the chosen drum's outline too.
 
 Those recordings bypass the limiter and the stereo. One more goes through both, and has to be close to the song in each ear, without clipping. Another checks that sixteen crashes don't clip. No test uses a real sound card, and the sounds have been checked for pitch and level, and not by ear.
 
