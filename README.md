@@ -60,11 +60,11 @@ It's written in Stet, whose pages are experimental. It has been tried only in Ch
 
 ## What's proved
 
-These hold for every input, in any call that returns. The files are in site/src/rules, apart from those in the last two points.
+These hold for every input, in any call that returns. The files are in site/src/rules, apart from those in the last three points.
 
 - A show's tape has exactly the places that its turns carried across the top. None is missing or added, they're in the rotation's order, and each has the time of its 5 ms step. Rolling back over the same places gives them in reverse. On the ground, the wheel turns just as far as it travels (wheel.stet, tape.stet, show.stet).
 - On any wheel, each crossing that's played sounds the drum in its place once, at its time and in its order, and an empty place sounds nothing. It makes no difference whether they're played a frame at a time or all at once. A big place is never empty, and changing one place leaves the others alone (rim.stet).
-- Changing a show's wheel leaves all that's on its tape so far sounding as it did, and every later crossing sounds the new wheel, until the next change. Each drum on a wheel that can sound in the show is among the timeline's drums (rims.stet). That the show takes the workshop's wheel, that its playback and its file are given the same wheels, and that a visit leaves it paused where it was, are only tested.
+- Changing a show's wheel leaves all that's on its tape so far sounding as it did, and every later crossing sounds the new wheel, until the next change. Each drum on a wheel that can sound in the show is among the timeline's drums (rims.stet). That the show takes the workshop's wheel, that its playback and its file are given the same wheels, and that a visit leaves it just where it was, are only tested.
 - Each millisecond of Listen gives just the places that crossed the top, in order, and the click if it's on a beat. Reversing doesn't move the wheel (rehearsal.stet). Listen's tempo, and that the page plays every one of those milliseconds, are only tested.
 - A fill's hits are counted as Standard would sound them (fill.stet). Nothing else in a show can depend on the wheel either, since a show is never told what the wheel holds. That follows from the code's shape, and isn't a claim.
 - Every mark in a show is the one that the rules give its beat, by the tape and the landings. A landing decides only the beats within half a beat of its flight. Any other beat is never kept unless a big place crossed the top within 90 ms of it. No beat is judged early, and until the show ends, none is left waiting while the wheel is on the ground (timing.stet, show.stet).
@@ -78,6 +78,7 @@ These hold for every input, in any call that returns. The files are in site/src/
 - Recording a result never lowers the best points or stars on any course, and raises them only to that result's own, on its own course. A result with no stars, as after a curfew, is never recorded (bests.stet). That the result is the player's own show's, and that it's recorded at the flag, are only tested.
 - Each sound that's scheduled gets one start time, no earlier than the sound card's clock as it was just read, and nothing is synthesized after that reading. Sounds that are given in order stay in order, up to a seek, a pause of the playback or a loss of the sound. Their gaps are exact, unless there's been a pause, a sound would be late, or the sound trails the picture by over 160 ms, or by a second in a playback (sync.stet and speaker.stet, in site/src/audio). That they start soon, that Web Audio is given those times, and that a pause keeps each waiting sound for later, are only tested. Nothing is scheduled while the card isn't running.
 - Seeking or beginning a show always tells the speaker to cut off the old sound (site/src/game.stet). The speaker then keeps no sound that was waiting to play (site/src/audio/speaker.stet), apart from those that a paused show has set aside while the workshop is open. This rests on Stet's experimental model of a page. That what's already on the card falls silent is only tested.
+- Leaving a workshop that was opened in a show always returns to the pause (site/src/game.stet). This rests on the same model.
 
 ## What's only tested
 

@@ -58,8 +58,6 @@ pub fn open_lobby(course: Course) {
 }
 
 pub fn open_workshop() {
-  tested claim identical((@show, @time, @playhead), old (@show, @time, @playhead))
-
   // It opens on the saved wheel, even if this tab missed another's change.
   _ = my_wheel.latest()
 
@@ -70,10 +68,8 @@ pub fn open_workshop() {
 
 // A show takes the wheel that's on the screen, and not one that the player hasn't seen.
 pub fn close_workshop() {
-  // The show is still paused, just where it was.
-  tested claim if old @phase == :workshop(is_mid_show: true) {
-    @phase == :paused and identical((@show, @time, @playhead), old (@show, @time, @playhead))
-  }
+  // The show stays paused until the player carries on.
+  claim if old @phase == :workshop(is_mid_show: true) { @phase == :paused }
 
   if @phase != :workshop(is_mid_show: true) { return open_lobby(@show.course) }
   @show_rims.change_to(my_wheel.rim, @show.tape)
