@@ -60,25 +60,34 @@ It's written in Stet, whose pages are experimental. It has been tried only in Ch
 
 ## What's proved
 
-These hold for every input, in any call that returns. The files are in site/src/rules, apart from those in the last three points.
+These hold for every input, in any call that returns. A show is recorded on a *tape*, which has each place that crossed the top and each of the band's notes. A *mark* says whether a beat was kept.
 
-- A show's tape has exactly the places that its turns carried across the top. None is missing or added, they're in the rotation's order, and each has the time of its 5 ms step. Rolling back over the same places gives them in reverse. On the ground, the wheel turns just as far as it travels (wheel.stet, tape.stet, show.stet).
-- On any wheel, each crossing that's played sounds the drum in its place once, at its time and in its order, and an empty place sounds nothing. It makes no difference whether they're played a frame at a time or all at once. A big place is never empty, and changing one place leaves the others alone (rim.stet).
-- Changing a show's wheel leaves all that's on its tape so far sounding as it did, and every later crossing sounds the new wheel, until the next change. Each drum on a wheel that can sound in the show is among the timeline's drums (rims.stet). That the show takes the workshop's wheel, that its playback and its file are given the same wheels, and that a visit leaves it just where it was, are only tested.
-- Each millisecond of Listen gives just the places that crossed the top, in order, and the click if it's on a beat. Reversing doesn't move the wheel (rehearsal.stet). Listen's tempo, and that the page plays every one of those milliseconds, are only tested.
-- A fill's hits are counted as Standard would sound them (fill.stet). Nothing else in a show can depend on the wheel either, since a show is never told what the wheel holds. That follows from the code's shape, and isn't a claim.
-- Every mark in a show is the one that the rules give its beat, by the tape and the landings. A landing decides only the beats within half a beat of its flight. Any other beat is never kept unless a big place crossed the top within 90 ms of it. No beat is judged early, and until the show ends, none is left waiting while the wheel is on the ground (timing.stet, show.stet).
-- Each flight that lands before the show ends is recorded once, with its times, and is judged by the wheel's lateness in the direction that it flew (cage.stet, show.stet). That lateness is how long ago the band was as far past a beat as the wheel is past a big drum (timing.stet). Where and how long the wheel flies is only tested.
-- The wheel counts as on the one just when it's as far past place 1 as the band is past a bar line, give or take 90 ms (timing.stet). That the hint then says so, and only in the pocket going forward, is only tested.
+The proofs cover the rules one at a time. That the page calls the right rule at the right moment, and shows or plays its answer, is only tested. So are the length of a bar and where the flag stands. Each point names any gap of its own.
+
+**The drums and the playback** (in site/src/rules)
+
+- The tape has exactly the places that crossed the top, in the rotation's order, each at the time of its 5 ms step. Rolling back over the same places gives them in reverse. On the ground, the wheel turns just as far as it travels (wheel.stet, tape.stet, show.stet).
+- On any wheel, each crossing sounds the drum in its place once, at its time and in its order, and an empty place sounds nothing. That's so whether they're played a frame at a time or all at once. A big place is never empty, and changing one place leaves the others alone (rim.stet).
+- Changing a show's wheel doesn't alter what has been heard, and later crossings sound the new wheel until the next change. The timeline's list of drums has every drum that can sound in the show (rims.stet). That the show takes the workshop's wheel, that its playback and its file are given the same wheels, and that a visit leaves it just where it was, are only tested.
+- A show never changes what's already on its tape. Reading the tape gives each crossing and note once, in order, never early and never held back, however the frames fall. A show isn't over until 400 ms after the last of them (show.stet, playhead.stet).
+- Each millisecond of Listen gives just the places that crossed the top, in order, and the click if it's on a beat. Pressing Reverse doesn't make the wheel jump (rehearsal.stet). How fast and which way the wheel turns are only tested.
+
+**The judging** (in site/src/rules)
+
+- Every mark is the one that the rules give its beat. A landing decides only the beats within half a beat of its flight, and any other beat is kept only if a big drum crossed the top within 90 ms of it. No beat is judged early, and until the judging ends, none is left waiting while the wheel is on the ground (timing.stet, show.stet).
+- Until the judging ends, each landing is recorded once. It's on the beat just when the wheel's turn is within 90 ms of the beat, in the direction that it flew, and otherwise it's recorded with no points (cage.stet, timing.stet, show.stet). Where and how long the wheel flies is only tested.
+- A fill's hits are counted by Standard's drums (fill.stet). Which hits belong to a fill, and how many of them are extra, are only tested. A show is never told what the wheel holds, so every wheel rides alike, but that isn't a claim.
+- The wheel counts as on the one just when it's as far past place 1 as the band is past a bar line, give or take 90 ms (timing.stet). That the hint says so only in the pocket going forward is only tested.
 - The band changes just when and how the rule says. Nobody leaves a drummer who kept the last eight beats, and nobody joins one who kept none. Nobody who's off stage starts a note, even in the last chord (band.stet, show.stet). That those on stage do play their parts is only tested.
-- A step of a show never changes what's already on the tape. A playhead gives each crossing and note on a tape once, in order, never early and never held back, however the frames fall (show.stet, playhead.stet). That the page reads the live show and its playback that way, and reads a playback far enough ahead, is only tested.
-- A landing that's judged off the beat is recorded with no points. The judging ends just when the wheel is on the ground at the flag or after four minutes, and the points don't change after that. A show isn't over until 400 ms after its last note or crossing (fill.stet, review.stet, show.stet). Adding up the points, paying only for new ground and getting to the end of a show are only tested.
-- A beat counts as kept toward the stars at most once, and only if it was kept with the wheel on new ground from half a beat before it to half a beat after. Every lost beat counts, and the stars follow from that share (show.stet, review.stet). That each kept beat on new ground does count is only tested.
-- The count of seconds to the curfew is right, and there's one just from 3:30 until the judging ends (coach.stet). That the page shows it is only tested.
-- Recording a result never lowers the best points or stars on any course, and raises them only to that result's own, on its own course. A result with no stars, as after a curfew, is never recorded (bests.stet). That the result is the player's own show's, and that it's recorded at the flag, are only tested.
-- Each sound that's scheduled gets one start time, no earlier than the sound card's clock as it was just read, and nothing is synthesized after that reading. Sounds that are given in order stay in order, up to a seek, a pause of the playback or a loss of the sound. Their gaps are exact, unless there's been a pause, a sound would be late, or the sound trails the picture by over 160 ms, or by a second in a playback (sync.stet and speaker.stet, in site/src/audio). That they start soon, that Web Audio is given those times, and that a pause keeps each waiting sound for later, are only tested. Nothing is scheduled while the card isn't running.
-- Seeking or beginning a show always tells the speaker to cut off the old sound (site/src/game.stet). The speaker then keeps no sound that was waiting to play (site/src/audio/speaker.stet), apart from those that a paused show has set aside while the workshop is open. This rests on Stet's experimental model of a page. That what's already on the card falls silent is only tested.
-- Leaving a workshop that was opened in a show always returns to the pause (site/src/game.stet). This rests on the same model.
+- The judging ends just when the wheel is on the ground and has either reached the flag or had four minutes. The points don't change after that. The count of seconds to the curfew is right, and runs just from 3:30 until the judging ends (show.stet, coach.stet). Adding up the points, paying only for new ground and getting to the end of a show are only tested.
+- A kept beat counts toward the stars at most once, and only if the wheel was on new ground from half a beat before it to half a beat after. Every lost beat counts, and the stars follow from that share (show.stet, review.stet). That each kept beat on new ground does count is only tested.
+- Recording a result never lowers the best points or stars on any course, and raises them only to that result's own, on its own course. A result with no stars, as after a curfew, is never recorded (bests.stet). That the result is the player's own, that it's recorded at the flag, and that the browser keeps it, are only tested.
+
+**The sound and the page** (in site/src). The claims in speaker.stet and game.stet rest on Stet's experimental model of a page.
+
+- Each sound that's scheduled gets one start time, no earlier than the sound card's clock, which is read after the sound has been synthesized. The sounds stay in order, up to a seek, a pause of the playback, a loss of the sound or a visit to the workshop. Their gaps are exact, unless there's been a pause, a sound would be late, or the sound trails the picture by over 160 ms, or by a second in a playback (audio/sync.stet, audio/speaker.stet). This is proved of how the times are worked out. That the speaker keeps to them from frame to frame, starts them soon, keeps the waiting sounds through a pause, and schedules nothing on a card that isn't running, is only tested.
+- Seeking or beginning a show always tells the speaker to cut off the old sound (game.stet). Cutting off leaves no sound waiting, apart from those that a paused show has set aside while the workshop is open (audio/speaker.stet). That the speaker does as it's told, and that what's already on the card falls silent, are only tested.
+- A workshop that knows it was opened in a show always returns to the pause (game.stet). That it does know, when it's opened from the pause menu, is only tested. So is staying paused until you carry on.
 
 ## What's only tested
 
