@@ -33,3 +33,38 @@ All of it was on the built page in Chromium. No real phone or sound card was use
 - The ticket's cases 1 and 2 to the millisecond, and case 7 with bests on every course. The timeline with all twelve drums, in five windows.
 - Real keys, clicks and touches: held Esc and Enter, double taps on "Build your wheel" and Done, and a pad that's let go during a pause.
 - Two tabs building at once, and storage that's full or cleared. 180 visits in a row didn't slow the page.
+
+## 2027-01-09, of 85de73f
+
+This looked where the review above didn't: the playback's controls, saving the song, windows of other sizes, slow devices and odd input. One small bug was found. The code hasn't changed since the review above, so its bug is still open, and is the worse of the two.
+
+### The bug: if nothing can be saved, a notice covers the lean pads while the show rolls
+
+**Input.** At 360 by 680, by touch, with the browser's storage full. Start Soundcheck, tap Mute, and then hold "Lean forward" for four seconds.
+
+**The right answer.** The drummer leans, and the tempo reaches 220, as it does when storage has room. README.md says that this window has to work, and the pads are a phone's only way to steer. The workshop already takes care that a failed save covers none of its buttons.
+
+**What it did.** "Your changes couldn't be saved on this device" covered four fifths of each pad. The show didn't pause, and the tempo stayed at 0. The notice was still there a minute later. A tap on its "Dismiss" gives the pads back.
+
+**The same, on other screens.** The notice comes again at the flag. It then covers "Roll again", "Save song" and "Courses", at 740 by 360 too. If it's left up, it covers Undo in the workshop at both sizes, and Done at 360 by 680. Storage that's blocked does the same as storage that's full.
+
+### For the owner to decide
+
+Each of these was seen, and could be meant.
+
+- **Should Pause and Mute work while a finger is on a pad?** A tap with a second finger does nothing, and the show rolls on. The pad has to be let go first.
+- **Should a held Esc close a place's list and the workshop too?** Its first repeat leaves the workshop, and with that the chance to undo. Put a crash in place 1, choose Rock, open a list and hold Esc: Undo can no longer bring back the wheel with the crash. A held M likewise turns Mute on and off at each repeat.
+- **Should a tap on the timeline play from the spot that's tapped?** It does in the middle, but drifts toward the nearer end. At 360 by 680, a tap at 0:22 of a 3:43 song played from 0:14, and one at 3:21 from 3:29. In the roadie's Soundcheck it's up to 3 s out.
+- **Should "Save song" give up on a stalled network?** It fetches a script when it's pressed. When that request got no answer, the button was still busy after 90 s, with no file and no message. A request that fails outright does no harm.
+- **Should the lobby fit windows a little taller than the smallest?** With a best on each course, it fits 740 by 360 but scrolls at 740 by 540 and 1280 by 568. At 740 by 501, "Start the show" is mostly out of view.
+
+### What else was tried, with nothing wrong
+
+All of it was on the released page in Chromium, under its content security policy. No real phone or sound card was used, and nothing was judged by ear.
+
+- Twelve random shows on all three courses, in windows from 1 by 1 to 5120 by 1440. Their playbacks had 96 seeks among thousands of pauses, mutes, hidden pages and losses of sound. Each seek gave just the rest of the song, in order.
+- A show of sixteen hats to the curfew, on real clocks with Chromium's own AudioContext. It kept 60 frames a second. The first 98 s of its playback had the same sounds with the same gaps, though the song was saved meanwhile.
+- A processor slowed 4 and 8 times. No sound was lost or swapped. At 8 times, where frames took up to 350 ms, some gaps differed, as README.md allows.
+- Saving while offline, and with that script missing, cut short or replaced by a web page. Each gave the same file, byte for byte.
+- The lobby, workshop, show and results in 318 windows, with all twelve drums. Apart from the lobby's scrolling, no button was hidden. In nine windows, on every course, the gauge kept clear of the figures, the map and the band.
+- Bests that are unreadable, or that were changed without the tab hearing of it. The Back button, a minimized and frozen playback, the slider by keyboard, a light or high-contrast theme, and a browser with no Web Audio.
