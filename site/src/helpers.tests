@@ -1,6 +1,6 @@
 // What the page tests share.
 import json
-import test_tabs { BrowserTab, css, open_tab, role, wait }
+import test_tabs { BoundingBox, BrowserTab, css, open_blank_tab, open_tab, role, wait }
 import ./audio/speaker { Speaker }
 import ./audio/sync { Feed }
 import ./rules/rim { Rim }
@@ -38,6 +38,41 @@ pub fn open_small() -> BrowserTab {
   tab.resize(800, 520)
   tab.set_frame_rate(5)
   tab
+}
+
+// The buttons are taller on a touch screen.
+pub fn open_touch_screen(width: Int, height: Int) -> BrowserTab {
+  tab = open_blank_tab()
+  tab.add_touch_screen()
+  tab.visit("/")
+  tab.resize(width, height)
+  tab.set_frame_rate(5)
+  tab
+}
+
+pub fn middle_of(box: BoundingBox) -> (F64, F64) {
+  (box.x + box.width / 2.0, box.y + box.height / 2.0)
+}
+
+// These two press a spot of the window, whatever is there.
+pub fn tap_at(tab: BrowserTab, spot: (F64, F64)) {
+  (layer, x, y) = on_top_layer(tab, spot)
+  tab.finger_down(layer, x, y)
+  tab.finger_up()
+}
+
+pub fn click_at(tab: BrowserTab, spot: (F64, F64)) {
+  (layer, x, y) = on_top_layer(tab, spot)
+  tab.point_at(layer, x, y)
+  tab.pointer_down()
+  tab.pointer_up()
+}
+
+// A step can't name an element that's behind a dialog.
+fn on_top_layer(tab: BrowserTab, spot: (F64, F64)) -> (Text, F64, F64) {
+  layer = if tab.count(css("dialog")) > 0 { css("dialog") } else { css("main") }
+  box = tab.bounding_box(layer)
+  (layer, spot.0 - box.x, spot.1 - box.y)
 }
 
 pub fn open_workshop() -> BrowserTab {

@@ -3,8 +3,8 @@ import test_tabs { BrowserTab, css, role, wait }
 import ./audio/mixdown
 import ./audio/speaker { Speaker }
 import ./helpers {
-  FakeSpeaker, drums_in, expect_apart_and_inside, finish_show, heard, hits_in, open_small, places,
-  put, shrink,
+  FakeSpeaker, click_at, drums_in, expect_apart_and_inside, finish_show, heard, hits_in, middle_of,
+  open_small, open_touch_screen, places, put, shrink, tap_at,
 }
 import ./rules/grooves { Groove }
 import ./rules/rim { standard }
@@ -242,4 +242,73 @@ test "the curfew's count stands still in the workshop, and until the second Esc"
   tab.press("escape")
   wait(1s)
   expect not tab.is_visible("Paused") and tab.texts(css(".countdown")) == ["Curfew in 14"]
+}
+
+test "taps on a lean pad don't end a pause for lost sound, and the playback has what was heard" {
+  set_time_limit(180s)
+  (width, height) = each((360, 680), (740, 360))
+  tab = open_touch_screen(width, height)
+  tab.tap("Start the show")
+  pad = middle_of(tab.bounding_box("Lean forward"))
+  for _ in 0..6 {
+    tab.finger_down("Lean forward", 40.0, 40.0)
+    wait(250ms)
+    tab.finger_up()
+    wait(250ms)
+  }
+
+  for _ in 0..2 { Speaker.was_interrupted.answer_next(true) }
+  wait(200ms)
+  before = heard()
+  for _ in 0..12 {
+    tap_at(tab, pad)
+    wait(500ms)
+    expect tab.is_visible("The sound was interrupted")
+  }
+
+  expect drums_in(before).size > 0 and heard() == before
+  tab.tap("Carry on")
+  shrink(tab)
+  tab.key_down("right")
+  show = finish_show(tab)
+  wait(55s)
+  expect heard() == show + show
+}
+
+test "clicks on Your turn, on Pause and on the crowd leave the roadie's show paused" {
+  set_time_limit(120s)
+  tab = pause_after_first_snare()
+  before = heard()
+  spots = ["Your turn", "Pause"].map(button => middle_of(tab.bounding_box(button)))
+  for spot in spots + [(100.0, 200.0)] {
+    click_at(tab, spot)
+    wait(600ms)
+    expect tab.is_visible("Paused") and heard() == before
+  }
+
+  tab.press("escape")
+  wait(1s)
+  expect not tab.is_visible("Paused") and tab.is_visible("The roadie is driving")
+  expect hits_in(heard()[before.size..])[0] == (1_495, :ride)
+}
+
+test "Mute works in a pause, by its button or by M, and leaves the show paused" {
+  set_time_limit(120s)
+  tab = open_touch_screen(360, 680)
+  tab.tap("Start the show")
+  mute = tab.bounding_box("Mute")
+  tab.tap("Pause")
+  wait(600ms)
+  expect tab.bounding_box("Mute") == mute
+  tap_at(tab, middle_of(mute))
+  expect tab.is_visible("Paused") and tab.attribute("Mute", "aria-pressed") == "true"
+  for shown in ["false", "true"] {
+    tab.press("m")
+    expect tab.is_visible("Paused") and tab.attribute("Mute", "aria-pressed") == shown
+  }
+
+  tab.tap("Carry on")
+  wait(1s)
+  expect not heard().is_empty() and tab.attribute("Mute", "aria-pressed") == "true"
+  expect Speaker.set_muted.calls.map(call => call.args.is_muted) == [false, true, false, true]
 }
