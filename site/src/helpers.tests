@@ -54,6 +54,11 @@ pub fn middle_of(box: BoundingBox) -> (F64, F64) {
   (box.x + box.width / 2.0, box.y + box.height / 2.0)
 }
 
+pub fn is_within(spot: (F64, F64), box: BoundingBox, margin: F64 = 0.0) -> Bool {
+  box.x - margin <= spot.0 <= box.x + box.width + margin
+    and box.y - margin <= spot.1 <= box.y + box.height + margin
+}
+
 // These two press a spot of the window, whatever is there.
 pub fn tap_at(tab: BrowserTab, spot: (F64, F64)) {
   (layer, x, y) = on_top_layer(tab, spot)

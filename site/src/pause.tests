@@ -3,8 +3,8 @@ import test_tabs { BrowserTab, css, role, wait }
 import ./audio/mixdown
 import ./audio/speaker { Speaker }
 import ./helpers {
-  FakeSpeaker, click_at, drums_in, expect_apart_and_inside, finish_show, heard, hits_in, middle_of,
-  open_small, open_touch_screen, places, put, shrink, tap_at,
+  FakeSpeaker, click_at, drums_in, expect_apart_and_inside, finish_show, heard, hits_in, is_within,
+  middle_of, open_small, open_touch_screen, places, put, shrink, tap_at,
 }
 import ./rules/grooves { Groove }
 import ./rules/rim { standard }
@@ -311,4 +311,48 @@ test "Mute works in a pause, by its button or by M, and leaves the show paused" 
   wait(1s)
   expect not heard().is_empty() and tab.attribute("Mute", "aria-pressed") == "true"
   expect Speaker.set_muted.calls.map(call => call.args.is_muted) == [false, true, false, true]
+}
+
+test "nothing but the menu's buttons or a fresh Esc ends a pause, and only Mute and M do anything" {
+  set_time_limit(180s)
+  (width, height, start, is_by_touch) =
+    each((360, 680, "Start the show", true), (740, 360, "Watch the roadie", false))
+
+  tab = open_touch_screen(width, height)
+  tab.click(start)
+  wait(1s)
+  (controls, mute) = (tab.bounding_boxes(css("button")), tab.bounding_box("Mute"))
+  tab.key_down("escape")
+  wait(600ms)
+  (before, menu_buttons) = (heard(), tab.bounding_boxes(css(".menu button")))
+  var spots = controls.map(box => middle_of(box)) + [middle_of(tab.bounding_box(css(".menu h2")))]
+  for x in 5..width by 115 {
+    for y in 5..height by 115 { spots.push((F64(x), F64(y))) }
+  }
+
+  // Each press may move the focus, so the keys are tried after each.
+  var is_muted = false
+  for spot in spots.filter(it => not menu_buttons.any(box => is_within(it, box))) {
+    if is_by_touch { tap_at(tab, spot) } else { click_at(tab, spot) }
+    expect tab.is_visible("Paused")
+    if is_within(spot, mute) { is_muted = not is_muted }
+    tab.key_repeat("escape")
+    tab.press("m")
+    is_muted = not is_muted
+    expect tab.is_visible("Paused") and tab.attribute("Mute", "aria-pressed") == "{is_muted}"
+  }
+
+  tab.key_up("escape")
+  for key in ["left", "right", "a", "d", "tab", "backspace"] { tab.press(key) }
+  tab.hide()
+  tab.show()
+
+  // A phone's Back button asks a dialog to close like this.
+  tab.fire_event(css("dialog"), "cancel")
+  wait(1s)
+  expect tab.is_visible("Paused") and heard() == before
+  click_at(tab, (5.0, 5.0))
+  tab.press("escape")
+  wait(1s)
+  expect not tab.is_visible("Paused") and heard().size > before.size
 }
