@@ -26,7 +26,9 @@ It's written in Stet, whose pages are experimental. It has been tried only in Ch
 
 **Every wheel rides alike.** The same leans give the same ride, band, points and stars on every wheel, and the show ends at the same moment. One wheel serves every course, and the roadie too. A show begins with the saved wheel, and Start over and Roll again begin a new show.
 
-**Changing the wheel in a show.** From any pause, the workshop opens on the saved wheel, and Done or Esc returns to the pause menu as it was. The show then takes whichever wheel the workshop showed, and a change is heard when its place next crosses the top. Apart from that, another tab can't change a show that's under way. A visit, however long, never changes the ride, the band, the points or the stars, and loses and repeats none of the show's sounds. The show stays paused until you carry on, and holding Esc or Enter down doesn't do that.
+**Pausing.** Only the menu's own buttons or a fresh Esc end a pause, and holding Esc or Enter down doesn't. A tap or a click anywhere else does nothing, except that Mute works, by its button or by M, and leaves the show paused.
+
+**Changing the wheel in a show.** From any pause, the workshop opens on the saved wheel, and Done or Esc returns to the pause menu as it was. The show then takes whichever wheel the workshop showed, and a change is heard when its place next crosses the top. Apart from that, another tab can't change a show that's under way. A visit, however long, never changes the ride, the band, the points or the stars, and loses and repeats none of the show's sounds.
 
 **The workshop.** A place's list outlines and ticks the drum that's in it. Putting a drum in a place sounds it once, unless Listen is on. The ready-made wheels are Standard, Rock, Disco and Reggaeton. Undo takes back one change at a time, as far as the workshop's opening, and choosing a ready-made wheel is one change. Choosing what's already there isn't a change. If another tab changes the wheel, Undo starts afresh from there, so that it can't erase that tab's work.
 
@@ -109,4 +111,4 @@ Those recordings bypass the limiter and the stereo. One more goes through both, 
 | game.stet | The page's state and clock. The files beside it are its views and controls. |
 | workshop.stet | The workshop's screen. my_wheel.stet saves the wheel, and workbench.stet runs Listen. |
 
-The page uses Stet's look, icons, dialog, menus, shortcuts, tooltips and undo. The workshop isn't a dialog, which would shut out Mute, and each place is a Menu, since a Select takes the M key. It leaves out toasts, since its headlines follow the show's clock and have to stop when that's paused. It also leaves out tabs, since the courses are a choice with no panels to switch between.
+The page uses Stet's look, icons, dialog, menus, shortcuts, tooltips and undo. A dialog shuts out the rest of the page, so the pause menu draws Mute itself, and the workshop isn't one. Each of its places is a Menu, since a Select takes the M key. It leaves out toasts, since its headlines follow the show's clock and have to stop when that's paused. It also leaves out tabs, since the courses are a choice with no panels to switch between.

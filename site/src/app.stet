@@ -38,7 +38,11 @@ var listener = shortcuts.Listener()
 
 fn key_down(event: KeyEvent) {
   match @listener.press(event, commands) {
-    some(:pause) => if game.phase is :workshop(_) { workshop.leave() } else { game.pause() }
+    some(:pause) => match game.phase {
+      :workshop(_) => workshop.leave()
+      :paused => if not event.repeat { game.resume() }
+      else => game.pause()
+    }
     some(:mute) => toggle_mute()
     none => if game.phase == :rolling { controls.key_down(event) }
   }
@@ -48,16 +52,7 @@ view Page() {
   <main class="dark" on.keydown={key_down(event)} on.keyup={controls.key_up(event)}>
     if game.phase is :workshop(_) { <Workshop/> } else { <Stage/> }
     <div class="corner">
-      <button
-        class="icon"
-        aria-label="Mute"
-        data-tip="Mute"
-        data-tip-keys="M"
-        aria-pressed={@muted.value}
-        on.click={toggle_mute()}
-      >
-        <Icon name={if @muted.value { icons.volume_x } else { icons.volume_2 }}/>
-      </button>
+      if game.phase != :paused { <MuteButton/> }
       if @is_on_stage {
         <button
           class="icon"
@@ -94,7 +89,23 @@ view Page() {
       <Bandstand/>
       <Encore/>
     }
-    if game.phase == :paused { <PauseMenu/> }
+    // The menu shuts out the rest of the page, so it takes Mute and the keys in with it.
+    if game.phase == :paused {
+      <PauseMenu on.key={key_down(value)}><div class="corner"><MuteButton/></div></PauseMenu>
+    }
     <tooltips.Tooltips/>
   </main>
+}
+
+view MuteButton() {
+  <button
+    class="icon"
+    aria-label="Mute"
+    data-tip="Mute"
+    data-tip-keys="M"
+    aria-pressed={@muted.value}
+    on.click={toggle_mute()}
+  >
+    <Icon name={if @muted.value { icons.volume_x } else { icons.volume_2 }}/>
+  </button>
 }

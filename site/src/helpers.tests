@@ -54,6 +54,9 @@ pub fn middle_of(box: BoundingBox) -> (F64, F64) {
   (box.x + box.width / 2.0, box.y + box.height / 2.0)
 }
 
+// The browser gives a tap to a button that's as near as this.
+pub const finger_reach = 16.0
+
 pub fn is_within(spot: (F64, F64), box: BoundingBox, margin: F64 = 0.0) -> Bool {
   box.x - margin <= spot.0 <= box.x + box.width + margin
     and box.y - margin <= spot.1 <= box.y + box.height + margin

@@ -1,20 +1,34 @@
+import page
 import widgets/dialog
 import ./game
 
-pub view PauseMenu() {
-  <dialog.Dialog
+// It ignores the browser's requests to close, which don't say what was pressed.
+pub view PauseMenu(on.key: KeyEvent, children: view()) {
+  // Tab can leave nothing with the focus, and then no key would be heard.
+  task keep_focus {
+    loop {
+      await Window.wait_for_match("dialog:focus-within")
+      if not page.exists("dialog:focus-within") { Window.focus("carry-on") }
+    }
+  }
+
+  <dialog.AlertDialog
     class="pause"
     aria-label="Paused"
-    on.keydown={if event.repeat and event.key is "Escape" | "Enter" { event.prevent_default() }}
-    on.close={game.resume()}
+    on.keydown={
+      if event.repeat and event.key == "Enter" { event.prevent_default() }
+      on.key(event)
+    }
+    on.close={}
   >
     <div class="menu">
       <h2>"Paused"</h2>
       if game.is_paused_for_sound { <p role="alert">"The sound was interrupted"</p> }
-      <button class="primary" autofocus on.click={game.resume()}>"Carry on"</button>
+      <button id="carry-on" class="primary" autofocus on.click={game.resume()}>"Carry on"</button>
       <button on.click={game.open_workshop()}>"Build your wheel"</button>
       <button on.click={game.start(game.driver)}>"Start over"</button>
       <button on.click={game.open_lobby(game.show.course)}>"Choose a course"</button>
     </div>
-  </dialog.Dialog>
+    children()
+  </dialog.AlertDialog>
 }

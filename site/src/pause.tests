@@ -3,8 +3,8 @@ import test_tabs { BrowserTab, css, role, wait }
 import ./audio/mixdown
 import ./audio/speaker { Speaker }
 import ./helpers {
-  FakeSpeaker, click_at, drums_in, expect_apart_and_inside, finish_show, heard, hits_in, is_within,
-  middle_of, open_small, open_touch_screen, places, put, shrink, tap_at,
+  FakeSpeaker, click_at, drums_in, expect_apart_and_inside, finger_reach, finish_show, heard,
+  hits_in, is_within, middle_of, open_small, open_touch_screen, places, put, shrink, tap_at,
 }
 import ./rules/grooves { Groove }
 import ./rules/rim { standard }
@@ -35,7 +35,7 @@ fn carry_on(tab: BrowserTab, time: Duration) -> List<Cue> {
 test "a show rolls on with the ready-made wheel that was chosen in its pause" {
   set_time_limit(120s)
   tab = pause_after_first_snare()
-  expect tab.texts(css(".pause button"))
+  expect tab.texts(css(".menu button"))
     == ["Carry on", "Build your wheel", "Start over", "Choose a course"]
   for button in ["Build your wheel", "Disco", "Done"] { tab.click(button) }
   expect hits_in(carry_on(tab, 1s))[..4]
@@ -169,15 +169,8 @@ test "a held key or a double click that leaves the workshop doesn't carry on too
   wait(1s)
   expect tab.is_visible("Paused") and heard().is_empty()
 
-  // A fresh Esc, or a click outside the menu, still does.
-  if each(true, false) {
-    tab.press("escape")
-  } else {
-    tab.point_at(css(".pause"), -50.0, 0.0)
-    tab.pointer_down()
-    tab.pointer_up()
-  }
-
+  // A fresh Esc still does.
+  tab.press("escape")
   expect not tab.is_visible("Paused")
 }
 
@@ -332,7 +325,8 @@ test "nothing but the menu's buttons or a fresh Esc ends a pause, and only Mute 
 
   // Each press may move the focus, so the keys are tried after each.
   var is_muted = false
-  for spot in spots.filter(it => not menu_buttons.any(box => is_within(it, box))) {
+  reach = if is_by_touch { finger_reach } else { 0.0 }
+  for spot in spots.filter(it => not menu_buttons.any(box => is_within(it, box, margin: reach))) {
     if is_by_touch { tap_at(tab, spot) } else { click_at(tab, spot) }
     expect tab.is_visible("Paused")
     if is_within(spot, mute) { is_muted = not is_muted }
@@ -343,7 +337,13 @@ test "nothing but the menu's buttons or a fresh Esc ends a pause, and only Mute 
   }
 
   tab.key_up("escape")
-  for key in ["left", "right", "a", "d", "tab", "backspace"] { tab.press(key) }
+  for key in ["left", "right", "a", "d", "backspace"] { tab.press(key) }
+  for _ in 0..6 {
+    for key in ["tab", "m"] { tab.press(key) }
+    is_muted = not is_muted
+    expect tab.attribute("Mute", "aria-pressed") == "{is_muted}"
+  }
+
   tab.hide()
   tab.show()
 
