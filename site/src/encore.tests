@@ -2,7 +2,8 @@ import test_tabs { BrowserTab, css, role, wait }
 import ./audio/mixdown
 import ./audio/speaker { Speaker }
 import ./helpers {
-  FakeSpeaker, expect_apart_and_inside, finish_show, heard, open_small, race, store_wheel,
+  FakeSpeaker, expect_apart_and_inside, finish_show, heard, open_small, open_touch_screen, race,
+  shrink, store_wheel, tap_at,
 }
 import ./rules/rim { Rim }
 import ./rules/sounds { Cue, Drum }
@@ -176,4 +177,36 @@ test "the timeline has a named lane for each different drum, in any window" {
       expect (name.y + name.height / 2.0).is_near(middle, 1.0) and name.height >= 10.0
     }
   }
+}
+
+test "tapping on where a pad was keeps the song, and one tap on Courses still leaves" {
+  set_time_limit(180s)
+  tab = open_touch_screen(360, 680)
+  tab.tap("Start the show")
+  shrink(tab)
+  tab.key_down("right")
+
+  // The gauge goes as the wheel passes the flag.
+  while tab.count(css(".gauge")) == 1 { wait(1s) }
+  tab.key_up("right")
+  tab.resize(360, 680)
+  pad = (each(267.0, 93.0), 630.0)
+  while tab.count(css(".pad")) > 0 {
+    tap_at(tab, pad)
+    wait(600ms)
+  }
+
+  show = finish_show(tab)
+  tab.set_frame_rate(1)
+  for _ in 0..17 {
+    tap_at(tab, pad)
+    wait(600ms)
+    expect tab.count(css(".results")) == 1
+  }
+
+  tab.tap("Save song")
+  wait(2s)
+  expect tab.downloads().map(file => file.body) == [mixdown.song_file(show)]
+  tab.tap("Courses")
+  expect tab.is_visible("Start the show")
 }
