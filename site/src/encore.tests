@@ -1,9 +1,9 @@
-import test_tabs { BrowserTab, css, role, wait }
+import test_tabs { BoundingBox, BrowserTab, css, role, wait }
 import ./audio/mixdown
 import ./audio/speaker { Speaker }
 import ./helpers {
-  FakeSpeaker, expect_apart_and_inside, finish_show, heard, open_small, open_touch_screen, race,
-  shrink, store_wheel, tap_at,
+  FakeSpeaker, expect_apart_and_inside, finger_reach, finish_show, heard, open_small,
+  open_touch_screen, race, shrink, store_wheel, tap_at, windows,
 }
 import ./rules/rim { Rim }
 import ./rules/sounds { Cue, Drum }
@@ -209,4 +209,55 @@ test "tapping on where a pad was keeps the song, and one tap on Courses still le
   expect tab.downloads().map(file => file.body) == [mixdown.song_file(show)]
   tab.tap("Courses")
   expect tab.is_visible("Start the show")
+}
+
+// In each window, where the elements are.
+fn boxes_by_window(tab: BrowserTab, selector: Str) -> List<List<BoundingBox>> {
+  windows.map(((width, height)) => {
+    tab.resize(width, height)
+    tab.bounding_boxes(css(selector))
+  })
+}
+
+fn expect_out_of_reach(tab: BrowserTab, selector: Str, pads: [List<BoundingBox>]) {
+  for i, controls in boxes_by_window(tab, selector) {
+    for pad in pads[i] {
+      reach = BoundingBox {
+        x: pad.x - finger_reach,
+        y: pad.y - finger_reach,
+        width: pad.width + 2.0 * finger_reach,
+        height: pad.height + 2.0 * finger_reach,
+      }
+
+      expect (windows[i], controls.filter(box => box.overlaps(reach))) == (windows[i], [])
+    }
+  }
+}
+
+// The pause menu and the results are the two screens that can come while the player is steering.
+test "in any window, no control comes up within a finger's reach of where a pad was" {
+  set_time_limit(180s)
+  tab = open_touch_screen(360, 680)
+  tab.click("Start the show")
+  pads = boxes_by_window(tab, ".pad")
+  shrink(tab)
+  for _ in 0..2 { Speaker.was_interrupted.answer_next(true) }
+  wait(400ms)
+  expect_out_of_reach(tab, "dialog button", pads)
+  tab.click("Carry on")
+  shrink(tab)
+
+  // The roadie's results are the shortest, since three stars need no hint.
+  if each(false, true) {
+    tab.press("escape")
+    for button in ["Choose a course", "Watch the roadie"] { tab.press_in(button, "enter") }
+  }
+
+  tab.key_down("right")
+  _ = finish_show(tab)
+  expect_out_of_reach(tab, "button, input", pads)
+  for (width, height) in windows {
+    tab.resize(width, height)
+    expect_apart_and_inside(tab, [".timeline", ".results", ".corner"], width, height)
+  }
 }

@@ -118,6 +118,13 @@ pub fn expect_apart_and_inside(tab: BrowserTab, selectors: [Str], width: Int, he
   }
 }
 
+// The smallest windows that have to work, two large ones, and each side of each change of layout.
+pub const windows = [
+  (360, 680), (360, 681), (680, 680), (681, 680), (700, 681), (700, 900), (701, 900), (740, 360),
+  (740, 500), (740, 501), (740, 600), (740, 601), (740, 680), (740, 681), (1280, 360), (1280, 681),
+  (1920, 1080),
+]
+
 // Waits for the show to end, and returns what was heard of it, from cue number `from`.
 pub fn finish_show(tab: BrowserTab, from: Int = 0) -> List<Cue> {
   while tab.count(css(".results")) == 0 { wait(2s) }
