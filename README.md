@@ -50,6 +50,8 @@ It's written in Stet, whose pages are experimental. It has been tried only in Ch
 
 **Playback.** It has the same hits at the same times, with the same band, even if frames take up to 250 ms. If the wheel was changed, the playback and the saved file have each drum as it was heard, and the picture changes wheels where the show did. Seeking cuts off the sound from the old place. Pausing lets the sounds that have started ring out, and keeps the rest until you play again. Roll again, Courses and a reload drop a song that hasn't been saved, without asking.
 
+**The results** put no button where a lean pad was, or within a finger's reach of it, so steering can't drop the song. In a small window their buttons are above the figures.
+
 **The timeline** has a named lane for each different drum on the wheel, in the order of their first places. The drums that later wheels brought come after those, and a wheel that was replaced before the show moved on adds none. It counts the hits that really sounded.
 
 **The picture.** On the flat, it shows at least four beats of the stage ahead of the wheel's hub. It pulls back as far as it takes to keep the gauge clear of the figures and the map.

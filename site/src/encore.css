@@ -18,15 +18,26 @@ dl { display: grid; grid-template-columns: 1fr 1fr; gap: 0.7rem }
 dd { font-size: 1.45rem; font-weight: 800; line-height: 1.15 }
 .hint { font-size: 0.85rem; color: var(--quiet) }
 
+/* Where the panel is at the foot of the window, the figures take the lean pads' place. So a player
+   who's still tapping there presses no button. */
+@media (max-width: 700px) and (orientation: portrait), (max-height: 680px) and (orientation: landscape) {
+  dl, .hint { order: 1 }
+}
+
 @media (max-width: 700px) and (orientation: portrait) {
   .results { inset: auto 0.6rem 0.6rem; translate: none; width: auto; gap: 0.7rem; padding: 1rem }
   dd { font-size: 1.15rem }
 }
 
 @media (max-height: 680px) and (orientation: landscape) {
-  .results { top: auto; bottom: 0.6rem; translate: none; gap: 0.55rem; padding: 0.9rem; font-size: 0.85rem }
+  .results { top: auto; bottom: 0.6rem; translate: none; gap: 0.55rem; padding: 0.5rem 0.9rem 0.9rem; font-size: 0.85rem }
   .verdict { margin-top: -0.5rem }
   h2 { font-size: 1.3rem }
   dl { gap: 0.3rem }
   dd { font-size: 1.05rem }
+}
+
+/* The pads are taller here. */
+@media (500px < height <= 680px) and (orientation: landscape) {
+  .results { bottom: 2.75rem }
 }
