@@ -1,8 +1,12 @@
 import test_tabs { css, role, wait }
 import ./audio/speaker { Speaker }
-import ./helpers { FakeSpeaker, expect_apart_and_inside, finish_show, open_small, race, shrink }
+import ./helpers {
+  FakeSpeaker, expect_apart_and_inside, finish_show, open_small, open_touch_screen, race, shrink,
+}
 
 with test_tabs, Speaker = FakeSpeaker {}
+
+const unsaved_words = "Your best couldn't be saved on this device."
 
 test "a better score is announced and remembered, and doesn't cost the stars already won" {
   set_time_limit(180s)
@@ -11,6 +15,7 @@ test "a better score is announced and remembered, and doesn't cost the stars alr
   tab.store(:local, "bests", `{"courses":{"soundcheck":{"points":0,"stars":2}}}`)
   _ = race(tab)
   expect tab.texts(css(".results dt"))[0].lower_ascii() == "points: a new best!"
+  expect tab.count(role(:alert)) == 0 and not tab.has_text(css(".results"), "saved")
   points = tab.texts(css(".results dd"))[0]
 
   // The roadie's show isn't announced as another.
@@ -131,4 +136,28 @@ test "the curfew is counted down, and a show that it ends isn't saved" {
     expect tab.is_visible("Start the show") and tab.count(css(".best")) == 0
     tab.reload()
   }
+}
+
+// A step fails if its control is covered.
+test "with storage full, Mute just works, the results say so, and every control can be pressed" {
+  set_time_limit(180s)
+  (width, height) = each((360, 680), (740, 360))
+  tab = open_touch_screen(width, height)
+  tab.set_storage_full(true)
+  for button in ["Start the show", "Mute"] { tab.tap(button) }
+  pad = tab.bounding_box("Lean forward")
+  tab.finger_down("Lean forward", pad.width / 2.0, pad.height / 2.0)
+  wait(2s)
+  expect Speaker.set_muted.calls.last()?.args.is_muted == some(true)
+  expect tab.texts(css(".tempo")) != ["0 / 100"] and tab.count(role(:alert)) == 0
+
+  shrink(tab)
+  _ = finish_show(tab)
+  tab.finger_up()
+  tab.resize(width, height)
+  expect tab.texts(css(".results [role=alert]")) == [unsaved_words] and tab.count(role(:alert)) == 1
+  expect_apart_and_inside(tab, [".timeline", ".results", ".corner"], width, height)
+  for button in ["Roll again", "Save song", "Courses"] { tab.hover(button) }
+  for button in ["Courses", "Build your wheel", "Disco", "Undo", "Done"] { tab.tap(button) }
+  expect tab.is_visible("Start the show") and tab.attribute("Mute", "aria-pressed") == "true"
 }
