@@ -1,7 +1,10 @@
 import math { tau }
 import test_tabs { BrowserTab, becomes_true, css, open_tab, wait }
 import ./audio/speaker { Speaker }
-import ./helpers { FakeSpeaker, expect_apart_and_inside, heard, open_small, race, drums_in }
+import ./helpers {
+  FakeSpeaker, expect_apart_and_inside, heard, open_small, race, drums_in, finish_show,
+  open_touch_screen, shrink, windows,
+}
 import ./picture/paint { color_of }
 import ./picture/rig
 import ./rules/sounds { Drum }
@@ -78,6 +81,47 @@ test "every screen fits a phone, either way up" with test_tabs, Speaker = FakeSp
   expect not tab.overflows_horizontally(css(".panel"))
 }
 
+// Hovering fails if something covers the control.
+fn expect_controls_in_reach(tab: BrowserTab, names: [Str]) {
+  for (width, height) in [(360, 680), (740, 360)] {
+    tab.resize(width, height)
+    for name in names { tab.hover(name) }
+    expect tab.count(css("[role=alert]")) == tab.count(css(":is(.results, .workshop) [role=alert]"))
+  }
+}
+
+test "if nothing can be saved, nothing covers a control on any screen"
+    with test_tabs, Speaker = FakeSpeaker {} {
+  set_time_limit(180s)
+  tab = open_touch_screen(360, 680)
+  tab.set_storage_full(true)
+  tour: List<(Text, List<Text>)> = [
+    ("Soundcheck", ["Start the show", "Watch the roadie", "Build your wheel"]),
+    ("Watch the roadie", ["Your turn", "Pause"]),
+    ("Your turn", ["Lean back", "Lean forward", "Pause"]),
+    ("Pause", ["Carry on", "Build your wheel", "Start over", "Choose a course"]),
+    ("Build your wheel", ["Listen", "Disco", "Done"]),
+    ("Disco", ["Listen", "Undo", "Done"]),
+    ("Done", ["Carry on"]),
+    ("Carry on", ["Lean back", "Lean forward"]),
+  ]
+
+  for (button, controls) in tour {
+    for pressed in ["Mute", button] { tab.press_in(pressed, "enter") }
+    expect_controls_in_reach(tab, controls + ["Mute"])
+  }
+
+  shrink(tab)
+  tab.key_down("right")
+  _ = finish_show(tab)
+  expect_controls_in_reach(tab, ["Roll again", "Save song", "Courses", "Pause the song", "Mute"])
+  for (width, height) in windows {
+    tab.resize(width, height)
+    expect_apart_and_inside(tab, [".timeline", ".results", ".corner"], width, height)
+    expect_apart_and_inside(tab, [".results > *"], width, height)
+  }
+}
+
 test "the whole lobby is in view on a phone, with or without bests" with test_tabs {
   (width, height) = each((360, 680), (740, 360))
   tab = open_small()
@@ -98,6 +142,16 @@ test "the whole lobby is in view on a phone, with or without bests" with test_ta
 test "clicking about at random, with real sound, breaks nothing" with test_tabs {
   set_time_limit(180s)
   open_small().run_random_steps(40)
+}
+
+test "nor does clicking about with storage full, which brings up no notice" with test_tabs {
+  set_time_limit(180s)
+  tab = open_small()
+  tab.set_storage_full(true)
+  always(
+    () => tab.count(css("[role=alert]")) == tab.count(css("main [role=alert]")),
+    () => tab.run_random_steps(40),
+  )
 }
 
 test "nor does clicking about in the workshop, under Listen" with test_tabs {

@@ -161,3 +161,37 @@ test "with storage full, Mute just works, the results say so, and every control 
   for button in ["Courses", "Build your wheel", "Disco", "Undo", "Done"] { tab.tap(button) }
   expect tab.is_visible("Start the show") and tab.attribute("Mute", "aria-pressed") == "true"
 }
+
+test "the results say that the best couldn't be saved just when a reload would lose it" {
+  set_time_limit(240s)
+  tab = open_small()
+  tab.set_storage_full(true)
+  _ = race(tab)
+  expect tab.texts(role(:alert)) == [unsaved_words]
+  best = tab.texts(css(".results dd"))[0]
+
+  // The roadie has no best to lose.
+  for button in ["Courses", "Watch the roadie"] { tab.click(button) }
+  shrink(tab)
+  _ = finish_show(tab)
+  expect tab.count(role(:alert)) == 0
+
+  // The same points again are no record, but there's room for them now.
+  tab.resize(800, 520)
+  tab.click("Courses")
+  tab.set_storage_full(false)
+  _ = race(tab)
+  expect tab.count(role(:alert)) == 0
+  tab.click("Courses")
+  tab.reload()
+  expect tab.texts(css(".best")) == [best]
+}
+
+test "a show that doesn't beat the saved best says nothing about saving, even with storage full" {
+  set_time_limit(180s)
+  tab = open_small()
+  tab.store(:local, "bests", `{"courses":{"soundcheck":{"points":7000,"stars":3}}}`)
+  tab.set_storage_full(true)
+  _ = race(tab)
+  expect tab.count(role(:alert)) == 0
+}
