@@ -17,7 +17,8 @@ with Speaker = WebAudio {}
 
 type Action = pause | mute
 
-live muted = storage.slot("muted", false)
+// The usual notice of a failed save would cover the controls, so no slot in the page shows it.
+live muted = storage.slot("muted", false, shows_notice: false)
 
 task follow_mute {
   restart on @muted.value

@@ -17,6 +17,8 @@ h2 { font-size: 1.7rem; font-style: italic; font-weight: 900; text-transform: up
 dl { display: grid; grid-template-columns: 1fr 1fr; gap: 0.7rem }
 dd { font-size: 1.45rem; font-weight: 800; line-height: 1.15 }
 .hint { font-size: 0.85rem; color: var(--quiet) }
+.hint[role="alert"] { color: var(--red) }
+.hint + .hint { margin-top: -0.5rem }
 
 /* Where the panel is at the foot of the window, the figures take the lean pads' place. So a player
    who's still tapping there presses no button. */
@@ -35,6 +37,8 @@ dd { font-size: 1.45rem; font-weight: 800; line-height: 1.15 }
   h2 { font-size: 1.3rem }
   dl { gap: 0.3rem }
   dd { font-size: 1.05rem }
+  .results:has([role="alert"]) { gap: 0.5rem; padding-bottom: 0.4rem }
+  .hint { line-height: 1.2 }
 }
 
 /* The pads are taller here. */

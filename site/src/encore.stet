@@ -45,6 +45,10 @@ pub view Encore() {
       2 => <p class="hint">"Keep {three_star_percent}% of the beats for the third star."</p>
       else => {}
     }
+    // Only a player who reached the flag has a best to lose.
+    if trophies.is_unsaved and game.driver == :player and @summary.stars > 0 {
+      <p class="hint" role="alert">"Your best couldn't be saved on this device."</p>
+    }
     <div class="row">
       <button class="primary" on.click={game.start(:player)}>
         if game.driver == :roadie { "Your turn" } else { "Roll again" }

@@ -6,7 +6,9 @@ import ./rules/courses { Course }
 import ./rules/review { Review, Stars }
 import ./rules/show { Show }
 
-live saved = storage.slot("bests", Bests {})
+live saved = storage.slot("bests", Bests {}, shows_notice: false)
+
+pub live is_unsaved = @saved.has_failed
 
 pub fn best_on(course: Course) -> Best? { @saved.value.courses.get(course.name) }
 
