@@ -14,18 +14,33 @@ import subprocess
 import sys
 import tempfile
 import threading
+import time
 
 PARTS = pathlib.Path(__file__).parent
+STALL_SECONDS = 10
 
 
-class QuietHandler(http.server.SimpleHTTPRequestHandler):
+class Handler(http.server.SimpleHTTPRequestHandler):
+    """A check sets the cookie `network` to have its own requests dropped, or answered late."""
+
+    def do_GET(self):
+        network = self.headers.get("Cookie", "").removeprefix("network=")
+        if network == "offline":
+            return
+        if network == "silent":
+            time.sleep(STALL_SECONDS)
+
+        # The page may have given up by now.
+        with contextlib.suppress(ConnectionError):
+            super().do_GET()
+
     def log_message(self, *_):
         pass
 
 
 @contextlib.contextmanager
 def serve(folder):
-    handler = functools.partial(QuietHandler, directory=folder)
+    handler = functools.partial(Handler, directory=folder)
     with http.server.ThreadingHTTPServer(("127.0.0.1", 0), handler) as server:
         threading.Thread(target=server.serve_forever, daemon=True).start()
         yield f"http://127.0.0.1:{server.server_port}/"

@@ -177,16 +177,16 @@ function sendKey(type, code) {
 const holdKey = code => sendKey("keydown", code)
 const releaseKey = code => sendKey("keyup", code)
 
-let savedFile = null
+const savedFiles = []
 const createObjectURL = URL.createObjectURL
 URL.createObjectURL = blob => {
-  savedFile = blob
+  savedFiles.push(blob)
   return createObjectURL(blob)
 }
 
 // The samples of the saved song. encore.tests checks that this file is a mix of the show's tape.
 async function savedSong() {
   await click("Save song")
-  const file = await waitFor("the saved song", () => savedFile)
+  const file = await waitFor("the saved song", () => savedFiles.at(-1))
   return Float32Array.from(new Int16Array(await file.arrayBuffer(), 44), sample => sample / 32_000)
 }
