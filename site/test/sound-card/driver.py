@@ -23,16 +23,26 @@ STALL_SECONDS = 10
 class Handler(http.server.SimpleHTTPRequestHandler):
     """A check sets the cookie `network` to have its own requests dropped, or answered late."""
 
+    def network(self):
+        return self.headers.get("Cookie", "").removeprefix("network=")
+
     def do_GET(self):
-        network = self.headers.get("Cookie", "").removeprefix("network=")
-        if network == "offline":
+        if self.network() == "offline":
             return
-        if network == "silent":
+        if self.network() == "silent":
             time.sleep(STALL_SECONDS)
 
         # The page may have given up by now.
         with contextlib.suppress(ConnectionError):
             super().do_GET()
+
+    def copyfile(self, source, output):
+        body = source.read()
+        count = {"halting": 2, "trickling": 20}.get(self.network(), 1)
+        for part in range(count):
+            if part > 0:
+                time.sleep(STALL_SECONDS / (count - 1))
+            output.write(body[len(body) * part // count : len(body) * (part + 1) // count])
 
     def log_message(self, *_):
         pass

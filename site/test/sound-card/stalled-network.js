@@ -20,20 +20,36 @@ async function saveWith(network) {
   return { digest: new Uint8Array(digest).join(), waited }
 }
 
-async function expectOneFileInTime(network) {
+// Presses "Save song" offline, and then once on each of these networks.
+async function expectOneFileEach(networks) {
   await click("Watch the roadie")
   await playUntil(() => control("Pause the song"), [240])
   const offline = await saveWith("offline")
-  const stalled = await saveWith(network)
-  expect(stalled.waited <= 5_000, `the file was held up for ${stalled.waited} ms`)
-  expect(stalled.digest === offline.digest, "the file isn't the same as it is offline")
+  for (const network of networks) {
+    const { digest, waited } = await saveWith(network)
+    expect(waited <= 5_000, `the file was held up for ${waited} ms on a ${network} network`)
+    expect(digest === offline.digest, `a ${network} network gave a different file`)
+  }
 
-  await sleep(stallTime + 3_000 - stalled.waited)
-  expect(savedFiles.length === 2, `two presses gave ${savedFiles.length} files`)
+  await sleep(stallTime)
+  const presses = networks.length + 1
+  expect(savedFiles.length === presses, `${presses} presses gave ${savedFiles.length} files`)
 }
 
 const checks = {
   async "a network that doesn't answer holds the file up for five seconds at most"() {
-    await expectOneFileInTime("silent")
+    await expectOneFileEach(["silent"])
+  },
+
+  async "so does one that stops halfway through its answer"() {
+    await expectOneFileEach(["halting"])
+  },
+
+  async "so does one that never stops, but is too slow"() {
+    await expectOneFileEach(["trickling"])
+  },
+
+  async "a press isn't held up by the stall of the press before"() {
+    await expectOneFileEach(["silent", "halting", "silent"])
   },
 }
