@@ -54,6 +54,8 @@ It's written in Stet, whose pages are experimental. It has been tried only in Ch
 
 **The results** put no button where a lean pad was, or within a finger's reach of it, so steering can't drop the song. In a small window their buttons are above the figures.
 
+**Saving the song.** One press gives one file, which is the same with or without a network. It's mixed in a worker, whose script is fetched at the press. If that hasn't come in three seconds, the page mixes the song itself, and stands still meanwhile.
+
 **The timeline** has a named lane for each different drum on the wheel, in the order of their first places. The drums that later wheels brought come after those, and a wheel that was replaced before the show moved on adds none. It counts the hits that really sounded.
 
 **The picture.** On the flat, it shows at least four beats of the stage ahead of the wheel's hub. It pulls back as far as it takes to keep the gauge clear of the figures and the map.
@@ -102,6 +104,7 @@ Pausing when the sound is taken away, the physics, the courses, the tunes, the h
 - **A plain referee** works out the landings, beats, band, points and share on the beat of generated shows over again, and has to agree (site/src/rules/referee.tests).
 - **The page tests** play whole shows in Chromium and listen through a fake speaker. They check that the playback and the saved file match what was heard, that the drum last heard is the one drawn at the top, and that no flame or loop is drawn behind the band.
 - **Three scripts** in site/test record what the built page plays through Chromium's Web Audio, on clocks that they control. A show and its playback have to match the saved song, sample for sample. They also try stalls, seeking, pausing, muting, slow synthesis, a window with no size, and a sound card that's slow to start, or that's taken away at many places and for different times. They listen to the workshop, check that a visit to it loses none of a show's sounds, and read the gauge's color and the chosen drum's outline too.
+- **A fourth script** saves a song on a network that's offline, silent, halting or too slow.
 
 Those recordings bypass the limiter and the stereo. One more goes through both, and has to be close to the song in each ear, without clipping. Another checks that sixteen crashes don't clip. No test uses a real sound card, and the sounds have been checked for pitch and level, and not by ear.
 

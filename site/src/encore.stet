@@ -4,17 +4,34 @@ import ./audio/mixdown
 import ./game
 import ./rules/band { full_size }
 import ./rules/review { Review, three_star_percent, two_star_percent, verdict }
+import ./rules/sounds { Cue }
 import ./timeline { Timeline }
 import ./trophies { StarRow }
 
+// A stalled network may delay the file by five seconds at most, and a timer can be late.
+const longest_load = 3s
+
 // Mixing takes a moment, so it's done in a worker while the playback goes on. If the worker can't
-// be loaded, the page does it.
+// be loaded in time, the page does it.
 action save_song() {
   skip if running
 
   (cues, name) = (game.song(), "drum-cage-{game.course.name}.wav")
-  bytes = await worker.run(() => mixdown.song_file(cues)) else mixdown.song_file(cues)
+  bytes = await mix_in_worker(cues) else mixdown.song_file(cues)
   Files.download(Files.from_bytes(name, "audio/wav", bytes))
+}
+
+// Only the loading is timed, since a long song may take longer than that to mix.
+fn mix_in_worker(cues: List<Cue>) -> List<u8>? {
+  var mixer = try await race(
+    () => await worker.keep(() => copy cues),
+    () => {
+      await sleep(longest_load)
+      none
+    },
+  )
+
+  await mixer.run(kept => mixdown.song_file(kept))
 }
 
 pub view Encore() {

@@ -52,4 +52,13 @@ const checks = {
   async "a press isn't held up by the stall of the press before"() {
     await expectOneFileEach(["silent", "halting", "silent"])
   },
+
+  async "once the network is back, the worker gives the same file"() {
+    await click("Watch the roadie")
+    await playUntil(() => control("Pause the song"), [240])
+    const stalled = await saveWith("silent")
+    const prompt = await saveWith("good")
+    expect(prompt.digest === stalled.digest, "the worker gave a different file")
+    expect(savedFiles.length === 2, `two presses gave ${savedFiles.length} files`)
+  },
 }
