@@ -261,3 +261,31 @@ test "in any window, no control comes up within a finger's reach of where a pad 
     expect_apart_and_inside(tab, [".timeline", ".results", ".corner"], width, height)
   }
 }
+
+fn clock_seconds(tab: BrowserTab) -> Int {
+  [minutes, seconds] = tab.texts(css(".clock"))[0]
+      .cut(' ').0
+      .split(':')
+      .filter_map(it => it.to_int())
+    else panic("the clock shows minutes and seconds")
+  60 * minutes + seconds
+}
+
+test "a tap on the lanes of a four-minute song goes to the moment under it" {
+  set_time_limit(240s)
+  tab = open_touch_screen(200, 200)
+  tab.press_in("Start the show", "enter")
+  tab.set_frame_rate(4)
+  _ = finish_show(tab)
+  tab.resize(360, 680)
+  tab.tap("Pause the song")
+  expect tab.texts(css(".clock"))[0].ends_with("/ 4:03")
+  lanes = tab.bounding_box(css(".lanes"))
+  for (share, seconds) in [(0.1, 24), (0.5, 121), (0.9, 219)] {
+    tap_at(tab, (lanes.x + share * lanes.width, lanes.y + 20.0))
+    expect (clock_seconds(tab) - seconds).abs() <= 2
+  }
+
+  tap_at(tab, (lanes.x + 0.5, lanes.y + 20.0))
+  expect clock_seconds(tab) == 0
+}
