@@ -2,7 +2,7 @@ import test_tabs { BoundingBox, BrowserTab, css, role, wait }
 import ./audio/mixdown
 import ./audio/speaker { Speaker }
 import ./helpers {
-  FakeSpeaker, expect_apart_and_inside, finger_reach, finish_show, heard, open_small,
+  FakeSpeaker, click_at, expect_apart_and_inside, finger_reach, finish_show, heard, open_small,
   open_touch_screen, race, shrink, store_wheel, tap_at, windows,
 }
 import ./rules/rim { Rim }
@@ -288,4 +288,72 @@ test "a tap on the lanes of a four-minute song goes to the moment under it" {
 
   tap_at(tab, (lanes.x + 0.5, lanes.y + 20.0))
   expect clock_seconds(tab) == 0
+}
+
+type Gesture = tap | click | finger_drag | mouse_drag
+
+fn end_gesture_at(tab: BrowserTab, gesture: Gesture, spot: (F64, F64)) {
+  (lanes, box) = (css(".lanes"), tab.bounding_box(css(".lanes")))
+  match gesture {
+    :tap => tap_at(tab, spot)
+    :click => click_at(tab, spot)
+    :finger_drag => {
+      tab.finger_down(lanes, box.width / 3.0, 5.0)
+      tab.finger_move(lanes, spot.0 - box.x, box.height + 30.0)
+      tab.finger_up()
+    }
+    :mouse_drag => {
+      tab.point_at(lanes, box.width / 3.0, 5.0)
+      tab.pointer_down()
+      tab.point_at(lanes, spot.0 - box.x, box.height + 30.0)
+      tab.pointer_up()
+    }
+  }
+}
+
+fn cursor_time(tab: BrowserTab) -> Int {
+  drawn(tab, ".cursor", "d").cut(' ').0[1..].to_int() else panic("the cursor is at a time")
+}
+
+test "any press or drag on the lanes goes to the moment that's drawn there, and the keys go on" {
+  set_time_limit(240s)
+  tab = open_small()
+  _ = race(tab)
+  tab.click("Pause the song")
+  length = drawn(tab, ".lanes svg", "viewBox").split(' ').list()[2].to_int()
+    else panic("the drawing is as wide as the song is long")
+  for (width, height) in [(360, 680), (740, 360), (1280, 681)] {
+    tab.resize(width, height)
+    box = tab.bounding_box(css(".lanes svg"))
+    for gesture in Gesture.all {
+      for share in [0.004, 0.93, 0.07, 0.61, 0.996, 0.25] {
+        end_gesture_at(tab, gesture, (box.x + share * box.width, box.y + 20.0))
+        expect F64(cursor_time(tab)).is_near(share * F64(length), 1_000.0)
+      }
+    }
+
+    // A drag may go past either end, and a pointer that's only passing moves nothing.
+    for (x, time) in [(box.x + box.width + 20.0, length), (box.x - 20.0, 0)] {
+      end_gesture_at(tab, :mouse_drag, (x, box.y))
+      tab.hover(css(".lanes"))
+      expect cursor_time(tab) == time
+    }
+  }
+
+  // The same spot again goes back there, though the song has moved on.
+  box = tab.bounding_box(css(".lanes svg"))
+  spot = (box.x + box.width * 20_500.0 / F64(length), box.y + 20.0)
+  tab.click("Play the song")
+  for _ in 0..2 {
+    wait(2s)
+    click_at(tab, spot)
+    expect (cursor_time(tab) - 20_500).abs() <= 1_000
+  }
+
+  second = clock_seconds(tab)
+  last = length / 1_000
+  for (key, to) in [("right", second + 1), ("left", second), ("end", last), ("home", 0)] {
+    tab.press(key)
+    expect cursor_time(tab) == 1_000 * to
+  }
 }
