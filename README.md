@@ -56,7 +56,7 @@ It's written in Stet, whose pages are experimental. It has been tried only in Ch
 
 **Saving the song.** One press gives one file, which is the same with or without a network. It's mixed in a worker, whose script is fetched at the press. If that hasn't come in three seconds, the page mixes the song itself, and stands still meanwhile.
 
-**The timeline** has a named lane for each different drum on the wheel, in the order of their first places. The drums that later wheels brought come after those, and a wheel that was replaced before the show moved on adds none. It counts the hits that really sounded.
+**The timeline** has a named lane for each different drum on the wheel, in the order of their first places. The drums that later wheels brought come after those, and a wheel that was replaced before the show moved on adds none. It counts the hits that really sounded. A tap, a click or a drag goes to the moment that's drawn under it, and the arrow keys move by whole seconds.
 
 **The picture.** On the flat, it shows at least four beats of the stage ahead of the wheel's hub. It pulls back as far as it takes to keep the gauge clear of the figures and the map.
 

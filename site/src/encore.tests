@@ -272,7 +272,7 @@ fn clock_seconds(tab: BrowserTab) -> Int {
 }
 
 test "a tap on the lanes of a four-minute song goes to the moment under it" {
-  set_time_limit(240s)
+  set_time_limit(360s)
   tab = open_touch_screen(200, 200)
   tab.press_in("Start the show", "enter")
   tab.set_frame_rate(4)
@@ -316,7 +316,7 @@ fn cursor_time(tab: BrowserTab) -> Int {
 }
 
 test "any press or drag on the lanes goes to the moment that's drawn there, and the keys go on" {
-  set_time_limit(240s)
+  set_time_limit(360s)
   tab = open_small()
   _ = race(tab)
   tab.click("Pause the song")

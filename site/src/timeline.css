@@ -17,10 +17,10 @@
 .names li::after { content: ""; flex: 1; min-width: 0.3rem; border-top: 1px solid; opacity: 0.4 }
 
 .names, .lanes { height: max(clamp(2.6rem, 13vh, 8rem), var(--lanes) * 0.65rem) }
-.lanes { position: relative; border-radius: 0.2rem }
+.lanes { position: relative; border-radius: 0.2rem; cursor: pointer; touch-action: none; user-select: none; -webkit-user-select: none }
 .lanes:has(:focus-visible) { outline: 2px solid var(--gold); outline-offset: 3px }
 .lanes svg, .lanes input { position: absolute; inset: 0; width: 100%; height: 100%; margin: 0 }
-.lanes input { opacity: 0; cursor: pointer }
+.lanes input { opacity: 0; pointer-events: none }
 
 path { vector-effect: non-scaling-stroke }
 .lane { stroke-width: 3 }

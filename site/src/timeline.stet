@@ -16,6 +16,18 @@ pub view Timeline() {
   live now = game.time.to_int_clamped(0)
   live length = game.show.now()
   live hits = game.song().filter(cue => cue.is_hit())
+  var dragging_pointer: Int? = none
+
+  fn grab(event: PointerEvent) {
+    @dragging_pointer = event.id
+    follow(event)
+  }
+
+  // A drag may go past either end.
+  fn follow(event: PointerEvent) {
+    if @dragging_pointer != some(event.id) { return }
+    game.seek((event.x / event.width * F64(@length)).to_int_clamped(0, @length))
+  }
 
   <section class="panel timeline" aria-label="Playback" style.--lanes={@lane_count}>
     <div class="transport">
@@ -34,7 +46,15 @@ pub view Timeline() {
         <li style.color={color_of(drum)}><span>{drum.label}</span></li>
       }
     </ol>
-    <div class="lanes">
+    // A slider's travel is shorter than its box, so this one only takes the keys. A click on its
+    // label gives it the focus.
+    <label
+      class="lanes"
+      on.pointerdown={if event.button == 0 { grab(event) }}
+      on.pointermove={follow(event)}
+      on.pointerup={@dragging_pointer = none}
+      on.pointercancel={@dragging_pointer = none}
+    >
       <svg viewBox="0 0 {@length} {@lane_count}" preserveAspectRatio="none" aria-hidden="true">
         <Lanes hits={@hits}/>
         <path class="cursor" d="M{@now} 0V{@lane_count}"/>
@@ -48,7 +68,7 @@ pub view Timeline() {
         value={@now / 1_000}
         on.input={game.seek(1_000 * value)}
       />
-    </div>
+    </label>
     <ul class="legend">
       <li class="hits">{@hits.size.with_noun("hit", "hits")}</li>
       <li class="jumps">"Jumps"</li>
