@@ -102,7 +102,7 @@ The proofs cover the rules one at a time. That the page calls the right rule at 
 Pausing when the sound is taken away, the physics, the courses, the tunes, the hints, the workshop with its Undo and its saving, the camera, the synthesizer, the WAV file and the rest of what the page shows and does.
 
 - **A plain referee** works out the landings, beats, band, points and share on the beat of generated shows over again, and has to agree (site/src/rules/referee.tests).
-- **The page tests** play whole shows in Chromium and listen through a fake speaker. They check that the playback and the saved file match what was heard, that the drum last heard is the one drawn at the top, and that no flame or loop is drawn behind the band.
+- **The page tests** play whole shows in Chromium and listen through a fake speaker. They check that the playback and the saved file match what was heard, that the drum last heard is the one drawn at the top, and that no flame or loop is drawn behind the band. They also press all over a paused show, compare the controls with the pads' places in seventeen windows, go through every screen with storage full, and tap and drag the timeline. Blocked storage has been tried only by hand.
 - **Three scripts** in site/test record what the built page plays through Chromium's Web Audio, on clocks that they control. A show and its playback have to match the saved song, sample for sample. They also try stalls, seeking, pausing, muting, slow synthesis, a window with no size, and a sound card that's slow to start, or that's taken away at many places and for different times. They listen to the workshop, check that a visit to it loses none of a show's sounds, and read the gauge's color and the chosen drum's outline too.
 - **A fourth script** saves a song on a network that's offline, silent, halting or too slow.
 
