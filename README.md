@@ -36,7 +36,7 @@ It's written in Stet, whose pages are experimental. It has been tried only in Ch
 
 **The saved wheel.** The browser remembers each change at once. A saved wheel that's unreadable, or breaks the rules above, gives Standard and leaves the bests alone. If nothing can be saved, the workshop says so, and the wheel lasts until a reload.
 
-**If nothing can be saved,** because storage is full or blocked, no message covers a control. Mute works and says nothing. If your best couldn't be saved, the results of a show that you finished say so. Both last until a reload.
+**If nothing can be saved,** because storage is full or blocked, no message covers a control. Mute works and says nothing. If your best couldn't be saved, the results of a show that you finished say so. The muting and the best then last until a reload.
 
 **Timing.** Only the drums in the four big places are judged, whatever they are. They belong on the band's beats, and any of them will do on any beat. A beat is kept if just one big drum sounds within half a beat of it, and that one is within 90 ms. The first two bars aren't judged. When the wheel is in the pocket going forward, and lined up so that place 1 falls on the first beat of the band's bar, the hint says "On the one". That earns nothing.
 
