@@ -1,20 +1,12 @@
-import math { tau }
 import test_tabs { BrowserTab, becomes_true, css, open_tab, wait }
 import ./audio/speaker { Speaker }
 import ./helpers {
-  FakeSpeaker, expect_apart_and_inside, heard, open_small, race, drums_in, finish_show,
-  open_touch_screen, shrink, windows,
+  FakeSpeaker, color_on_wheel, drums_drawn, expect_apart_and_inside, heard, open_small, race,
+  drums_in, finish_show, open_touch_screen, shrink, windows,
 }
 import ./picture/paint { color_of }
 import ./picture/rig
 import ./rules/sounds { Drum }
-
-// In a window of 1000 by 620, the hub is at (320, 353), and the drums are 53 pixels from it.
-fn color_on_wheel(tab: BrowserTab, laps: F64, reach: F64 = 53.0) -> Text {
-  (x, y) = (320.0 + reach * (tau * laps).sin(), 353.0 - reach * (tau * laps).cos())
-  color = tab.color_at(css("canvas"), x, y)
-  "#{color.r.hex(2)}{color.g.hex(2)}{color.b.hex(2)}"
-}
 
 test "the wheel is drawn with its drums in order, and the kick just short of the top"
     with test_tabs {
@@ -27,11 +19,10 @@ test "the wheel is drawn with its drums in order, and the kick just short of the
   }
 
   // The places between are bare, and only place 1 has its mark on the rim.
-  for place in 1..=16 {
-    laps = -F64(place) / 16.0
-    is_drum = Drum.all.any(drum => color_on_wheel(tab, laps) == color_of(drum))
-    expect is_drum == (place % 2 == 1)
-    expect (color_on_wheel(tab, laps, reach: 68.0) == rig.first_place_color) == (place == 1)
+  for slot, drum in drums_drawn(tab) {
+    expect (drum is not none) == (slot % 2 == 0)
+    rim_color = color_on_wheel(tab, -F64(slot + 1) / 16.0, reach: 68.0)
+    expect (rim_color == rig.first_place_color) == (slot == 0)
   }
 }
 
@@ -43,9 +34,7 @@ test "a wheel that's changed in a pause is on the stage at once" with test_tabs 
   for button in ["Pause", "Build your wheel", "Disco", "Done"] { tab.click(button) }
   wait(600ms)
   expect tab.is_visible("Paused")
-  for i, drum in [Drum.kick, :hat, :open_hat, :hat] {
-    expect color_on_wheel(tab, -F64(i + 1) / 16.0) == color_of(drum)
-  }
+  expect drums_drawn(tab)[..4] == [:kick, :hat, :open_hat, :hat]
 }
 
 test "the drum last heard has just passed the top" with test_tabs, Speaker = FakeSpeaker {} {

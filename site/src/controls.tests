@@ -46,6 +46,16 @@ test "the latest key wins, and letting it go hands back to the one before" {
   expect leaning(tab).is_empty()
 }
 
+test "D leans forward, and an arrow doesn't lean with Ctrl, Alt or Meta down" {
+  tab = start_show()
+  tab.key_down("d")
+  expect leaning(tab) == ["Lean forward"]
+  tab.key_up("d")
+  tab.key_down(each("ctrl", "alt", "meta"))
+  tab.key_down("right")
+  expect leaning(tab).is_empty()
+}
+
 test "two fingers can take turns, and a touch that's interrupted lets go" {
   tab = start_show()
   tab.finger_down("Lean forward", 40.0, 40.0)

@@ -357,3 +357,22 @@ test "any press or drag on the lanes goes to the moment that's drawn there, and 
     expect cursor_time(tab) == 1_000 * to
   }
 }
+
+test "a right click on the lanes and Esc do nothing, and the file is named for its course" {
+  set_time_limit(180s)
+  tab = open_small()
+  for button in ["Neon Overpass", "Watch the roadie"] { tab.click(button) }
+  shrink(tab)
+  _ = finish_show(tab)
+  tab.resize(800, 520)
+  tab.click("Pause the song")
+  (screen, time, before) = (tab.screen(), cursor_time(tab), heard())
+  tab.right_click(css(".lanes"))
+  tab.press("escape")
+  wait(1s)
+  expect tab.screen() == screen and cursor_time(tab) == time and heard() == before
+
+  tab.click("Save song")
+  wait(2s)
+  expect tab.downloads().map(file => file.name) == ["drum-cage-overpass.wav"]
+}

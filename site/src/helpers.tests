@@ -1,8 +1,10 @@
 // What the page tests share.
 import json
+import math { tau }
 import test_tabs { BoundingBox, BrowserTab, css, open_blank_tab, open_tab, role, wait }
 import ./audio/speaker { Speaker }
 import ./audio/sync { Feed }
+import ./picture/paint { color_of }
 import ./rules/rim { Rim }
 import ./rules/sounds { Cue, Drum, Sound }
 
@@ -81,6 +83,25 @@ fn on_top_layer(tab: BrowserTab, spot: (F64, F64)) -> (Text, F64, F64) {
   layer = if tab.count(css("dialog")) > 0 { css("dialog") } else { css("main") }
   box = tab.bounding_box(layer)
   (layer, spot.0 - box.x, spot.1 - box.y)
+}
+
+// The canvas's color, as `color_of` writes it.
+pub fn color_at(tab: BrowserTab, x: F64, y: F64) -> Text {
+  color = tab.color_at(css("canvas"), x, y)
+  "#{color.r.hex(2)}{color.g.hex(2)}{color.b.hex(2)}"
+}
+
+// In a window of 1000 by 620, the hub is at (320, 353), and the drums are 53 pixels from it.
+pub fn color_on_wheel(tab: BrowserTab, laps: F64, reach: F64 = 53.0) -> Text {
+  color_at(tab, 320.0 + reach * (tau * laps).sin(), 353.0 - reach * (tau * laps).cos())
+}
+
+// What's drawn in each place of a wheel that hasn't rolled yet, in a window of that size.
+pub fn drums_drawn(tab: BrowserTab) -> List<Drum?> {
+  List.filled_by(16, slot => {
+    color = color_on_wheel(tab, -F64(slot + 1) / 16.0)
+    Drum.all.first_where(drum => color == color_of(drum))
+  })
 }
 
 pub fn open_workshop() -> BrowserTab {

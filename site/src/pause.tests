@@ -153,6 +153,15 @@ test "the menu's four buttons are in view on a phone, whatever caused the pause"
   }
 }
 
+test "a pause by Esc says that the sound was interrupted, if it went since the last frame" {
+  tab = open_small()
+  tab.click("Start the show")
+  wait(1_100ms)
+  Speaker.was_interrupted.answer_next(true)
+  tab.press("escape")
+  expect tab.is_visible("The sound was interrupted")
+}
+
 test "a held key or a double click that leaves the workshop doesn't carry on too" {
   set_time_limit(120s)
   tab = open_small()

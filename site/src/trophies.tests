@@ -195,3 +195,19 @@ test "a show that doesn't beat the saved best says nothing about saving, even wi
   _ = race(tab)
   expect tab.count(role(:alert)) == 0
 }
+
+test "a show that the curfew ends says nothing about saving, even after a save has failed" {
+  set_time_limit(360s)
+  tab = open_small()
+  tab.set_storage_full(true)
+  _ = race(tab)
+  expect tab.texts(role(:alert)) == [unsaved_words]
+
+  tab.click("Roll again")
+  shrink(tab)
+  tab.set_frame_rate(4)
+  _ = finish_show(tab)
+  tab.resize(800, 520)
+  expect tab.texts(css(".results .hint")) == ["The stadium closed before you reached the flag."]
+  expect tab.count(role(:alert)) == 0 and not tab.has_text(css(".results"), "saved")
+}

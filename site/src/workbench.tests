@@ -1,6 +1,6 @@
 import test_tabs { BrowserTab, css, wait }
 import ./audio/speaker { Speaker }
-import ./helpers { FakeSpeaker, drums_in, heard, hits_in, open_small, open_workshop, put }
+import ./helpers { FakeSpeaker, color_at, drums_in, heard, hits_in, open_small, open_workshop, put }
 import ./picture/paint { color_of }
 import ./rules/tune { click }
 
@@ -58,6 +58,22 @@ test "Listen has the chosen course's click and no band, and begins again from pl
   expect heard()[first_try.size..].starts_with(first_try) and not is_on(tab, "Reverse")
 }
 
+test "a stall moves Listen on by just a quarter of a second, and loses no drum" {
+  set_time_limit(120s)
+  tab = open_workshop()
+  tab.set_frame_rate(4)
+  tab.click("Listen")
+  wait(3s)
+  tab.set_frame_rate(1)
+  before = Speaker.play.calls.size
+  wait(10s)
+
+  // The test's browser adds a few frames of no length after each step.
+  times = Set.of(Speaker.play.calls[before - 1..].map(call => call.args.now)).keys()
+  expect times == List.filled_by(11, i => times[0] + 250 * i)
+  expect hits() == List.filled_by(times[10] / 300 + 1, i => (300 * i, Drum.all[i % 8]))
+}
+
 test "leaving, hiding the page or losing the sound turns Listen off, and it stays off" {
   set_time_limit(120s)
   tab = open_workshop()
@@ -102,8 +118,7 @@ test "the workshop's picture has the drum last heard at the top" {
     // to be stretched over the whole box.
     box = tab.bounding_box(css("canvas"))
     above = box.height * 53.0 / 208.0
-    color = tab.color_at(css("canvas"), box.width / 2.0, box.height / 2.0 - above)
-    expect "#{color.r.hex(2)}{color.g.hex(2)}{color.b.hex(2)}"
-      == color_of(drums_in(heard())[count - 1])
+    color = color_at(tab, box.width / 2.0, box.height / 2.0 - above)
+    expect color == color_of(drums_in(heard())[count - 1])
   }
 }

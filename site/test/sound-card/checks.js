@@ -124,6 +124,21 @@ const checks = {
     }
   },
 
+  async "a window that loses the focus pauses the show with its plain menu, and lets go of the keys"() {
+    const leaning = () => document.querySelectorAll(".pad[aria-pressed=true]").length
+    await click("Start the show")
+    holdKey("ArrowRight")
+    await playFor(2_000, [100])
+    expect(leaning() === 1, "the key doesn't lean")
+
+    window.dispatchEvent(new Event("blur"))
+    await frame(100)
+    expect(control("Carry on") && !saysInterrupted(), "the plain menu isn't up")
+    await click("Carry on")
+    await playFor(400, [100])
+    expect(!control("Carry on") && leaning() === 0, "the drummer still leans")
+  },
+
   async "a playback that's paused before its first sound is silent, and then plays it all"() {
     await race([240])
     await frame(16)
