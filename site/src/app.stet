@@ -10,6 +10,7 @@ import ./game
 import ./hud { Countdown, CourseMap, Gauge, Headline, Scoreboard }
 import ./lobby { Lobby }
 import ./pause { PauseMenu }
+import ./ride
 import ./stage { Stage }
 import ./workshop { Workshop }
 
@@ -28,7 +29,7 @@ task follow_mute {
 
 fn toggle_mute() { @muted.set(not @muted.value) }
 
-live is_on_stage = game.phase is :rolling | :paused
+live is_on_stage = game.phase is :rolling | :paused(_)
 
 const commands = [
   shortcuts.Command { id: Action.pause, label: "Pause", keys: "escape" },
@@ -41,7 +42,7 @@ fn key_down(event: KeyEvent) {
   match @listener.press(event, commands) {
     some(:pause) => match game.phase {
       :workshop(_) => workshop.leave()
-      :paused => if not event.repeat { game.resume() }
+      :paused(_) => if not event.repeat { game.carry_on() }
       else => game.pause()
     }
     some(:mute) => toggle_mute()
@@ -53,7 +54,7 @@ view Page() {
   <main class="dark" on.keydown={key_down(event)} on.keyup={controls.key_up(event)}>
     if game.phase is :workshop(_) { <Workshop/> } else { <Stage/> }
     <div class="corner">
-      if game.phase != :paused { <MuteButton/> }
+      if game.phase is not :paused(_) { <MuteButton/> }
       if @is_on_stage {
         <button
           class="icon"
@@ -77,8 +78,8 @@ view Page() {
       <Headline/>
       <Bandstand/>
       <Groove/>
-      if game.show.ending is none { <Gauge/> }
-      match game.driver {
+      if ride.show.ending is none { <Gauge/> }
+      match ride.driver {
         :player => <LeanPads/>
         :roadie => <div class="stand-in">
           "The roadie is driving"
@@ -86,13 +87,15 @@ view Page() {
         </div>
       }
     }
-    if game.phase == :encore {
+    if game.phase == :playback {
       <Bandstand/>
       <Encore/>
     }
     // The menu shuts out the rest of the page, so it takes Mute and the keys in with it.
-    if game.phase == :paused {
-      <PauseMenu on.key={key_down(value)}><div class="corner"><MuteButton/></div></PauseMenu>
+    if game.phase is :paused(cause) {
+      <PauseMenu cause={cause} on.key={key_down(value)}>
+        <div class="corner"><MuteButton/></div>
+      </PauseMenu>
     }
     <tooltips.Tooltips/>
   </main>

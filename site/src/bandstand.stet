@@ -1,6 +1,7 @@
 // The band at the front of the stage, and the beats by which it judges the drummer.
 import ./game
 import ./musician { Musician }
+import ./ride
 import ./rules/band { Member, beats_remembered, members_of }
 import ./rules/coach
 
@@ -19,17 +20,17 @@ pub view Bandstand() {
 }
 
 pub view Groove() {
-  live recent = game.show.band.recent()
+  live recent = ride.show.band.recent()
 
   <div class="groove">
     <div
       class="marks"
       role="img"
-      aria-label="{game.show.band.groove()} of the last 8 beats on time"
+      aria-label="{ride.show.band.groove()} of the last 8 beats on time"
     >
       for _ in @recent.size..beats_remembered { <span class="waiting"></span> }
       for i, mark in @recent key i { <span class={mark.name}></span> }
     </div>
-    <p>{coach.outlook(game.show.band)}</p>
+    <p>{coach.outlook(ride.show.band)}</p>
   </div>
 }

@@ -91,9 +91,6 @@ test "whatever is let go while the sound is interrupted doesn't stay down" {
   tab = start_show()
   hand = each(Hand.all)
   lean_with(tab, hand)
-
-  // The frame asks whether to pause, and then the pause asks why.
-  Speaker.was_interrupted.answer_next(true)
   Speaker.was_interrupted.answer_next(true)
   wait(100ms)
   expect tab.is_visible("The sound was interrupted")

@@ -2,6 +2,7 @@
 import worker
 import ./audio/mixdown
 import ./game
+import ./ride
 import ./rules/band { full_size }
 import ./rules/review { Review, three_star_percent, two_star_percent, verdict }
 import ./rules/sounds { Cue }
@@ -16,7 +17,7 @@ const longest_load = 3s
 action save_song() {
   skip if running
 
-  (cues, name) = (game.song(), "drum-cage-{game.course.name}.wav")
+  (cues, name) = (ride.song(), "drum-cage-{ride.course.name}.wav")
   bytes = await mix_in_worker(cues) else mixdown.song_file(cues)
   Files.download(Files.from_bytes(name, "audio/wav", bytes))
 }
@@ -35,13 +36,13 @@ fn mix_in_worker(cues: List<Cue>) -> List<u8>? {
 }
 
 pub view Encore() {
-  live summary = Review(game.show)
+  live summary = Review(ride.show)
 
   <Timeline/>
   <section class="panel results" aria-label="How it went">
     <p class="kicker">
-      if game.driver == :roadie { "The roadie's song" } else { "Your song" }
-      " · {game.course.title}"
+      if ride.driver == :roadie { "The roadie's song" } else { "Your song" }
+      " · {ride.course.title}"
     </p>
     <div class="verdict">
       <h2>{verdict(@summary.stars)}</h2>
@@ -49,8 +50,8 @@ pub view Encore() {
     </div>
     <dl>
       <Figure
-        label={if game.is_new_record { "Points: a new best!" } else { "Points" }}
-        text={game.show.points.with_commas()}
+        label={if ride.is_new_record { "Points: a new best!" } else { "Points" }}
+        text={ride.show.points.with_commas()}
       />
       <Figure label="On the beat" text="{@summary.percent_on_time}%"/>
       <Figure label="Biggest band" text="{@summary.biggest_band} of {full_size}"/>
@@ -63,15 +64,15 @@ pub view Encore() {
       else => {}
     }
     // Only a player who reached the flag has a best to lose.
-    if trophies.is_unsaved and game.driver == :player and @summary.stars > 0 {
+    if trophies.is_unsaved and ride.driver == :player and @summary.stars > 0 {
       <p class="hint" role="alert">"Your best couldn't be saved on this device."</p>
     }
     <div class="row">
       <button class="primary" on.click={game.start(:player)}>
-        if game.driver == :roadie { "Your turn" } else { "Roll again" }
+        if ride.driver == :roadie { "Your turn" } else { "Roll again" }
       </button>
       <button aria-busy={save_song.running} on.click={save_song()}>"Save song"</button>
-      <button on.click={game.open_lobby(game.course)}>"Courses"</button>
+      <button on.click={game.open_lobby(ride.course)}>"Courses"</button>
     </div>
   </section>
 }

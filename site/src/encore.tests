@@ -241,7 +241,7 @@ test "in any window, no control comes up within a finger's reach of where a pad 
   tab.click("Start the show")
   pads = boxes_by_window(tab, ".pad")
   shrink(tab)
-  for _ in 0..2 { Speaker.was_interrupted.answer_next(true) }
+  Speaker.was_interrupted.answer_next(true)
   wait(400ms)
   expect_out_of_reach(tab, "dialog button", pads)
   tab.click("Carry on")

@@ -1,6 +1,8 @@
 import test_tabs { role, wait }
 import ./helpers { FakeSpeaker, heard, open_small, drums_in }
 import ./rules/rim { standard }
+import ./rules/roadie
+import ./rules/show { Show }
 
 with test_tabs, Speaker = FakeSpeaker {}
 

@@ -2,6 +2,7 @@
 import ./game
 import ./picture/camera { gauge_foot }
 import ./picture/outline { Outline }
+import ./ride
 import ./rules/coach
 import ./rules/timing { leeway }
 import ./stage
@@ -10,20 +11,20 @@ pub view Scoreboard() {
   <dl class="scoreboard">
     <div>
       <dt>"Points"</dt>
-      <dd class="points">{game.show.points.with_commas()}</dd>
+      <dd class="points">{ride.show.points.with_commas()}</dd>
     </div>
     <div>
       <dt>"Your tempo"</dt>
       <dd class="tempo">
-        {coach.tempo(game.show, game.shot)}
-        <small>" / {game.show.tune.beats_a_minute()}"</small>
+        {coach.tempo(ride.show, game.shot)}
+        <small>" / {ride.show.tune.beats_a_minute()}"</small>
       </dd>
     </div>
   </dl>
 }
 
 pub view CourseMap() {
-  live outline = Outline(game.course.track())
+  live outline = Outline(ride.course.track())
 
   <svg class="map" viewBox={@outline.view_box} role="img" aria-label="Where you are on the course">
     <path d={@outline.path}/>
@@ -33,8 +34,8 @@ pub view CourseMap() {
 
 // This rides above the wheel, where the player is already looking.
 pub view Gauge() {
-  live advice = coach.advice(game.show, game.shot)
-  live beat = F64(game.show.tune.beat)
+  live advice = coach.advice(ride.show, game.shot)
+  live beat = F64(ride.show.tune.beat)
 
   <div
     class="gauge {@advice.name}"
@@ -58,13 +59,13 @@ pub view Gauge() {
 }
 
 pub view Countdown() {
-  if coach.seconds_to_curfew(game.show, game.time.to_int_clamped(0)) is some(seconds) {
+  if coach.seconds_to_curfew(ride.show, ride.time.to_int_clamped(0)) is some(seconds) {
     <p class="countdown" role="timer">"Curfew in {seconds}"</p>
   }
 }
 
 pub view Headline() {
-  live news = coach.news(game.show, game.time.to_int_clamped(0))
+  live news = coach.news(ride.show, ride.time.to_int_clamped(0))
 
   <div class="headline" role="status">
     if @news is some(news) {

@@ -1,6 +1,7 @@
 // The first screen, where a course is chosen.
 import icons { Icon }
 import ./game
+import ./ride
 import ./rules/courses { Course }
 import ./trophies { StarRow }
 
@@ -33,7 +34,7 @@ view CourseButton(course: Course) {
   <button
     class="plain course"
     aria-label={course.title}
-    aria-pressed={game.show.course == course}
+    aria-pressed={ride.course == course}
     on.click={game.open_lobby(course)}
   >
     <strong>{course.title}</strong>

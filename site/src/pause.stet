@@ -1,9 +1,10 @@
 import page
 import widgets/dialog
-import ./game
+import ./game { PauseCause }
+import ./ride
 
 // It ignores the browser's requests to close, which don't say what was pressed.
-pub view PauseMenu(on.key: KeyEvent, children: view()) {
+pub view PauseMenu(cause: PauseCause, on.key: KeyEvent, children: view()) {
   // Tab can leave nothing with the focus, and then no key would be heard.
   task keep_focus {
     loop {
@@ -23,11 +24,11 @@ pub view PauseMenu(on.key: KeyEvent, children: view()) {
   >
     <div class="menu">
       <h2>"Paused"</h2>
-      if game.is_paused_for_sound { <p role="alert">"The sound was interrupted"</p> }
-      <button id="carry-on" class="primary" autofocus on.click={game.resume()}>"Carry on"</button>
+      if cause == :lost_sound { <p role="alert">"The sound was interrupted"</p> }
+      <button id="carry-on" class="primary" autofocus on.click={game.carry_on()}>"Carry on"</button>
       <button on.click={game.open_workshop()}>"Build your wheel"</button>
-      <button on.click={game.start(game.driver)}>"Start over"</button>
-      <button on.click={game.open_lobby(game.show.course)}>"Choose a course"</button>
+      <button on.click={game.start(ride.driver)}>"Start over"</button>
+      <button on.click={game.open_lobby(ride.course)}>"Choose a course"</button>
     </div>
     children()
   </dialog.AlertDialog>

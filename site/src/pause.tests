@@ -135,7 +135,7 @@ test "the menu's four buttons are in view on a phone, whatever caused the pause"
   tab.resize(width, height)
   tab.click("Start the show")
   if is_interrupted {
-    for _ in 0..2 { Speaker.was_interrupted.answer_next(true) }
+    Speaker.was_interrupted.answer_next(true)
   } else {
     tab.hide()
     tab.show()
@@ -259,7 +259,7 @@ test "taps on a lean pad don't end a pause for lost sound, and the playback has 
     wait(250ms)
   }
 
-  for _ in 0..2 { Speaker.was_interrupted.answer_next(true) }
+  Speaker.was_interrupted.answer_next(true)
   wait(200ms)
   before = heard()
   for _ in 0..12 {

@@ -4,13 +4,14 @@ import page
 import ./game
 import ./picture/camera { Camera, Side, shortest_side }
 import ./picture/scene
+import ./ride
 
 var picture_size = measure_window()
 var sharpness = 1.0
 var band_top: F64? = none
 var ceiling: F64? = none
 
-pub live camera = Camera(game.show, game.shot, @picture_size, @band_top, @ceiling)
+pub live camera = Camera(ride.show, game.shot, @picture_size, @band_top, @ceiling)
 
 // A window can be squeezed to nothing, and then the style sheet shrinks the picture to fit.
 fn measure_window() -> (Side, Side) {
@@ -38,7 +39,7 @@ task follow_band {
 
 // It sizes the gauge and the figures too. The gauge is gone once the judging has ended.
 task follow_figures {
-  restart on game.phase, @picture_size, game.show.ending
+  restart on game.phase, @picture_size, ride.show.ending
 
   await next_draw()
   @ceiling = measure_ceiling()
@@ -54,7 +55,7 @@ fn animate(canvas: HTMLCanvasElement) {
   pen = canvas.get_context("2d") else return
   var last_frame = await Window.next_frame()
   loop {
-    scene.draw(pen, game.show, game.shot, @camera, @sharpness)
+    scene.draw(pen, ride.show, game.shot, @camera, @sharpness)
     now = await Window.next_frame()
     game.pass_time(now - last_frame)
     last_frame = now

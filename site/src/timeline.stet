@@ -1,21 +1,22 @@
 // The whole song at a glance, with the controls for its playback. The drawing's units are
 // milliseconds across and lanes down.
 import icons { Icon }
-import ./game
 import ./picture/paint { color_of }
+import ./playback
+import ./ride
 import ./rules/review { clock_text }
 import ./rules/show { Show }
 import ./rules/sounds { Cue, Drum }
 
-live drums = game.rims.drums()
+live drums = ride.rims.drums()
 
 // There's a lane for each different drum, one for missed beats, and three for the band.
 live lane_count = @drums.size + 4
 
 pub view Timeline() {
-  live now = game.time.to_int_clamped(0)
-  live length = game.show.now()
-  live hits = game.song().filter(cue => cue.is_hit())
+  live now = playback.time.to_int_clamped(0)
+  live length = ride.show.now()
+  live hits = ride.song().filter(cue => cue.is_hit())
   var dragging_pointer: Int? = none
 
   fn grab(event: PointerEvent) {
@@ -26,7 +27,7 @@ pub view Timeline() {
   // A drag may go past either end.
   fn follow(event: PointerEvent) {
     if @dragging_pointer != some(event.id) { return }
-    game.seek((event.x / event.width * F64(@length)).to_int_clamped(0, @length))
+    playback.seek((event.x / event.width * F64(@length)).to_int_clamped(0, @length))
   }
 
   <section class="panel timeline" aria-label="Playback" style.--lanes={@lane_count}>
@@ -34,10 +35,10 @@ pub view Timeline() {
       <button
         class="icon primary"
         autofocus
-        aria-label={if game.is_song_playing { "Pause the song" } else { "Play the song" }}
-        on.click={game.toggle_song()}
+        aria-label={if playback.is_playing { "Pause the song" } else { "Play the song" }}
+        on.click={playback.toggle()}
       >
-        <Icon name={if game.is_song_playing { icons.pause } else { icons.play }}/>
+        <Icon name={if playback.is_playing { icons.pause } else { icons.play }}/>
       </button>
       <span class="clock">"{clock_text(@now)} / {clock_text(@length)}"</span>
     </div>
@@ -66,7 +67,7 @@ pub view Timeline() {
         min="0"
         max={@length / 1_000}
         value={@now / 1_000}
-        on.input={game.seek(1_000 * value)}
+        on.input={playback.seek(1_000 * value)}
       />
     </label>
     <ul class="legend">
@@ -79,7 +80,7 @@ pub view Timeline() {
 }
 
 view Lanes(hits: [Cue]) {
-  for landing in game.show.landings key landing.at {
+  for landing in ride.show.landings key landing.at {
     <rect
       class="flight"
       x={landing.took_off}
@@ -90,8 +91,8 @@ view Lanes(hits: [Cue]) {
   for lane, drum in @drums key lane {
     <path class="lane" d={lane_path(hits, drum, lane)} stroke={color_of(drum)}/>
   }
-  <path class="off-beat" d={off_beat_path(game.show, @drums.size)}/>
-  <path class="lineup" d={lineup_path(game.show, @lane_count)}/>
+  <path class="off-beat" d={off_beat_path(ride.show, @drums.size)}/>
+  <path class="lineup" d={lineup_path(ride.show, @lane_count)}/>
 }
 
 fn lane_path(hits: [Cue], drum: Drum, lane: Int) -> Text {

@@ -6,6 +6,7 @@ import ./audio/speaker { Speaker }
 import ./audio/waking { wake_speaker }
 import ./game { longest_frame }
 import ./my_wheel
+import ./ride
 import ./rules/rehearsal { Rehearsal }
 import ./rules/snapshot { Snapshot, afterglow_ms }
 import ./rules/sounds { Cue, Drum }
@@ -24,7 +25,7 @@ var samples_due: List<Drum> = []
 pub live is_reversed = @rehearsal.heading == :backward
 pub live shot = Snapshot.on_the_spot(@rehearsal, my_wheel.rim, @recent)
 
-fn from_the_top() -> Rehearsal { Rehearsal(game.course.tune().beat) }
+fn from_the_top() -> Rehearsal { Rehearsal(ride.course.tune().beat) }
 
 pub fn sound_once(drum: Drum) {
   if @is_listening { return }

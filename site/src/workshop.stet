@@ -6,6 +6,7 @@ import ./game
 import ./my_wheel
 import ./picture/paint { color_of }
 import ./picture/rig
+import ./ride
 import ./rules/grooves { Groove }
 import ./rules/sounds { Drum }
 import ./rules/wheel { Slot, is_big, slot_count }
@@ -29,7 +30,7 @@ fn animate(canvas: HTMLCanvasElement) {
   pen = canvas.get_context("2d") else return
   var last_frame = await Window.next_frame()
   loop {
-    rig.draw_numbered(pen, workbench.shot, game.course.hue, F64(picture_side))
+    rig.draw_numbered(pen, workbench.shot, ride.course.hue, F64(picture_side))
     now = await Window.next_frame()
     workbench.pass_time(now - last_frame)
     last_frame = now
