@@ -1,17 +1,18 @@
 import test_tabs { BrowserTab, becomes_true, css, open_tab, wait }
-import ./audio/speaker { Speaker }
 import ./helpers {
-  FakeSpeaker, color_on_wheel, drums_drawn, expect_apart_and_inside, heard, open_small, race,
-  drums_in, finish_show, open_touch_screen, shrink, windows,
+  FakeSpeaker, all_windows, color_on_wheel, drums_drawn, expect_apart_and_inside,
+  expect_playback_fits, finish_show, heard, open_small, open_touch_screen, phones, picture_window,
+  race, resize, shrink, upright_phone,
 }
 import ./picture/paint { color_of }
 import ./picture/rig
+import ./rules/hits { drums_in }
 import ./rules/sounds { Drum }
 
 test "the wheel is drawn with its drums in order, and the kick just short of the top"
     with test_tabs {
   tab = open_tab("/")
-  tab.resize(1000, 620, pixel_ratio: each(1.0, 2.0))
+  tab.resize(picture_window.0, picture_window.1, pixel_ratio: each(1.0, 2.0))
   tab.click("Start the show")
   wait(100ms)
   for slot in 0..8 {
@@ -28,7 +29,7 @@ test "the wheel is drawn with its drums in order, and the kick just short of the
 
 test "a wheel that's changed in a pause is on the stage at once" with test_tabs {
   tab = open_small()
-  tab.resize(1000, 620)
+  resize(tab, picture_window)
   tab.click("Start the show")
   wait(each(0s, 1s))
   for button in ["Pause", "Build your wheel", "Disco", "Done"] { tab.click(button) }
@@ -39,7 +40,7 @@ test "a wheel that's changed in a pause is on the stage at once" with test_tabs 
 
 test "the drum last heard has just passed the top" with test_tabs, Speaker = FakeSpeaker {} {
   tab = open_small()
-  tab.resize(1000, 620)
+  resize(tab, picture_window)
   tab.click("Start the show")
   (key, way) = each(("right", 1.0), ("left", -1.0))
   tab.key_down(key)
@@ -53,27 +54,27 @@ test "the drum last heard has just passed the top" with test_tabs, Speaker = Fak
 
 test "every screen fits a phone, either way up" with test_tabs, Speaker = FakeSpeaker {} {
   set_time_limit(180s)
-  (width, height) = each((360, 680), (740, 360))
+  window = each(phones)
   tab = open_small()
-  tab.resize(width, height)
-  expect_apart_and_inside(tab, [".lobby button", ".keys"], width, height)
+  resize(tab, window)
+  expect_apart_and_inside(tab, [".lobby button", ".keys"], window)
   expect not tab.overflows_horizontally(css(".lobby"))
 
   tab.click("Start the show")
   parts = [".scoreboard", ".map", ".corner", ".gauge", ".band", ".groove", ".pad"]
-  expect_apart_and_inside(tab, parts, width, height)
+  expect_apart_and_inside(tab, parts, window)
 
   tab.click("Pause")
   tab.click("Choose a course")
   _ = race(tab)
-  expect_apart_and_inside(tab, [".timeline", ".results", ".corner"], width, height)
+  expect_playback_fits(tab, window)
   expect not tab.overflows_horizontally(css(".panel"))
 }
 
 // Hovering fails if something covers the control.
 fn expect_controls_in_reach(tab: BrowserTab, names: [Str]) {
-  for (width, height) in [(360, 680), (740, 360)] {
-    tab.resize(width, height)
+  for window in phones {
+    resize(tab, window)
     for name in names { tab.hover(name) }
     expect tab.count(css("[role=alert]")) == tab.count(css(":is(.results, .workshop) [role=alert]"))
   }
@@ -82,7 +83,7 @@ fn expect_controls_in_reach(tab: BrowserTab, names: [Str]) {
 test "if nothing can be saved, nothing covers a control on any screen"
     with test_tabs, Speaker = FakeSpeaker {} {
   set_time_limit(180s)
-  tab = open_touch_screen(360, 680)
+  tab = open_touch_screen(upright_phone)
   tab.set_storage_full(true)
   tour: List<(Text, List<Text>)> = [
     ("Soundcheck", ["Start the show", "Watch the roadie", "Build your wheel"]),
@@ -104,22 +105,21 @@ test "if nothing can be saved, nothing covers a control on any screen"
   tab.key_down("right")
   _ = finish_show(tab)
   expect_controls_in_reach(tab, ["Roll again", "Save song", "Courses", "Pause the song", "Mute"])
-  for (width, height) in windows {
-    tab.resize(width, height)
-    expect_apart_and_inside(tab, [".timeline", ".results", ".corner"], width, height)
-    expect_apart_and_inside(tab, [".results > *"], width, height)
+  for window in all_windows {
+    expect_playback_fits(tab, window)
+    expect_apart_and_inside(tab, [".results > *"], window)
   }
 }
 
 test "the whole lobby is in view on a phone, with or without bests" with test_tabs {
-  (width, height) = each((360, 680), (740, 360))
+  window = each(phones)
   tab = open_small()
-  tab.resize(width, height)
+  resize(tab, window)
   best = `{"points":12345,"stars":3}`
   for courses in ["", ["soundcheck", "overpass", "encore"].map(it => "\"{it}\":{best}").join(",")] {
     tab.store(:local, "bests", `{"courses":{` + courses + "}}")
     expect tab.count(css(".best")) == if courses.is_empty() { 0 } else { 3 }
-    expect_apart_and_inside(tab, [".lobby", ".build"], width, height)
+    expect_apart_and_inside(tab, [".lobby", ".build"], window)
 
     // There's nothing to scroll to if the panel has as much room below its lines as above them.
     [panel, first, last] = [".lobby", "h1", ".keys"].map(it => tab.bounding_box(css(it)))

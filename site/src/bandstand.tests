@@ -1,6 +1,6 @@
 import test_tabs { BrowserTab, css, wait }
 import ./audio/speaker { Speaker }
-import ./helpers { FakeSpeaker, finish_show, heard, open_small, shrink }
+import ./helpers { FakeSpeaker, finish_show, heard, open_small, phones, resize, shrink }
 
 with test_tabs, Speaker = FakeSpeaker {}
 
@@ -61,8 +61,8 @@ test "the band is clear of the highest jump in any window, and in the playback" 
   shrink(tab)
   wait(43_400ms)
   tab.press("escape")
-  for (width, height) in [(360, 680), (740, 360), (700, 720), (1024, 1366), (1920, 1080)] {
-    tab.resize(width, height)
+  for window in phones + [(700, 720), (1024, 1366), (1920, 1080)] {
+    resize(tab, window)
     wait(400ms)
     expect not is_bright_behind_heads(tab)
   }

@@ -1,8 +1,12 @@
 // When a show takes a new wheel, and what a visit to the workshop leaves alone.
 import test_tabs { css, wait }
 import ./audio/speaker { Speaker }
-import ./helpers { FakeSpeaker, drums_drawn, finish_show, hits_in, open_small, shrink, store_wheel }
+import ./helpers {
+  FakeSpeaker, drums_drawn, finish_show, open_small, picture_window, resize, shrink, store_wheel,
+  unshrink,
+}
 import ./rules/grooves { Groove }
+import ./rules/hits { hits_in }
 import ./rules/rim { standard }
 import ./rules/show { Show }
 
@@ -10,7 +14,7 @@ with test_tabs, Speaker = FakeSpeaker {}
 
 test "a wheel that another tab saves isn't drawn in a show that's under way" {
   tab = open_small()
-  tab.resize(1000, 620)
+  resize(tab, picture_window)
   tab.click("Start the show")
   wait(1s)
   store_wheel(tab, Groove.disco.rim())
@@ -28,7 +32,7 @@ test "the playback's picture changes wheels where the show did" {
   wait(2s)
   tab.key_down("right")
   _ = finish_show(tab)
-  tab.resize(1000, 620)
+  resize(tab, picture_window)
   tab.click("Pause the song")
   tab.type("Place in the song", "1")
   wait(400ms)
@@ -52,7 +56,7 @@ test "a lean that's held through a visit gives the same show as with no pause" {
   var unbroken = Show(:soundcheck)
   unbroken.advance_to(999_000, :forward)
   expect show == standard.play(unbroken.tape.entries) and hits_in(show).size == 302
-  tab.resize(800, 520)
+  unshrink(tab)
   expect tab.texts(css(".hits")) == ["302 hits"]
   expect tab.is_visible("Keep 85% of the beats for a second star.")
 }

@@ -1,18 +1,14 @@
 import test_tabs { BoundingBox, BrowserTab, css, role, wait }
-import ./audio/mixdown
 import ./audio/speaker { Speaker }
 import ./helpers {
-  FakeSpeaker, click_at, expect_apart_and_inside, finger_reach, finish_show, heard, open_small,
-  open_touch_screen, race, shrink, store_wheel, tap_at, windows,
+  FakeSpeaker, all_windows, attribute_of, click_at, expect_apart_and_inside, expect_playback_fits,
+  finger_reach, finish_show, heard, open_small, open_touch_screen, phones, race, resize, shrink,
+  store_wheel, tap_at, unshrink, upright_phone, wait_for_flag,
 }
 import ./rules/rim { Rim }
-import ./rules/sounds { Cue, Drum }
+import ./rules/sounds { Drum }
 
 with test_tabs, Speaker = FakeSpeaker {}
-
-fn drawn(tab: BrowserTab, selector: Str, name: Str) -> Text {
-  tab.attribute(css(selector), name) else panic("{selector} has no {name}")
-}
 
 fn times_of(cues: [Cue], drum: Drum) -> List<Int> {
   cues.filter(cue => cue.sound == :drum(drum)).map(cue => cue.at)
@@ -52,13 +48,13 @@ test "the timeline draws each hit that was heard, and the slider plays from wher
   tab.click("Pause the song")
   for slot in 0..8 {
     ticks = times_of(show, Drum.all[slot]).map(at => "M{at} {slot}v1").join("")
-    expect drawn(tab, ".lane:nth-of-type({slot + 1})", "d") == ticks
+    expect attribute_of(tab, ".lane:nth-of-type({slot + 1})", "d") == ticks
   }
 
   expect tab.texts(css(".hits")) == ["{show.count(cue => cue.is_hit())} hits"]
 
   // The first beat that's judged is at 4.8 s, and a racer is off it.
-  expect drawn(tab, ".off-beat", "d").starts_with("M4500 8.5h600")
+  expect attribute_of(tab, ".off-beat", "d").starts_with("M4500 8.5h600")
   expect tab.is_visible(role(:img, "1 of 3 stars")) and tab.is_visible("You made it")
 
   // The crowd cheers each fill that lands, and once more at the finish. A racer misses some.
@@ -68,7 +64,7 @@ test "the timeline draws each hit that was heard, and the slider plays from wher
   before = heard().size
   tab.type("Place in the song", "30")
   expect tab.texts(css(".clock"))[0].starts_with("0:30 / 0:4")
-  expect drawn(tab, ".cursor", "d") == "M30000 0V12"
+  expect attribute_of(tab, ".cursor", "d") == "M30000 0V12"
   tab.click("Play the song")
   wait(2s)
   expect heard().size > before
@@ -90,12 +86,12 @@ test "a flawless show gets full marks" {
 
   // The band grows by one in each of bars 4 to 8, and the two jumps last six beats and eight.
   steps = "V11.5h2400".repeat(4) + "V11h2400V10.5h2400V10h2400V9.5h2400V9h2400V9h2400"
-  expect drawn(tab, ".lineup", "d").starts_with("M0 12{steps}")
-    and drawn(tab, ".off-beat", "d") == ""
+  expect attribute_of(tab, ".lineup", "d").starts_with("M0 12{steps}")
+    and attribute_of(tab, ".off-beat", "d") == ""
   var extra_hits = 0
   for (number, beats) in [(1, 6), (2, 8)] {
-    from = drawn(tab, ".flight:nth-of-type({number})", "x").to_int() else 0
-    length = drawn(tab, ".flight:nth-of-type({number})", "width").to_int() else 0
+    from = attribute_of(tab, ".flight:nth-of-type({number})", "x").to_int() else 0
+    length = attribute_of(tab, ".flight:nth-of-type({number})", "width").to_int() else 0
     expect (length - 600 * beats).abs() <= 10
     extra_hits += show.count(cue => cue.is_hit() and from < cue.at <= from + length) - 2 * beats - 1
   }
@@ -161,14 +157,13 @@ test "the timeline has a named lane for each different drum, in any window" {
   for lane, label in labels {
     drum = Drum.all.first_where(it => it.label == label) else panic("{label} isn't a drum")
     ticks = times_of(show, drum).map(at => "M{at} {lane}v1").join("")
-    expect drawn(tab, ".lane:nth-of-type({lane + 1})", "d") == ticks
+    expect attribute_of(tab, ".lane:nth-of-type({lane + 1})", "d") == ticks
   }
 
-  for (width, height) in [(360, 680), (740, 360), (800, 601), (1280, 681)] {
-    tab.resize(width, height)
-    expect_apart_and_inside(tab, [".timeline", ".results", ".corner"], width, height)
+  for window in phones + [(800, 601), (1280, 681)] {
+    expect_playback_fits(tab, window)
     parts = [".names span", ".lanes", ".transport", ".legend"]
-    expect_apart_and_inside(tab, parts, width, height)
+    expect_apart_and_inside(tab, parts, window)
 
     // Each name is level with its lane, and large enough to read.
     lanes = tab.bounding_box(css(".lanes"))
@@ -181,15 +176,13 @@ test "the timeline has a named lane for each different drum, in any window" {
 
 test "tapping on where a pad was keeps the song, and one tap on Courses still leaves" {
   set_time_limit(180s)
-  tab = open_touch_screen(360, 680)
+  tab = open_touch_screen(upright_phone)
   tab.tap("Start the show")
   shrink(tab)
   tab.key_down("right")
-
-  // The gauge goes as the wheel passes the flag.
-  while tab.count(css(".gauge")) == 1 { wait(1s) }
+  wait_for_flag(tab)
   tab.key_up("right")
-  tab.resize(360, 680)
+  resize(tab, upright_phone)
   pad = (each(267.0, 93.0), 630.0)
   while tab.count(css(".pad")) > 0 {
     tap_at(tab, pad)
@@ -213,8 +206,8 @@ test "tapping on where a pad was keeps the song, and one tap on Courses still le
 
 // In each window, where the elements are.
 fn boxes_by_window(tab: BrowserTab, selector: Str) -> List<List<BoundingBox>> {
-  windows.map(((width, height)) => {
-    tab.resize(width, height)
+  all_windows.map(window => {
+    resize(tab, window)
     tab.bounding_boxes(css(selector))
   })
 }
@@ -229,7 +222,7 @@ fn expect_out_of_reach(tab: BrowserTab, selector: Str, pads: [List<BoundingBox>]
         height: pad.height + 2.0 * finger_reach,
       }
 
-      expect (windows[i], controls.filter(box => box.overlaps(reach))) == (windows[i], [])
+      expect (all_windows[i], controls.filter(box => box.overlaps(reach))) == (all_windows[i], [])
     }
   }
 }
@@ -237,7 +230,7 @@ fn expect_out_of_reach(tab: BrowserTab, selector: Str, pads: [List<BoundingBox>]
 // The pause menu and the results are the two screens that can come while the player is steering.
 test "in any window, no control comes up within a finger's reach of where a pad was" {
   set_time_limit(180s)
-  tab = open_touch_screen(360, 680)
+  tab = open_touch_screen(upright_phone)
   tab.click("Start the show")
   pads = boxes_by_window(tab, ".pad")
   shrink(tab)
@@ -256,10 +249,7 @@ test "in any window, no control comes up within a finger's reach of where a pad 
   tab.key_down("right")
   _ = finish_show(tab)
   expect_out_of_reach(tab, "button, input", pads)
-  for (width, height) in windows {
-    tab.resize(width, height)
-    expect_apart_and_inside(tab, [".timeline", ".results", ".corner"], width, height)
-  }
+  for window in all_windows { expect_playback_fits(tab, window) }
 }
 
 fn clock_seconds(tab: BrowserTab) -> Int {
@@ -273,11 +263,11 @@ fn clock_seconds(tab: BrowserTab) -> Int {
 
 test "a tap on the lanes of a four-minute song goes to the moment under it" {
   set_time_limit(360s)
-  tab = open_touch_screen(200, 200)
+  tab = open_touch_screen((200, 200))
   tab.press_in("Start the show", "enter")
   tab.set_frame_rate(4)
   _ = finish_show(tab)
-  tab.resize(360, 680)
+  resize(tab, upright_phone)
   tab.tap("Pause the song")
   expect tab.texts(css(".clock"))[0].ends_with("/ 4:03")
   lanes = tab.bounding_box(css(".lanes"))
@@ -312,7 +302,7 @@ fn end_gesture_at(tab: BrowserTab, gesture: Gesture, spot: (F64, F64)) {
 }
 
 fn cursor_time(tab: BrowserTab) -> Int {
-  drawn(tab, ".cursor", "d").cut(' ').0[1..].to_int() else panic("the cursor is at a time")
+  attribute_of(tab, ".cursor", "d").cut(' ').0[1..].to_int() else panic("the cursor is at a time")
 }
 
 test "any press or drag on the lanes goes to the moment that's drawn there, and the keys go on" {
@@ -320,10 +310,10 @@ test "any press or drag on the lanes goes to the moment that's drawn there, and 
   tab = open_small()
   _ = race(tab)
   tab.click("Pause the song")
-  length = drawn(tab, ".lanes svg", "viewBox").split(' ').list()[2].to_int()
+  length = attribute_of(tab, ".lanes svg", "viewBox").split(' ').list()[2].to_int()
     else panic("the drawing is as wide as the song is long")
-  for (width, height) in [(360, 680), (740, 360), (1280, 681)] {
-    tab.resize(width, height)
+  for window in phones + [(1280, 681)] {
+    resize(tab, window)
     box = tab.bounding_box(css(".lanes svg"))
     for gesture in Gesture.all {
       for share in [0.004, 0.93, 0.07, 0.61, 0.996, 0.25] {
@@ -364,7 +354,7 @@ test "a right click on the lanes and Esc do nothing, and the file is named for i
   for button in ["Neon Overpass", "Watch the roadie"] { tab.click(button) }
   shrink(tab)
   _ = finish_show(tab)
-  tab.resize(800, 520)
+  unshrink(tab)
   tab.click("Pause the song")
   (screen, time, before) = (tab.screen(), cursor_time(tab), heard())
   tab.right_click(css(".lanes"))

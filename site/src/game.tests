@@ -1,5 +1,6 @@
 import test_tabs { role, wait }
-import ./helpers { FakeSpeaker, heard, open_small, drums_in }
+import ./helpers { FakeSpeaker, heard, open_small }
+import ./rules/hits { drums_in }
 import ./rules/rim { standard }
 import ./rules/roadie
 import ./rules/show { Show }

@@ -26,30 +26,50 @@ pub FakeSpeaker is Speaker {
 // All that the page has sent to the speaker so far.
 pub fn heard() -> List<Cue> { Speaker.play.calls.flat_map(call => call.args.cues) }
 
-pub fn drums_in(cues: [Cue]) -> List<Drum> {
-  cues.filter_map(cue => if cue.sound is :drum(drum) { drum } else { none })
-}
+// A window's width and height.
+pub type WindowSize = (Int, Int)
 
-pub fn hits_in(cues: [Cue]) -> List<(Int, Drum)> {
-  cues.filter_map(cue => if cue.sound is :drum(drum) { (cue.at, drum) } else { none })
-}
+// These two are the smallest that have to work.
+pub const upright_phone: WindowSize = (360, 680)
+pub const sideways_phone: WindowSize = (740, 360)
+pub const phones: List<WindowSize> = [upright_phone, sideways_phone]
+
+// The phones, two large windows, and each side of each change of layout.
+pub const all_windows = phones + [
+  (360, 681), (680, 680), (681, 680), (700, 681), (700, 900), (701, 900), (740, 500), (740, 501),
+  (740, 600), (740, 601), (740, 680), (740, 681), (1280, 360), (1280, 681), (1920, 1080),
+]
+
+pub fn resize(tab: BrowserTab, window: WindowSize) { tab.resize(window.0, window.1) }
+
+// A long show is quicker to test with next to nothing to draw.
+pub fn shrink(tab: BrowserTab) { tab.resize(200, 200) }
+pub fn unshrink(tab: BrowserTab) { tab.resize(800, 520) }
 
 // A small window with few frames makes a whole show quick to test.
 pub fn open_small() -> BrowserTab {
   tab = open_tab("/")
-  tab.resize(800, 520)
+  unshrink(tab)
   tab.set_frame_rate(5)
   tab
 }
 
 // The buttons are taller on a touch screen.
-pub fn open_touch_screen(width: Int, height: Int) -> BrowserTab {
+pub fn open_touch_screen(window: WindowSize) -> BrowserTab {
   tab = open_blank_tab()
   tab.add_touch_screen()
   tab.visit("/")
-  tab.resize(width, height)
+  resize(tab, window)
   tab.set_frame_rate(5)
   tab
+}
+
+pub fn attribute_of(tab: BrowserTab, selector: Str, name: Str) -> Text {
+  tab.attribute(css(selector), name) else panic("{selector} has no {name}")
+}
+
+pub fn number_of(tab: BrowserTab, selector: Str, name: Str) -> F64 {
+  attribute_of(tab, selector, name).to_float() else panic("{selector}'s {name} isn't a number")
 }
 
 pub fn middle_of(box: BoundingBox) -> (F64, F64) {
@@ -91,12 +111,15 @@ pub fn color_at(tab: BrowserTab, x: F64, y: F64) -> Text {
   "#{color.r.hex(2)}{color.g.hex(2)}{color.b.hex(2)}"
 }
 
-// In a window of 1000 by 620, the hub is at (320, 353), and the drums are 53 pixels from it.
+// In this window the hub is at (320, 353), and the drums are 53 pixels from it. The next two
+// helpers count on that.
+pub const picture_window: WindowSize = (1000, 620)
+
 pub fn color_on_wheel(tab: BrowserTab, laps: F64, reach: F64 = 53.0) -> Text {
   color_at(tab, 320.0 + reach * (tau * laps).sin(), 353.0 - reach * (tau * laps).cos())
 }
 
-// What's drawn in each place of a wheel that hasn't rolled yet, in a window of that size.
+// What's drawn in each place of a wheel that hasn't rolled yet.
 pub fn drums_drawn(tab: BrowserTab) -> List<Drum?> {
   List.filled_by(16, slot => {
     color = color_on_wheel(tab, -F64(slot + 1) / 16.0)
@@ -121,16 +144,14 @@ pub fn places(tab: BrowserTab) -> Text {
 }
 
 // Saves a wheel as another tab would. The changes go by the places' numbers, from 1.
-pub fn store_wheel(tab: BrowserTab, rim: Rim, changes: [(Int, Drum)] = []) {
+pub fn store_wheel(tab: BrowserTab, rim: Rim, changes: [(Int, Drum)] = [], is_heard: Bool = true) {
   var changed = copy rim
   for (place, drum) in changes { changed.put(place - 1, drum) }
-  tab.store(:local, "wheel", json.encode(changed))
+  tab.store(:local, "wheel", json.encode(changed), is_heard: is_heard)
 }
 
-// A long show is quicker to test with next to nothing to draw.
-pub fn shrink(tab: BrowserTab) { tab.resize(200, 200) }
-
-pub fn expect_apart_and_inside(tab: BrowserTab, selectors: [Str], width: Int, height: Int) {
+pub fn expect_apart_and_inside(tab: BrowserTab, selectors: [Str], window: WindowSize) {
+  (width, height) = window
   boxes = selectors.flat_map(selector => tab.bounding_boxes(css(selector)))
   for i, box in boxes {
     expect box.x >= 0.0 and box.x + box.width <= F64(width)
@@ -139,12 +160,16 @@ pub fn expect_apart_and_inside(tab: BrowserTab, selectors: [Str], width: Int, he
   }
 }
 
-// The smallest windows that have to work, two large ones, and each side of each change of layout.
-pub const windows = [
-  (360, 680), (360, 681), (680, 680), (681, 680), (700, 681), (700, 900), (701, 900), (740, 360),
-  (740, 500), (740, 501), (740, 600), (740, 601), (740, 680), (740, 681), (1280, 360), (1280, 681),
-  (1920, 1080),
-]
+// The playback's screen has room for all its parts in this window.
+pub fn expect_playback_fits(tab: BrowserTab, window: WindowSize) {
+  resize(tab, window)
+  expect_apart_and_inside(tab, [".timeline", ".results", ".corner"], window)
+}
+
+// The gauge goes as the wheel passes the flag.
+pub fn wait_for_flag(tab: BrowserTab) {
+  while tab.count(css(".gauge")) == 1 { wait(1s) }
+}
 
 // Waits for the show to end, and returns what was heard of it, from cue number `from`.
 pub fn finish_show(tab: BrowserTab, from: Int = 0) -> List<Cue> {

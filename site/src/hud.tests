@@ -1,12 +1,10 @@
-import test_tabs { BrowserTab, css, wait }
+import test_tabs { css, wait }
 import ./audio/speaker { Speaker }
-import ./helpers { FakeSpeaker, expect_apart_and_inside, open_small, shrink }
+import ./helpers {
+  FakeSpeaker, expect_apart_and_inside, number_of, open_small, resize, shrink, sideways_phone,
+}
 
 with test_tabs, Speaker = FakeSpeaker {}
-
-fn number(tab: BrowserTab, selector: Str, name: Str) -> F64 {
-  tab.attribute(css(selector), name)?.to_float() else panic("{selector} has no number for {name}")
-}
 
 test "the figures and hints follow a drummer who keeps time" {
   tab = open_small()
@@ -17,10 +15,11 @@ test "the figures and hints follow a drummer who keeps time" {
   expect tab.texts(css(".points")) == ["100"]
   expect tab.texts(css(".tempo")) == ["100 / 100"]
   expect tab.is_visible("Guitar in!") and tab.is_visible("In the pocket")
-  expect number(tab, ".gauge circle", "cx").abs() < 3.0 and number(tab, ".pocket", "width") == 30.0
+  expect number_of(tab, ".gauge circle", "cx").abs() < 3.0
+    and number_of(tab, ".pocket", "width") == 30.0
 
   // The start is ten beats along, a beat is 110 units, and the roadie took a beat to get going.
-  expect number(tab, ".map circle", "cx").is_near(110.0 * (10.0 + 17.0 - 1.0), 60.0)
+  expect number_of(tab, ".map circle", "cx").is_near(110.0 * (10.0 + 17.0 - 1.0), 60.0)
 }
 
 test "the tempo is nothing at rest, and below nothing in reverse" {
@@ -44,7 +43,7 @@ test "the gauge's dot is on the side that the hint says to lean away from" {
   for frame in 0..50 {
     if frame % 3 == 0 { tab.key_down("right") } else if frame % 3 == 2 { tab.key_up("right") }
     wait(200ms)
-    (hint, dot) = (tab.texts(css(".gauge p"))[0], number(tab, ".gauge circle", "cx"))
+    (hint, dot) = (tab.texts(css(".gauge p"))[0], number_of(tab, ".gauge circle", "cx"))
     hints.add(hint)
     if hint == "Lean forward →" { expect dot < -15.0 }
     if hint == "← Lean back" { expect dot > 15.0 }
@@ -73,11 +72,11 @@ test "in a low window, the gauge keeps clear of the figures and the map in the h
   tab.click("Watch the roadie")
   shrink(tab)
   wait(40s)
-  tab.resize(740, 360)
+  resize(tab, sideways_phone)
   var hints = Set<Text>()
   for _ in 0..30 {
     wait(200ms)
-    expect_apart_and_inside(tab, [".scoreboard", ".map", ".gauge"], 740, 360)
+    expect_apart_and_inside(tab, [".scoreboard", ".map", ".gauge"], sideways_phone)
     hints.add(tab.texts(css(".gauge p"))[0])
   }
 

@@ -1,9 +1,8 @@
-import json
 import test_tabs { css, wait }
 import ./audio/mixdown
 import ./audio/speaker { Speaker }
-import ./helpers { FakeSpeaker, drums_in, finish_show, heard, open_small, shrink, store_wheel }
-import ./rules/sounds { Drum }
+import ./helpers { FakeSpeaker, finish_show, heard, open_small, shrink, store_wheel, unshrink }
+import ./rules/hits { drums_in }
 
 with test_tabs, Speaker = FakeSpeaker {}
 
@@ -25,7 +24,7 @@ test "a show starts with place 16 just past the top, and its playback has the sa
     expect drums_in(cues)[..4] == [:cowbell, :open_hat, :shaker, :clap]
   }
 
-  tab.resize(800, 520)
+  unshrink(tab)
   tab.click("Roll again")
   before = heard().size
   wait(2s)
@@ -43,7 +42,7 @@ test "the roadie earns the same with four drums as with sixteen" {
   tab.click("Watch the roadie")
   shrink(tab)
   expect drums_in(finish_show(tab)).size == hits
-  tab.resize(800, 520)
+  unshrink(tab)
   expect tab.texts(css(".hits")) == ["{hits} hits"] and tab.is_visible("Legendary")
   expect tab.texts(css(".results dd")) == ["7,900", "100%", "6 of 6", "2 of 2"]
 }
@@ -80,7 +79,7 @@ test "a show, its playback and its file keep their wheel, whatever another tab d
   tab.click("Carry on")
   show = finish_show(tab)
   wait(5s)
-  tab.resize(800, 520)
+  unshrink(tab)
   tab.click("Save song")
   wait(2s)
   expect drums_in(heard()[show.size..]).has(:kick) and not drums_in(heard()).has(:cowbell)
@@ -95,12 +94,7 @@ test "a show, its playback and its file keep their wheel, whatever another tab d
 test "the roadie rides the wheel on any course, even if this tab missed the change" {
   tab = open_small()
   tab.click(each("Neon Overpass", "The Big Encore"))
-  tab.store(
-    :local,
-    "wheel",
-    json.encode(Rim { places: List.filled(16, some(:crash)) }),
-    is_heard: false,
-  )
+  store_wheel(tab, Rim { places: List.filled(16, some(:crash)) }, is_heard: false)
   tab.click("Watch the roadie")
   wait(2s)
   expect drums_in(heard())[..4] == [:crash, :crash, :crash, :crash]

@@ -1,12 +1,13 @@
-import json
 import test_tabs { BrowserTab, css, role, wait }
 import ./audio/mixdown
 import ./audio/speaker { Speaker }
 import ./helpers {
-  FakeSpeaker, click_at, drums_in, expect_apart_and_inside, finger_reach, finish_show, heard,
-  hits_in, is_within, middle_of, open_small, open_touch_screen, places, put, shrink, tap_at,
+  FakeSpeaker, click_at, expect_apart_and_inside, finger_reach, finish_show, heard, is_within,
+  middle_of, open_small, open_touch_screen, open_workshop, phones, places, put, resize, shrink,
+  sideways_phone, store_wheel, tap_at, unshrink, upright_phone,
 }
 import ./rules/grooves { Groove }
+import ./rules/hits { drums_in, hits_in }
 import ./rules/rim { standard }
 import ./rules/roadie
 import ./rules/show { Show }
@@ -85,7 +86,7 @@ test "a change in a pause is saved, and Undo goes back only as far as each openi
 test "another tab's change reaches a show only through the workshop" {
   set_time_limit(120s)
   tab = pause_after_first_snare()
-  other = helpers.open_workshop()
+  other = open_workshop()
   put(other, 1, "Cowbell")
   other.close()
   first_lap = drums_in(carry_on(tab, 2_400ms))
@@ -102,13 +103,10 @@ test "another tab's change reaches a show only through the workshop" {
 test "a show takes the wheel that the workshop showed, even in a tab that misses changes" {
   set_time_limit(120s)
   tab = pause_after_first_snare()
-  var elsewhere = copy standard
-  elsewhere.put(6, :cowbell)
-  tab.store(:local, "wheel", json.encode(elsewhere), is_heard: false)
+  store_wheel(tab, standard, [(7, :cowbell)], is_heard: false)
   tab.click("Build your wheel")
-  elsewhere.put(6, :crash)
   is_heard = each(false, true)
-  tab.store(:local, "wheel", json.encode(elsewhere), is_heard: is_heard)
+  store_wheel(tab, standard, [(7, :crash)], is_heard: is_heard)
   expect tab.is_visible(if is_heard { "Place 7: Crash" } else { "Place 7: Cowbell" })
   tab.click("Done")
   expect drums_in(carry_on(tab, 1s))[0] == if is_heard { :crash } else { :cowbell }
@@ -129,10 +127,10 @@ test "the workshop is reached and left by keyboard, and a lean that's let go the
 
 test "the menu's four buttons are in view on a phone, whatever caused the pause" {
   set_time_limit(120s)
-  (width, height) = each((360, 680), (740, 360))
+  window = each(phones)
   is_interrupted = each(false, true)
   tab = open_small()
-  tab.resize(width, height)
+  resize(tab, window)
   tab.click("Start the show")
   if is_interrupted {
     Speaker.was_interrupted.answer_next(true)
@@ -145,7 +143,7 @@ test "the menu's four buttons are in view on a phone, whatever caused the pause"
   for _ in 0..2 {
     wait(400ms)
     expect tab.is_visible("The sound was interrupted") == is_interrupted
-    expect_apart_and_inside(tab, [".menu > *"], width, height)
+    expect_apart_and_inside(tab, [".menu > *"], window)
     (dialog, last) = (tab.bounding_box(css(".pause")), tab.bounding_box("Choose a course"))
     expect last.y + last.height <= dialog.y + dialog.height
     tab.click("Build your wheel")
@@ -214,7 +212,7 @@ test "a visit in mid-air changes only the drums, and the playback and the file h
   wait(32s)
   replayed = heard()[listened + second_part.size..]
   expect drums_in(replayed).has(:shaker) and show.starts_with(replayed)
-  tab.resize(800, 520)
+  unshrink(tab)
   expect tab.texts(css(".results dd")) == ["7,900", "100%", "6 of 6", "2 of 2"]
   expect tab.is_visible(role(:img, "3 of 3 stars"))
   expect tab.texts(css(".hits")) == ["{hits_in(show).size} hits"]
@@ -248,8 +246,8 @@ test "the curfew's count stands still in the workshop, and until the second Esc"
 
 test "taps on a lean pad don't end a pause for lost sound, and the playback has what was heard" {
   set_time_limit(180s)
-  (width, height) = each((360, 680), (740, 360))
-  tab = open_touch_screen(width, height)
+  window = each(phones)
+  tab = open_touch_screen(window)
   tab.tap("Start the show")
   pad = middle_of(tab.bounding_box("Lean forward"))
   for _ in 0..6 {
@@ -296,7 +294,7 @@ test "clicks on Your turn, on Pause and on the crowd leave the roadie's show pau
 
 test "Mute works in a pause, by its button or by M, and leaves the show paused" {
   set_time_limit(120s)
-  tab = open_touch_screen(360, 680)
+  tab = open_touch_screen(upright_phone)
   tab.tap("Start the show")
   mute = tab.bounding_box("Mute")
   tab.tap("Pause")
@@ -317,10 +315,10 @@ test "Mute works in a pause, by its button or by M, and leaves the show paused" 
 
 test "nothing but the menu's buttons or a fresh Esc ends a pause, and only Mute and M do anything" {
   set_time_limit(180s)
-  (width, height, start, is_by_touch) =
-    each((360, 680, "Start the show", true), (740, 360, "Watch the roadie", false))
+  (window, start, is_by_touch) =
+    each((upright_phone, "Start the show", true), (sideways_phone, "Watch the roadie", false))
 
-  tab = open_touch_screen(width, height)
+  tab = open_touch_screen(window)
   tab.click(start)
   wait(1s)
   (controls, mute) = (tab.bounding_boxes(css("button")), tab.bounding_box("Mute"))
@@ -328,8 +326,8 @@ test "nothing but the menu's buttons or a fresh Esc ends a pause, and only Mute 
   wait(600ms)
   (before, menu_buttons) = (heard(), tab.bounding_boxes(css(".menu button")))
   var spots = controls.map(box => middle_of(box)) + [middle_of(tab.bounding_box(css(".menu h2")))]
-  for x in 5..width by 115 {
-    for y in 5..height by 115 { spots.push((F64(x), F64(y))) }
+  for x in 5..window.0 by 115 {
+    for y in 5..window.1 by 115 { spots.push((F64(x), F64(y))) }
   }
 
   // Each press may move the focus, so the keys are tried after each.

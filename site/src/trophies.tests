@@ -1,7 +1,8 @@
 import test_tabs { css, role, wait }
 import ./audio/speaker { Speaker }
 import ./helpers {
-  FakeSpeaker, expect_apart_and_inside, finish_show, open_small, open_touch_screen, race, shrink,
+  FakeSpeaker, expect_apart_and_inside, expect_playback_fits, finish_show, open_small,
+  open_touch_screen, phones, race, resize, shrink, unshrink, wait_for_flag,
 }
 
 with test_tabs, Speaker = FakeSpeaker {}
@@ -50,9 +51,7 @@ test "a result is kept even if the player leaves during the applause" {
   tab = open_small()
   tab.click("Start the show")
   tab.key_down("right")
-
-  // The gauge goes as the wheel passes the flag.
-  while tab.count(css(".gauge")) == 1 { wait(1s) }
+  wait_for_flag(tab)
   points = tab.texts(css(".points"))
   tab.press("escape")
   tab.click("Choose a course")
@@ -79,7 +78,7 @@ test "a two-star show is saved with just its points and two stars" {
   }
 
   _ = finish_show(tab)
-  tab.resize(800, 520)
+  unshrink(tab)
   [points, share, ..] = tab.texts(css(".results dd")) else panic("the results have four figures")
   expect 85 <= (share.strip_suffix("%")?.to_int() else 0) <= 94
   tab.click("Courses")
@@ -111,11 +110,11 @@ test "the curfew is counted down, and a show that it ends isn't saved" {
   expect not tab.has_text(css("main"), "Curfew")
   wait(1_200ms)
   expect tab.texts(role(:timer)) == ["Curfew in 30"]
-  for (width, height) in [(360, 680), (740, 360), (1280, 760)] {
-    tab.resize(width, height)
+  for window in phones + [(1280, 760)] {
+    resize(tab, window)
     wait(200ms)
     parts = [".scoreboard", ".map", ".corner", ".gauge", ".countdown"]
-    expect_apart_and_inside(tab, parts, width, height)
+    expect_apart_and_inside(tab, parts, window)
   }
 
   tab.press("escape")
@@ -129,7 +128,7 @@ test "the curfew is counted down, and a show that it ends isn't saved" {
   expect tab.count(role(:timer)) == 0 and tab.is_visible("Pause")
 
   _ = finish_show(tab)
-  tab.resize(800, 520)
+  unshrink(tab)
   expect tab.is_visible("Curfew!") and tab.texts(css(".results dd"))[0] != "0"
   tab.click("Courses")
   for _ in 0..2 {
@@ -141,8 +140,8 @@ test "the curfew is counted down, and a show that it ends isn't saved" {
 // A step fails if its control is covered.
 test "with storage full, Mute just works, the results say so, and every control can be pressed" {
   set_time_limit(180s)
-  (width, height) = each((360, 680), (740, 360))
-  tab = open_touch_screen(width, height)
+  window = each(phones)
+  tab = open_touch_screen(window)
   tab.set_storage_full(true)
   for button in ["Start the show", "Mute"] { tab.tap(button) }
   pad = tab.bounding_box("Lean forward")
@@ -154,9 +153,9 @@ test "with storage full, Mute just works, the results say so, and every control 
   shrink(tab)
   _ = finish_show(tab)
   tab.finger_up()
-  tab.resize(width, height)
+  resize(tab, window)
   expect tab.texts(css(".results [role=alert]")) == [unsaved_words] and tab.count(role(:alert)) == 1
-  expect_apart_and_inside(tab, [".timeline", ".results", ".corner"], width, height)
+  expect_playback_fits(tab, window)
   for button in ["Roll again", "Save song", "Courses"] { tab.hover(button) }
   for button in ["Courses", "Build your wheel", "Disco", "Undo", "Done"] { tab.tap(button) }
   expect tab.is_visible("Start the show") and tab.attribute("Mute", "aria-pressed") == "true"
@@ -177,7 +176,7 @@ test "the results say that the best couldn't be saved just when a reload would l
   expect tab.count(role(:alert)) == 0
 
   // The same points again are no record, but there's room for them now.
-  tab.resize(800, 520)
+  unshrink(tab)
   tab.click("Courses")
   tab.set_storage_full(false)
   _ = race(tab)
@@ -207,7 +206,7 @@ test "a show that the curfew ends says nothing about saving, even after a save h
   shrink(tab)
   tab.set_frame_rate(4)
   _ = finish_show(tab)
-  tab.resize(800, 520)
+  unshrink(tab)
   expect tab.texts(css(".results .hint")) == ["The stadium closed before you reached the flag."]
   expect tab.count(role(:alert)) == 0 and not tab.has_text(css(".results"), "saved")
 }

@@ -1,7 +1,7 @@
 import test_tabs { BrowserTab, css, wait }
-import ./audio/speaker { Speaker }
-import ./helpers { FakeSpeaker, color_at, drums_in, heard, hits_in, open_small, open_workshop, put }
+import ./helpers { FakeSpeaker, color_at, heard, open_small, open_workshop, put }
 import ./picture/paint { color_of }
+import ./rules/hits { drums_in, hits_in }
 import ./rules/tune { click }
 
 with test_tabs, Speaker = FakeSpeaker {}

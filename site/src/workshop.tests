@@ -1,7 +1,10 @@
-import json
-import test_tabs { css, open_blank_tab, role, wait }
+import test_tabs { css, role, wait }
 import ./audio/speaker { Speaker }
-import ./helpers { FakeSpeaker, drums_in, expect_apart_and_inside, heard, open_workshop, places }
+import ./helpers {
+  FakeSpeaker, expect_apart_and_inside, heard, open_touch_screen, open_workshop, phones, places,
+  store_wheel,
+}
+import ./rules/hits { drums_in }
 import ./rules/rim { standard }
 
 with test_tabs, Speaker = FakeSpeaker {}
@@ -72,23 +75,19 @@ test "the workshop works by keyboard, and Esc closes a list before it leaves" {
 }
 
 test "the workshop and its lists fit any window, and work by touch" {
-  (width, height) = each((360, 680), (740, 360), (701, 900), (1280, 760))
-  tab = open_blank_tab()
-  tab.add_touch_screen()
-  tab.visit("/")
-  tab.resize(width, height)
-  tab.set_frame_rate(5)
-  expect_apart_and_inside(tab, [".build", ".lobby"], width, height)
+  window = each(phones + [(701, 900), (1280, 760)])
+  tab = open_touch_screen(window)
+  expect_apart_and_inside(tab, [".build", ".lobby"], window)
   tab.tap("Build your wheel")
   for place in [2, 13, 16] {
     tab.tap(css("#place-{place}"))
     wait(400ms)
-    expect_apart_and_inside(tab, ["[role=menuitemradio]"], width, height)
+    expect_apart_and_inside(tab, ["[role=menuitemradio]"], window)
     tab.tap(role(:menuitemradio, "Crash"))
   }
 
   expect places(tab).ends_with("Crash, -, Open hat, Crash")
-  expect_apart_and_inside(tab, ["button", "canvas", "p"], width, height)
+  expect_apart_and_inside(tab, ["button", "canvas", "p"], window)
   expect not tab.overflows_horizontally(css(".workshop"))
     and not tab.overflows_horizontally(css(".place"))
 }
@@ -172,9 +171,7 @@ test "two tabs can build at once, and neither's change or Undo erases the other'
 test "nor is a change erased by a tab that didn't hear of it" {
   tab = open_workshop()
   helpers.put(tab, 2, "Tom")
-  var elsewhere = copy standard
-  elsewhere.put(3, :crash)
-  tab.store(:local, "wheel", json.encode(elsewhere), is_heard: false)
+  store_wheel(tab, standard, [(4, :crash)], is_heard: false)
   if each(true, false) { helpers.put(tab, 6, "Clap") }
   tab.click("Undo")
   expect places(tab).starts_with("Kick, -, Hat, Crash, Snare, -,") and tab.is_disabled("Undo")

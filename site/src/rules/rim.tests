@@ -1,6 +1,7 @@
 import ./cage { Push }
 import ./coach
 import ./courses { Course }
+import ./hits { hits_in }
 import ./roadie
 import ./show { Show }
 
@@ -16,10 +17,7 @@ fn driven(course: Course) -> Show {
   show
 }
 
-fn hits_of(rim: Rim, show: Show) -> List<(Int, Drum)> {
-  rim.play(show.tape.entries)
-    .filter_map(cue => if cue.sound is :drum(drum) { (cue.at, drum) } else { none })
-}
+fn hits_of(rim: Rim, show: Show) -> List<(Int, Drum)> { hits_in(rim.play(show.tape.entries)) }
 
 test "with its small places empty, the wheel plays just the big drums" {
   hits = hits_of(only_big, driven(:soundcheck))

@@ -1,12 +1,9 @@
 import ./cage { Push }
 import ./grooves { Groove }
+import ./hits { hits_in }
 import ./rim { standard }
 import ./roadie
 import ./show { Show }
-
-fn hits_in(cues: [Cue]) -> List<(Int, Drum)> {
-  cues.filter_map(cue => if cue.sound is :drum(drum) { (cue.at, drum) } else { none })
-}
 
 // The roadie's hits in the first four seconds of Soundcheck, with a change from Standard.
 fn hits_with_change(time: Int, rim: Rim) -> List<(Int, Drum)> {
