@@ -5,6 +5,7 @@ import test_tabs { BoundingBox, BrowserTab, css, open_blank_tab, open_tab, role,
 import ./audio/speaker { Speaker }
 import ./audio/sync { Feed }
 import ./picture/paint { color_of }
+import ./rules/hits { drums_in }
 import ./rules/rim { Rim }
 import ./rules/sounds { Cue, Drum, Sound }
 
@@ -191,4 +192,14 @@ pub fn race(tab: BrowserTab) -> List<Cue> {
   show = finish_show(tab)
   tab.key_up("right")
   show
+}
+
+// The first snare is at 1,195 ms, and place 6 crosses the top at 1,345.
+pub fn pause_after_first_snare() -> BrowserTab {
+  tab = open_small()
+  tab.set_frame_rate(10)
+  tab.click("Watch the roadie")
+  while not drums_in(heard()).has(:snare) { wait(50ms) }
+  tab.click("Pause")
+  tab
 }

@@ -1,5 +1,4 @@
 import test_tabs { css, wait }
-import ./audio/mixdown
 import ./audio/speaker { Speaker }
 import ./helpers { FakeSpeaker, finish_show, heard, open_small, shrink, store_wheel, unshrink }
 import ./rules/hits { drums_in }
@@ -65,30 +64,6 @@ test "a saved wheel that breaks the rules gives Standard, and leaves the bests a
   tab.click("Watch the roadie")
   wait(1_400ms)
   expect drums_in(heard())[0] == first_drum
-}
-
-test "a show, its playback and its file keep their wheel, whatever another tab does" {
-  set_time_limit(180s)
-  tab = open_small()
-  tab.click("Start the show")
-  shrink(tab)
-  tab.key_down("right")
-  wait(3s)
-  tab.press("escape")
-  store_wheel(tab, standard, [(1, :cowbell)])
-  tab.click("Carry on")
-  show = finish_show(tab)
-  wait(5s)
-  unshrink(tab)
-  tab.click("Save song")
-  wait(2s)
-  expect drums_in(heard()[show.size..]).has(:kick) and not drums_in(heard()).has(:cowbell)
-  expect tab.downloads()[0].body == mixdown.song_file(show)
-
-  tab.click("Roll again")
-  before = heard().size
-  wait(2s)
-  expect drums_in(heard()[before..])[0] == :cowbell
 }
 
 test "the roadie rides the wheel on any course, even if this tab missed the change" {

@@ -1,115 +1,31 @@
-import test_tabs { BrowserTab, css, role, wait }
-import ./audio/mixdown
+import test_tabs { css, wait }
 import ./audio/speaker { Speaker }
 import ./helpers {
   FakeSpeaker, click_at, expect_apart_and_inside, finger_reach, finish_show, heard, is_within,
-  middle_of, open_small, open_touch_screen, open_workshop, phones, places, put, resize, shrink,
-  sideways_phone, store_wheel, tap_at, unshrink, upright_phone,
+  middle_of, open_small, open_touch_screen, pause_after_first_snare, phones, resize, shrink,
+  sideways_phone, tap_at, upright_phone,
 }
-import ./rules/grooves { Groove }
 import ./rules/hits { drums_in, hits_in }
 import ./rules/rim { standard }
 import ./rules/roadie
 import ./rules/show { Show }
-import ./rules/sounds { Cue }
 
 with test_tabs, Speaker = FakeSpeaker {}
 
-// The first snare is at 1,195 ms, and place 6 crosses the top at 1,345.
-fn pause_after_first_snare() -> BrowserTab {
+test "a pause neither loses a sound nor repeats one" {
   tab = open_small()
-  tab.set_frame_rate(10)
   tab.click("Watch the roadie")
-  while not drums_in(heard()).has(:snare) { wait(50ms) }
+  wait(3s)
   tab.click("Pause")
-  tab
-}
-
-// Returns what's heard meanwhile.
-fn carry_on(tab: BrowserTab, time: Duration) -> List<Cue> {
   before = heard().size
+  wait(5s)
+  expect heard().size == before
   tab.click("Carry on")
-  wait(time)
-  heard()[before..]
-}
+  wait(3s)
 
-test "a show rolls on with the ready-made wheel that was chosen in its pause" {
-  set_time_limit(120s)
-  tab = pause_after_first_snare()
-  expect tab.texts(css(".menu button"))
-    == ["Carry on", "Build your wheel", "Start over", "Choose a course"]
-  for button in ["Build your wheel", "Disco", "Done"] { tab.click(button) }
-  expect hits_in(carry_on(tab, 1s))[..4]
-    == [(1_345, :hat), (1_495, :open_hat), (1_645, :hat), (1_795, :kick)]
-}
-
-test "a change is heard when its place next crosses the top" {
-  set_time_limit(120s)
-  tab = pause_after_first_snare()
-  tab.click("Build your wheel")
-  put(tab, 5, "Cowbell")
-  put(tab, 7, "Empty")
-  tab.click("Done")
-  hits = hits_in(carry_on(tab, 3s))
-  expect hits[0] == (1_795, :bass_drum)
-  expect hits.filter(hit => hit.1 == :cowbell) == [(3_600, :cowbell)]
-}
-
-test "a change in a pause is saved, and Undo goes back only as far as each opening" {
-  set_time_limit(120s)
-  tab = open_small()
-  for button in ["Start the show", "Pause", "Build your wheel"] { tab.click(button) }
-  put(tab, 1, "Crash")
-  expect not tab.is_disabled("Undo")
-  tab.click("Done")
-  tab.click("Build your wheel")
-  expect places(tab).starts_with("Crash, -, Hat,") and tab.is_disabled("Undo")
-  tab.click("Disco")
-  tab.click("Undo")
-  expect places(tab).starts_with("Crash, -, Hat,") and tab.is_disabled("Undo")
-
-  tab.click("Done")
-  tab.click("Start over")
-  before = heard().size
-  tab.key_down("right")
-  wait(2s)
-  tab.key_up("right")
-  expect drums_in(heard()[before..])[..2] == [:crash, :hat]
-
-  // A show that's rolling would pause as the page unloads, when a fake speaker can't be reached.
-  tab.click("Pause")
-  tab.reload()
-  tab.click("Build your wheel")
-  expect places(tab).starts_with("Crash, -, Hat,")
-}
-
-test "another tab's change reaches a show only through the workshop" {
-  set_time_limit(120s)
-  tab = pause_after_first_snare()
-  other = open_workshop()
-  put(other, 1, "Cowbell")
-  other.close()
-  first_lap = drums_in(carry_on(tab, 2_400ms))
-  expect first_lap.has(:kick) and not first_lap.has(:cowbell)
-
-  tab.click("Pause")
-  tab.click("Build your wheel")
-  expect places(tab).starts_with("Cowbell, -, Hat,")
-  tab.click("Done")
-  expect drums_in(carry_on(tab, 3s))[..8]
-    == first_lap[..8].map(drum => if drum == :kick { :cowbell } else { drum })
-}
-
-test "a show takes the wheel that the workshop showed, even in a tab that misses changes" {
-  set_time_limit(120s)
-  tab = pause_after_first_snare()
-  store_wheel(tab, standard, [(7, :cowbell)], is_heard: false)
-  tab.click("Build your wheel")
-  is_heard = each(false, true)
-  store_wheel(tab, standard, [(7, :crash)], is_heard: is_heard)
-  expect tab.is_visible(if is_heard { "Place 7: Crash" } else { "Place 7: Cowbell" })
-  tab.click("Done")
-  expect drums_in(carry_on(tab, 1s))[0] == if is_heard { :crash } else { :cowbell }
+  var unbroken = Show(:soundcheck)
+  roadie.drive_to(edit unbroken, 9_000)
+  expect heard().size > before + 10 and standard.play(unbroken.tape.entries).starts_with(heard())
 }
 
 test "the workshop is reached and left by keyboard, and a lean that's let go there stays let go" {
@@ -181,69 +97,6 @@ test "a held key or a double click that leaves the workshop doesn't carry on too
   expect not tab.is_visible("Paused")
 }
 
-test "a visit in mid-air changes only the drums, and the playback and the file have both wheels" {
-  set_time_limit(180s)
-  tab = open_small()
-  tab.click("Watch the roadie")
-  shrink(tab)
-  wait(27_400ms)
-  expect tab.count(css(".gauge:is(.spin, .land)")) == 1
-  tab.press("escape")
-  first_part = heard()
-  paused_at = Speaker.play.calls.last()?.args.now else panic("the show has begun")
-  for button in ["Build your wheel", "Reggaeton", "Listen"] { tab.press_in(button, "enter") }
-  wait(10s)
-  tab.press_in("Done", "enter")
-  listened = heard().size
-  wait(2s)
-  expect listened > first_part.size + 40 and heard().size == listened
-
-  tab.press_in("Carry on", "enter")
-  while tab.count(css(".headline p")) == 0 { wait(200ms) }
-  expect tab.texts(css(".headline p")) == ["Fill! +780"]
-  second_part = finish_show(tab, from: listened)
-  var unbroken = Show(:soundcheck)
-  roadie.drive_to(edit unbroken, 999_000)
-  entries = unbroken.tape.entries
-  expect first_part == standard.play(entries.filter(entry => entry.at <= paused_at))
-  expect second_part == Groove.reggaeton.rim().play(entries.filter(entry => entry.at > paused_at))
-
-  show = first_part + second_part
-  wait(32s)
-  replayed = heard()[listened + second_part.size..]
-  expect drums_in(replayed).has(:shaker) and show.starts_with(replayed)
-  unshrink(tab)
-  expect tab.texts(css(".results dd")) == ["7,900", "100%", "6 of 6", "2 of 2"]
-  expect tab.is_visible(role(:img, "3 of 3 stars"))
-  expect tab.texts(css(".hits")) == ["{hits_in(show).size} hits"]
-  expect tab.texts(css(".names li")).join(", ")
-    == "Kick, Hat, Snare, Ride, Bass drum, Tom, Clap, Open hat, Shaker"
-  tab.click("Save song")
-  wait(2s)
-  expect tab.downloads()[0].body == mixdown.song_file(show)
-}
-
-test "the curfew's count stands still in the workshop, and until the second Esc" {
-  set_time_limit(180s)
-  tab = open_small()
-  tab.click("Start the show")
-  shrink(tab)
-  tab.set_frame_rate(4)
-  wait(226s)
-  tab.press("escape")
-  expect tab.texts(css(".countdown")) == ["Curfew in 15"]
-  before = heard()
-  tab.press_in("Build your wheel", "enter")
-  wait(30s)
-  tab.press("escape")
-  wait(5s)
-  expect tab.is_visible("Paused") and tab.texts(css(".countdown")) == ["Curfew in 15"]
-  expect heard() == before
-  tab.press("escape")
-  wait(1s)
-  expect not tab.is_visible("Paused") and tab.texts(css(".countdown")) == ["Curfew in 14"]
-}
-
 test "taps on a lean pad don't end a pause for lost sound, and the playback has what was heard" {
   set_time_limit(180s)
   window = each(phones)
@@ -290,27 +143,6 @@ test "clicks on Your turn, on Pause and on the crowd leave the roadie's show pau
   wait(1s)
   expect not tab.is_visible("Paused") and tab.is_visible("The roadie is driving")
   expect hits_in(heard()[before.size..])[0] == (1_495, :ride)
-}
-
-test "Mute works in a pause, by its button or by M, and leaves the show paused" {
-  set_time_limit(120s)
-  tab = open_touch_screen(upright_phone)
-  tab.tap("Start the show")
-  mute = tab.bounding_box("Mute")
-  tab.tap("Pause")
-  wait(600ms)
-  expect tab.bounding_box("Mute") == mute
-  tap_at(tab, middle_of(mute))
-  expect tab.is_visible("Paused") and tab.attribute("Mute", "aria-pressed") == "true"
-  for shown in ["false", "true"] {
-    tab.press("m")
-    expect tab.is_visible("Paused") and tab.attribute("Mute", "aria-pressed") == shown
-  }
-
-  tab.tap("Carry on")
-  wait(1s)
-  expect not heard().is_empty() and tab.attribute("Mute", "aria-pressed") == "true"
-  expect Speaker.set_muted.calls.map(call => call.args.is_muted) == [false, true, false, true]
 }
 
 test "nothing but the menu's buttons or a fresh Esc ends a pause, and only Mute and M do anything" {

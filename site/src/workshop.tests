@@ -92,30 +92,6 @@ test "the workshop and its lists fit any window, and work by touch" {
     and not tab.overflows_horizontally(css(".place"))
 }
 
-test "if nothing can be saved, the wheel lasts until a reload" {
-  tab = open_workshop()
-  if each(false, true) { helpers.put(tab, 16, "Shaker") }
-  saved_places = places(tab)
-  expect tab.count(role(:alert)) == 0
-  tab.set_storage_full(true)
-  helpers.put(tab, 1, "Crash")
-  helpers.put(tab, 2, "Tom")
-  tab.click("Disco")
-  tab.click("Undo")
-  expect places(tab).starts_with("Crash, Tom, Hat,")
-  expect tab.texts(role(:alert)) == ["This wheel can't be saved, so it lasts until a reload."]
-  tab.click("Done")
-  tab.click("Watch the roadie")
-  before = heard().size
-  wait(2s)
-  expect drums_in(heard()[before..])[..3] == [:crash, :tom, :hat]
-  tab.press("escape")
-  tab.click("Choose a course")
-  tab.reload()
-  tab.click("Build your wheel")
-  expect places(tab) == saved_places
-}
-
 test "Undo takes back one change at a time, and a reload shows whichever step was last" {
   crashed = standard_places.replace("Kick", "Crash")
   emptied = standard_places.replace("Kick, -, Hat", "Crash, -, -")

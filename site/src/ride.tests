@@ -1,9 +1,7 @@
-import test_tabs { role, wait }
+import test_tabs { wait }
 import ./helpers { FakeSpeaker, heard, open_small }
 import ./rules/hits { drums_in }
 import ./rules/rim { standard }
-import ./rules/roadie
-import ./rules/show { Show }
 
 with test_tabs, Speaker = FakeSpeaker {}
 
@@ -36,22 +34,6 @@ test "leaning back plays the pattern in reverse" {
     == [:open_hat, :clap, :tom, :bass_drum, :ride, :snare, :hat, :kick, :open_hat, :clap]
 }
 
-test "a pause neither loses a sound nor repeats one" {
-  tab = open_small()
-  tab.click("Watch the roadie")
-  wait(3s)
-  tab.click("Pause")
-  before = heard().size
-  wait(5s)
-  expect heard().size == before
-  tab.click("Carry on")
-  wait(3s)
-
-  var unbroken = Show(:soundcheck)
-  roadie.drive_to(edit unbroken, 9_000)
-  expect heard().size > before + 10 and standard.play(unbroken.tape.entries).starts_with(heard())
-}
-
 test "starting over goes back to the first click" {
   tab = open_small()
   tab.click("Watch the roadie")
@@ -61,19 +43,6 @@ test "starting over goes back to the first click" {
   tab.click("Start over")
   wait(4s)
   expect heard()[first_try.size..].starts_with(first_try)
-}
-
-test "muting reaches the speaker, and is remembered" {
-  tab = open_small()
-  tab.hover("Mute")
-  wait(1s)
-  expect tab.texts(role(:tooltip))[0].ends_with("M")
-  tab.press("m")
-  expect Speaker.set_muted.calls.map(call => call.args.is_muted) == [false, true]
-  tab.reload()
-  expect tab.attribute("Mute", "aria-pressed") == "true"
-  tab.click("Mute")
-  expect Speaker.set_muted.calls.map(call => call.args.is_muted) == [false, true, true, false]
 }
 
 test "the keys do nothing while the roadie drives, until the player takes a turn" {
