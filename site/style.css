@@ -48,5 +48,3 @@ canvas { position: absolute; inset: 0; width: 100%; height: 100% }
 
 /* In the pause menu, Mute keeps its place beside Pause. */
 dialog .corner { position: fixed; translate: calc(-100% - 0.5rem) }
-
-.stand-in { position: absolute; right: 1.25rem; bottom: 1.25rem; display: grid; gap: 0.4rem; font-size: 0.85rem; color: var(--quiet) }

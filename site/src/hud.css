@@ -42,6 +42,8 @@ dd small { font-size: 0.5em; color: var(--quiet) }
   color: var(--red);
 }
 
+.stand-in { position: absolute; right: 1.25rem; bottom: 1.25rem; display: grid; gap: 0.4rem; font-size: 0.85rem; color: var(--quiet) }
+
 .headline { position: absolute; top: 13%; left: 0; right: 0; pointer-events: none }
 
 .headline p {

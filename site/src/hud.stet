@@ -73,3 +73,11 @@ pub view Headline() {
     }
   </div>
 }
+
+// This takes the lean pads' place while the roadie drives.
+pub view RoadieNotice() {
+  <div class="stand-in">
+    "The roadie is driving"
+    <button class="primary" on.click={game.start(:player)}>"Your turn"</button>
+  </div>
+}

@@ -1,5 +1,4 @@
 import test_tabs { role, wait }
-import ./audio/speaker { Speaker }
 import ./helpers {
   FakeSpeaker, heard, middle_of, open_small, open_touch_screen, tap_at, upright_phone,
 }

@@ -1,10 +1,14 @@
+// The menu of a paused show. keys.stet says what each key does in it.
 import page
 import widgets/dialog
 import ./game { PauseCause }
+import ./keys
+import ./mute { MuteButton }
 import ./ride
 
-// It ignores the browser's requests to close, which don't say what was pressed.
-pub view PauseMenu(cause: PauseCause, on.key: KeyEvent, children: view()) {
+// A dialog shuts out the rest of the page, so this one hears the keys and draws Mute itself. It has
+// no `on.close`, so the browser's own requests to close it, such as a phone's Back, do nothing.
+pub view PauseMenu(cause: PauseCause) {
   // Tab can leave nothing with the focus, and then no key would be heard.
   task keep_focus {
     loop {
@@ -13,15 +17,7 @@ pub view PauseMenu(cause: PauseCause, on.key: KeyEvent, children: view()) {
     }
   }
 
-  <dialog.AlertDialog
-    class="pause"
-    aria-label="Paused"
-    on.keydown={
-      if event.repeat and event.key == "Enter" { event.prevent_default() }
-      on.key(event)
-    }
-    on.close={}
-  >
+  <dialog.AlertDialog class="pause" aria-label="Paused" on.keydown={keys.key_down(event)}>
     <div class="menu">
       <h2>"Paused"</h2>
       if cause == :lost_sound { <p role="alert">"The sound was interrupted"</p> }
@@ -30,6 +26,6 @@ pub view PauseMenu(cause: PauseCause, on.key: KeyEvent, children: view()) {
       <button on.click={game.start(ride.driver)}>"Start over"</button>
       <button on.click={game.open_lobby(ride.course)}>"Choose a course"</button>
     </div>
-    children()
+    <div class="corner"><MuteButton/></div>
   </dialog.AlertDialog>
 }
