@@ -10,9 +10,6 @@ import ./rules/courses { Course }
 import ./rules/rims { Rims }
 import ./rules/snapshot { Snapshot }
 
-// A stall of the page counts for no more than this, so the wheel can't run far unattended.
-pub const longest_frame = 250.0
-
 // These milliseconds before the first click give the player a moment to get ready.
 const lead_in = 400
 
@@ -91,18 +88,15 @@ task pause_when_away {
   }
 }
 
-pub fn pass_time(frame: F64) {
-  is_sounding = @phase == :rolling or (@phase == :playback and playback.is_playing)
-  if is_sounding and Speaker.was_interrupted() {
-    if @phase == :rolling { @phase = :paused(:lost_sound) } else { playback.pause() }
-    return
-  }
-
-  if waking.waits_through(frame) { return }
-  move_on(min(frame, longest_frame))
+pub fn is_sounding() -> Bool {
+  @phase == :rolling or (@phase == :playback and playback.is_playing)
 }
 
-fn move_on(frame: F64) {
+pub fn lose_sound() {
+  if @phase == :rolling { @phase = :paused(:lost_sound) } else { playback.pause() }
+}
+
+pub fn pass_time(frame: F64) {
   match @phase {
     :lobby => {
       ride.roll_on(frame)

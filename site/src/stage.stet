@@ -1,8 +1,10 @@
-// The canvas that fills the window, and the loop that moves the show on and draws it.
+// The canvas that fills the window, and the camera that points it at the wheel.
 import browser
 import page
+import ./frames
 import ./game
 import ./picture/camera { Camera, Side, shortest_side }
+import ./picture/paint { Pen }
 import ./picture/scene
 import ./ride
 
@@ -51,15 +53,10 @@ fn measure_ceiling() -> F64? {
   max(figures.y + figures.height, map.y + map.height) + 2.0 + gauge.height
 }
 
+fn draw(pen: Pen) { scene.draw(pen, ride.show, game.shot, @camera, @sharpness) }
+
 fn animate(canvas: HTMLCanvasElement) {
-  pen = canvas.get_context("2d") else return
-  var last_frame = await Window.next_frame()
-  loop {
-    scene.draw(pen, ride.show, game.shot, @camera, @sharpness)
-    now = await Window.next_frame()
-    game.pass_time(now - last_frame)
-    last_frame = now
-  }
+  await frames.animate(canvas, draw, game.pass_time, game.is_sounding, game.lose_sound)
 }
 
 pub view Stage() {

@@ -4,7 +4,6 @@
 // anything that it held back when the sound was last lost.
 import ./audio/speaker { Speaker }
 import ./audio/waking { wake_speaker }
-import ./game { longest_frame }
 import ./my_wheel
 import ./ride
 import ./rules/rehearsal { Rehearsal }
@@ -55,9 +54,7 @@ task stop_when_hidden {
 }
 
 pub fn pass_time(frame: F64) {
-  if @is_listening and Speaker.was_interrupted() { return stop() }
-  if waking.waits_through(frame) { return }
-  if @is_listening { listen_for(min(frame, longest_frame)) }
+  if @is_listening { listen_for(frame) }
   if not @samples_due.is_empty() { play_samples() }
 }
 

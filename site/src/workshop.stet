@@ -2,9 +2,10 @@
 import browser
 import icons { Icon }
 import widgets/menus
+import ./frames
 import ./game
 import ./my_wheel
-import ./picture/paint { color_of }
+import ./picture/paint { Pen, color_of }
 import ./picture/rig
 import ./ride
 import ./rules/grooves { Groove }
@@ -26,15 +27,18 @@ fn put(slot: Slot, drum: Drum) {
   workbench.sound_once(drum)
 }
 
+fn draw(pen: Pen) {
+  rig.draw_numbered(pen, workbench.shot, ride.course.hue, F64(picture_side))
+}
+
 fn animate(canvas: HTMLCanvasElement) {
-  pen = canvas.get_context("2d") else return
-  var last_frame = await Window.next_frame()
-  loop {
-    rig.draw_numbered(pen, workbench.shot, ride.course.hue, F64(picture_side))
-    now = await Window.next_frame()
-    workbench.pass_time(now - last_frame)
-    last_frame = now
-  }
+  await frames.animate(
+    canvas,
+    draw,
+    workbench.pass_time,
+    () => workbench.is_listening,
+    workbench.stop,
+  )
 }
 
 pub view Workshop() {
