@@ -6,8 +6,8 @@ import ./audio/speaker { Speaker }
 import ./audio/waking { wake_speaker }
 import ./my_wheel
 import ./ride
+import ./rules/pose { Pose, afterglow_ms }
 import ./rules/rehearsal { Rehearsal }
-import ./rules/snapshot { Snapshot, afterglow_ms }
 import ./rules/sounds { Cue, Drum }
 import ./rules/tape { Entry }
 
@@ -22,7 +22,7 @@ var recent: List<Entry> = []
 var samples_due: List<Drum> = []
 
 pub live is_reversed = @rehearsal.heading == :backward
-pub live shot = Snapshot.on_the_spot(@rehearsal, my_wheel.rim, @recent)
+pub live pose = Pose.on_the_spot(@rehearsal, my_wheel.rim, @recent)
 
 fn from_the_top() -> Rehearsal { Rehearsal(ride.course.tune().beat) }
 

@@ -28,7 +28,7 @@ fn put(slot: Slot, drum: Drum) {
 }
 
 fn draw(pen: Pen) {
-  rig.draw_numbered(pen, workbench.shot, ride.course.hue, F64(picture_side))
+  rig.draw_numbered(pen, workbench.pose, ride.course.hue, F64(picture_side))
 }
 
 fn animate(canvas: HTMLCanvasElement) {

@@ -53,7 +53,7 @@ fn draw_front(pen: Pen, shot: Snapshot, camera: Camera, hue: Int) {
   first = ((camera.x - reach / 2.0) / 26.0).to_int_clamped()
   for column in first..first + (1.3 * reach / 26.0).to_int_clamped() {
     slot = 2 * column.floor_mod(8)
-    lit = max(shot.glow_of(slot), shot.glow_of(slot + 1))
+    lit = max(shot.pose.glow_of(slot), shot.pose.glow_of(slot + 1))
     level = 0.2 + 0.8 * lit + 0.35 * scatter(column) * shot.pulse()
     for row in 0..(level * 5.0).to_int_clamped(1, 5) {
       pen.fill_style = hsl(hue + 14 * row, 58, opacity: 0.36 - 0.05 * F64(row))

@@ -27,7 +27,7 @@ pub fn draw(pen: Pen, show: Show, shot: Snapshot, camera: Camera, sharpness: F64
   pen.scale(camera.scale, -camera.scale)
   deck.draw(pen, show.track, shot, camera, hue)
   pen.translate(shot.hub.x, shot.hub.y)
-  rig.draw(pen, shot, hue)
+  rig.draw(pen, shot.pose, hue, fever: shot.fever())
 
   pen.set_transform(sharpness, 0, 0, sharpness, 0, 0)
   shade_edges(pen, camera.width, camera.height)

@@ -66,11 +66,11 @@ fn draw_fans(pen: Pen, shot: Snapshot, camera: Camera, row: Int, hue: Int) {
   for seat in first..first + (camera.width / gap).to_int_clamped() + 3 {
     luck = scatter(seat, row)
     x = (F64(seat) + 0.6 * luck) * gap - shift
-    bounce = (tau / 2.0 * (shot.beats + 0.3 * luck)).sin().abs() * (0.06 + 0.34 * shot.fever())
+    bounce = (tau / 2.0 * (shot.pose.beats + 0.3 * luck)).sin().abs() * (0.06 + 0.34 * shot.fever())
     y = row_height(camera, F64(row), x) - gap * (bounce + 0.25 * scatter(row, seat))
     heads.push((x, y))
     if scatter(seat, row + 50) < 0.04 + 0.3 * shot.fever() {
-      lights.push((x + 0.3 * gap * (tau / 4.0 * shot.beats).sin(), y - 0.6 * gap))
+      lights.push((x + 0.3 * gap * (tau / 4.0 * shot.pose.beats).sin(), y - 0.6 * gap))
     }
   }
 
@@ -112,7 +112,7 @@ pub fn draw_beams(pen: Pen, shot: Snapshot, camera: Camera, hue: Int) {
   pen.global_composite_operation = :lighter
   for beam in 0..shot.lineup {
     x = camera.width * [0.58, 0.12, 0.9, 0.42, 0.74, 0.26][beam]
-    sweep = 0.42 * camera.height * (tau * shot.beats / 8.0 + 2.2 * F64(beam)).sin()
+    sweep = 0.42 * camera.height * (tau * shot.pose.beats / 8.0 + 2.2 * F64(beam)).sin()
     (foot, spread) = (camera.screen_y(-100.0), 0.09 * camera.height)
     tint = hue + 45 * (beam % 3 - 1)
     bright = hsl(tint, 62, opacity: 0.2 + 0.12 * shot.pulse())

@@ -9,12 +9,12 @@ test "the drum that sounds is the one that's drawn at the top" {
   rim = each(standard, Rim { places: List.filled(16, some(:tom)) })
   for hit in show.tape.crossings() {
     :crossing(slot) = hit.event else panic("it's a crossing")
-    shot = Snapshot(show, Rims(rim), F64(hit.at))
-    expect (shot.place_of(slot) - shot.place_of(slot).round()).abs() < 0.01
+    drawn = Snapshot(show, Rims(rim), F64(hit.at)).pose
+    expect (drawn.place_of(slot) - drawn.place_of(slot).round()).abs() < 0.01
     if rim.drum_in(slot) is none {
-      expect shot.glow_of(slot) == 0.0 and shot.hits.all(it => it.age > 0.0)
+      expect drawn.glow_of(slot) == 0.0 and drawn.hits.all(it => it.age > 0.0)
     } else {
-      expect shot.glow_of(slot) == 1.0 and shot.hits.count(it => it.age == 0.0) == 1
+      expect drawn.glow_of(slot) == 1.0 and drawn.hits.count(it => it.age == 0.0) == 1
     }
   }
 }
@@ -42,10 +42,11 @@ test "a changed wheel is drawn at once, but the hits before it keep their drums"
   roadie.drive_to(edit show, time + 5)
   rims.change_to(disco, show.tape)
   paused = Snapshot(show, rims, F64(time))
-  expect paused.rim == disco and paused.hits.map(hit => hit.drum) == [:kick, :hat, :snare]
+  expect paused.pose.rim == disco and paused.pose.hits.map(hit => hit.drum) == [:kick, :hat, :snare]
 
   roadie.drive_to(edit show, 3_000)
   expect Snapshot(show, rims, F64(time)) == paused
-  expect Snapshot(show, rims, 1_199.0).rim == standard
-  expect Snapshot(show, rims, 1_500.0).hits.map(hit => hit.drum) == [:hat, :snare, :hat, :open_hat]
+  expect Snapshot(show, rims, 1_199.0).pose.rim == standard
+  expect Snapshot(show, rims, 1_500.0).pose.hits.map(hit => hit.drum)
+    == [:hat, :snare, :hat, :open_hat]
 }
