@@ -1,4 +1,4 @@
-// What the page does when storage is full. site/test/blocked-storage.py blocks it altogether.
+// What the page does when storage is full. site/test/blocked-storage.js blocks it altogether.
 import test_tabs { BrowserTab, css, role, wait }
 import ./audio/speaker { Speaker }
 import ./helpers {

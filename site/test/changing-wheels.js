@@ -1,3 +1,4 @@
+#!/usr/bin/env -S python3 test/harness/driver.py
 // What must come out of the sound card when a show goes by way of the workshop.
 
 // Does `work` in the workshop, and takes the sounds that it made off the list.
@@ -58,8 +59,10 @@ const checks = {
       }
     }
 
-    await playUntil(() => control("Pause the song"), [240])
-    expectSameSounds(starts.splice(0), await finishPlayback())
+    await finishShow()
+    const live = takeSounds()
+    await finishPlayback()
+    expectSameSounds(live, starts)
   },
 
   async "starting over after a visit drops the sounds that were waiting"() {
@@ -90,11 +93,11 @@ const checks = {
     await playFor(1_000, [100])
     await click("Carry on")
     const [resumed, before] = [now, starts.length]
-    await playUntil(() => control("Pause the song"), unevenFrames)
+    await finishShow(unevenFrames)
     const showEnd = now
     const delay = Math.max(...starts.slice(before).map(sound => sound.at - sound.given))
     expect(delay <= 160, `the sound is ${delay} ms behind`)
-    await playUntil(() => control("Play the song"), [16, 248, 100, 248])
+    await finishPlayback([16, 248, 100, 248])
 
     const [song, recording] = [await savedSong(), await card.finish()]
     expectSilence(recording, left + fadeTime, resumed)

@@ -1,6 +1,10 @@
-"""Runs a file of checks that listen to the built page in Chromium.
+"""Runs one script's checks on the built page, each in a Chromium of its own.
 
-A page test can't hear Web Audio, so these are the only tests of audio/speaker.stet.
+Each script in the folder above names this driver in its first line, and defines `checks`. They test
+what a page test can't reach: Web Audio, style sheets, the window, the network and blocked storage.
+So they're the only tests of audio/speaker.stet. To run just one, from the project's top:
+
+    stet build && (cd site && SITE=tmp/site test/playback.js)
 """
 import concurrent.futures
 import contextlib
@@ -16,7 +20,7 @@ import tempfile
 import threading
 import time
 
-PARTS = pathlib.Path(__file__).parent
+HARNESS = pathlib.Path(__file__).parent
 STALL_SECONDS = 10
 
 
@@ -94,13 +98,12 @@ class Browser:
         reply = self.receive(lambda message: "id" in message)
         return reply["result"] if "result" in reply else sys.exit(f"{method}: {reply['error']}")
 
-    def evaluate(self, address, checks, expression):
+    def evaluate(self, address, source, expression):
         """Opens the page in a tab with nothing saved, and gives the expression's value there."""
         context = self.call("Target.createBrowserContext")
         self.call("Browser.setDownloadBehavior", behavior="deny", **context)
         target = self.call("Target.createTarget", url="about:blank", **context)
         tab = self.call("Target.attachToTarget", flatten=True, **target)["sessionId"]
-        source = "\n".join((PARTS / name).read_text() for name in ["studio.js", "helpers.js", checks])
         self.call("Page.enable", tab)
         self.call("Emulation.setFocusEmulationEnabled", tab, enabled=True)
         self.call("Page.addScriptToEvaluateOnNewDocument", tab, source=source)
@@ -128,10 +131,10 @@ def open_browser():
                 process.terminate()
 
 
-def passes(address, checks, title):
+def passes(address, source, title):
     with open_browser() as browser:
         try:
-            browser.evaluate(address, checks, f"checks[{json.dumps(title)}]()")
+            browser.evaluate(address, source, f"checks[{json.dumps(title)}]()")
         except AssertionError as error:
             print(f"FAILED: {title}\n{error}")
             return False
@@ -139,12 +142,19 @@ def passes(address, checks, title):
     return True
 
 
-def run(checks):
+def run(script):
+    shared = [(HARNESS / name).read_text() for name in ["studio.js", "helpers.js"]]
+    _shebang, checks = script.read_text().split("\n", 1)
+    source = "\n".join([*shared, checks])
     with serve(os.environ["SITE"]) as address:
         with open_browser() as browser:
-            titles = browser.evaluate(address, checks, "Object.keys(checks)")
+            titles = browser.evaluate(address, source, "Object.keys(checks)")
 
         # Each check has its own clocks, so a busy machine doesn't change its answer.
         with concurrent.futures.ThreadPoolExecutor(4) as pool:
-            results = list(pool.map(functools.partial(passes, address, checks), titles))
+            results = list(pool.map(functools.partial(passes, address, source), titles))
     return 0 if all(results) else 1
+
+
+if __name__ == "__main__":
+    sys.exit(run(pathlib.Path(sys.argv[1])))

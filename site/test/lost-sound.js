@@ -1,4 +1,11 @@
+#!/usr/bin/env -S python3 test/harness/driver.py
 // What must come out of a sound card that's slow to start, or is taken away.
+
+// Where the wheel is on the course's map, or else where the playback's cursor is.
+function place() {
+  const [wheel, cursor] = [".map circle", ".cursor"].map(name => document.querySelector(name))
+  return wheel?.getAttribute("cx") ?? cursor.getAttribute("d")
+}
 
 // Takes the sound away at 24 places, one of them before the first frame and some just as the player
 // has gone on. Each time, nothing may move or start to sound until `goOn` is pressed.
@@ -27,9 +34,9 @@ async function interruptOften(goOn) {
 const checks = {
   async "a card that's slow to start misses none of the show"() {
     wakingTime = 1_500
-    await race([240])
-    const live = starts.splice(0)
-    await playUntil(() => control("Play the song"), [240])
+    await race()
+    const live = takeSounds()
+    await finishPlayback()
     expectSameSounds(live, starts)
   },
 
@@ -38,7 +45,7 @@ const checks = {
     await click("Watch the roadie")
     await playUntil(() => tempo() > 0 || now > 5_000, [100])
     expect(now === 2_500, `the wheel set off after ${now} ms`)
-    await playUntil(() => control("Play the song") || control("Carry on"), [240])
+    await playUntil(() => control("Play the song") || control("Carry on"), longFrames)
     const [reached, length] = document.querySelector(".clock")?.textContent.split(" / ") ?? []
     expect(reached && reached === length, "the show or its playback was paused")
   },
@@ -47,7 +54,7 @@ const checks = {
     const wakingTimes = [16, 300, 700, 1_900]
     async function playWithNaps(pause, carryOn) {
       for (wakingTime of wakingTimes) {
-        await playFor(4_000, [240])
+        await playFor(4_000, longFrames)
         await click(pause)
         await frame(400)
         card.become("suspended")
@@ -58,19 +65,19 @@ const checks = {
     await click("Start the show")
     holdKey("ArrowRight")
     await playWithNaps("Pause", "Carry on")
-    await playUntil(() => control("Pause the song"), [240])
-    const napping = starts.splice(0)
+    await finishShow()
+    const napping = takeSounds()
     await playWithNaps("Pause the song", "Play the song")
-    await playUntil(() => control("Play the song"), [240])
-    expectSameSounds(starts.splice(0), napping)
+    await finishPlayback()
+    expectSameSounds(takeSounds(), napping)
 
     await click("Play the song")
-    await playUntil(() => control("Play the song"), [240])
+    await finishPlayback()
     expectSameSounds(napping, starts)
   },
 
   async "a card that comes back picks up the song, and doesn't play what it missed"() {
-    await race([240])
+    await race()
     wakingTime = Infinity
     card.become("suspended")
     await frame(16)
@@ -108,13 +115,15 @@ const checks = {
     await frame(200)
     expect(control("Carry on") && !saysInterrupted(), "a pause by Esc is blamed on the sound")
     await click("Carry on")
-    await playUntil(() => control("Pause the song"), [240])
-    expectSameSounds(starts.splice(0), await finishPlayback())
+    await finishShow()
+    const live = takeSounds()
+    await finishPlayback()
+    expectSameSounds(live, starts)
   },
 
   async "a playback pauses when its sound is taken away, and then plays the rest"() {
-    await race([240])
-    const live = starts.splice(0)
+    await race()
+    const live = takeSounds()
     await playFor(5_000, [200])
     card.become("suspended")
     const stoppedAt = place()
@@ -124,7 +133,8 @@ const checks = {
     expect(place() === stoppedAt && control("Play the song"), "the playback went on")
 
     await click("Play the song")
-    expectSameSounds(await finishPlayback(), live)
+    await finishPlayback()
+    expectSameSounds(starts, live)
   },
 
   async "a show whose sound never comes back pauses once, and then goes on in silence"() {
@@ -142,21 +152,23 @@ const checks = {
     expect(place() === stoppedAt, "the wheel didn't wait for the sound")
     await frame(200)
     expect(place() !== stoppedAt, "the wheel is still waiting")
-    await playUntil(() => control("Pause the song") || control("Carry on"), [240])
-    expect(control("Pause the song"), "the show paused again")
+    await playUntil(() => isPlayingBack() || control("Carry on"), longFrames)
+    expect(isPlayingBack(), "the show paused again")
   },
 
   async "however the sound is taken from a show or its playback, it waits, and loses nothing"() {
     await click("Start the show")
     holdKey("ArrowRight")
     await interruptOften("Carry on")
-    await playUntil(() => control("Pause the song"), [240])
-    const live = starts.splice(0)
+    await finishShow()
+    const live = takeSounds()
     await interruptOften("Play the song")
-    const replayed = await finishPlayback()
+    await finishPlayback()
+    const replayed = takeSounds()
 
     await click("Play the song")
-    const unbroken = await finishPlayback()
+    await finishPlayback()
+    const unbroken = takeSounds()
     expectSameSounds(live, unbroken)
     expectSameSounds(replayed, unbroken)
   },

@@ -1,5 +1,7 @@
 // What the checks share.
 
+// The lengths of the frames that a check goes round. Long ones get through a song soonest.
+const longFrames = [240]
 const unevenFrames = [16, 40, 36, 8, 40, 32]
 const stallingFrames = [248, 16, 16, 200, 248, 16, 40, 16, 16, 132]
 
@@ -54,38 +56,39 @@ function expectSameSounds(heard, wanted) {
   expect(wrong < 0, `sound ${wrong} is the wrong one`)
 }
 
-// Plays the quickest show, and stops at the frame in which its playback begins.
-async function race(frames) {
-  await click("Start the show")
-  holdKey("ArrowRight")
-  await playUntil(() => control("Pause the song"), frames)
+// Whether a show has ended, and its playback is under way.
+function isPlayingBack() {
+  return control("Pause the song") !== undefined
 }
 
-// Where the wheel is on the course's map, or else where the playback's cursor is.
-function place() {
-  const [wheel, cursor] = [".map circle", ".cursor"].map(name => document.querySelector(name))
-  return wheel?.getAttribute("cx") ?? cursor.getAttribute("d")
+// Plays a show on, and stops at the frame in which its playback begins.
+async function finishShow(frames = longFrames) {
+  await playUntil(isPlayingBack, frames)
+}
+
+// Plays a playback to its end.
+async function finishPlayback(frames = longFrames) {
+  await playUntil(() => control("Play the song"), frames)
+}
+
+// Plays the quickest show.
+async function race(frames = longFrames) {
+  await click("Start the show")
+  holdKey("ArrowRight")
+  await finishShow(frames)
+}
+
+// Takes all the sounds that have been started off the list.
+function takeSounds() {
+  return starts.splice(0)
 }
 
 function tempo() {
   return parseInt(document.querySelector(".tempo").textContent)
 }
 
-// A page test can't read a color that comes from a style sheet, so the gauge's is checked here.
-function isGaugeGreen() {
-  const style = getComputedStyle(document.querySelector(".pocket"))
-  const [red, green, blue] = style.fill.match(/\d+/g).map(Number)
-  return green > Math.max(red, blue) + 20
-}
-
 function saysInterrupted() {
   return document.body.textContent.includes("The sound was interrupted")
-}
-
-// Plays a playback to its end, and takes all the sounds that have been started.
-async function finishPlayback() {
-  await playUntil(() => control("Play the song"), [240])
-  return starts.splice(0)
 }
 
 async function put(place, drum) {
@@ -96,8 +99,4 @@ async function put(place, drum) {
 // A show reads the saved wheel as it begins.
 function fillWheelWith(drum) {
   localStorage.setItem("wheel", JSON.stringify({ places: Array(16).fill(drum) }))
-}
-
-function isListening() {
-  return control("Listen").ariaPressed === "true"
 }

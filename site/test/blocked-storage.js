@@ -1,3 +1,4 @@
+#!/usr/bin/env -S python3 test/harness/driver.py
 // What the page must do when its storage is blocked. A page test can only make it full.
 
 // This is what Chromium does to a site that may not keep data.
@@ -30,7 +31,7 @@ const checks = {
     expect(control("Mute").ariaPressed === "true", "Mute isn't pressed")
     expectAlerts([])
     holdKey("ArrowRight")
-    await playUntil(() => control("Pause the song"), [240])
+    await finishShow()
     expect(`${texts(".names li")}` === "Kick,Hat,Open hat", `the lanes are ${texts(".names li")}`)
     expectAlerts(["Your best couldn't be saved on this device."])
 

@@ -184,7 +184,7 @@ URL.createObjectURL = blob => {
   return createObjectURL(blob)
 }
 
-// The samples of the saved song. encore.tests checks that this file is a mix of the show's tape.
+// The samples of the saved song. results.tests checks that this file is a mix of the show's tape.
 async function savedSong() {
   await click("Save song")
   const file = await waitFor("the saved song", () => savedFiles.at(-1))

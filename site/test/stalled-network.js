@@ -1,6 +1,7 @@
+#!/usr/bin/env -S python3 test/harness/driver.py
 // What "Save song" must do when the network stops answering. A page test has no real worker.
 
-// The server in driver.py answers a stalled request after this long.
+// The server in harness/driver.py answers a stalled request after this long.
 const stallTime = 10_000
 
 const sleep = time => new Promise(resolve => setTimeout(resolve, time))
@@ -23,7 +24,7 @@ async function saveWith(network) {
 // Presses "Save song" offline, and then once on each of these networks.
 async function expectOneFileEach(networks) {
   await click("Watch the roadie")
-  await playUntil(() => control("Pause the song"), [240])
+  await finishShow()
   const offline = await saveWith("offline")
   for (const network of networks) {
     const { digest, waited } = await saveWith(network)
@@ -55,7 +56,7 @@ const checks = {
 
   async "once the network is back, the worker gives the same file"() {
     await click("Watch the roadie")
-    await playUntil(() => control("Pause the song"), [240])
+    await finishShow()
     const stalled = await saveWith("silent")
     const prompt = await saveWith("good")
     expect(prompt.digest === stalled.digest, "the worker gave a different file")
