@@ -1,16 +1,17 @@
 import widgets/tooltips
 import ./audio/speaker { Speaker, WebAudio }
-import ./bandstand { Bandstand, Groove }
+import ./bandstand { Bandstand, RecentBeats }
 import ./controls { LeanPads }
 import ./corner { Corner }
-import ./encore { Encore }
 import ./game
 import ./hud { Countdown, CourseMap, Gauge, Headline, RoadieNotice, Scoreboard }
 import ./keys
 import ./lobby { Lobby }
 import ./pause { PauseMenu }
+import ./results { Results }
 import ./ride
 import ./stage { Stage }
+import ./timeline { Timeline }
 import ./workshop { Workshop }
 
 with Speaker = WebAudio {}
@@ -41,7 +42,7 @@ view ShowScreen() {
   <Countdown/>
   <Headline/>
   <Bandstand/>
-  <Groove/>
+  <RecentBeats/>
   if ride.show.ending is none { <Gauge/> }
   match ride.driver {
     :player => <LeanPads/>
@@ -52,5 +53,6 @@ view ShowScreen() {
 
 view PlaybackScreen() {
   <Bandstand/>
-  <Encore/>
+  <Timeline/>
+  <Results/>
 }

@@ -12,7 +12,7 @@ test "every screen fits a phone, either way up" with test_tabs, Speaker = FakeSp
   expect not tab.overflows_horizontally(css(".lobby"))
 
   tab.click("Start the show")
-  parts = [".scoreboard", ".map", ".corner", ".gauge", ".band", ".groove", ".pad"]
+  parts = [".scoreboard", ".map", ".corner", ".gauge", ".band", ".recent-beats", ".pad"]
   expect_apart_and_inside(tab, parts, window)
 
   tab.click("Pause")

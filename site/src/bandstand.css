@@ -25,7 +25,7 @@ li:not(.playing) { --pulse: 0; opacity: 0.3; filter: grayscale(1) brightness(0.8
 .choir { color: #c77dff; --skin: #c98d62; --hair: #5c3b35 }
 .keytar { color: #ffab4d; --skin: #f2b78d; --hair: #4dd8ff }
 
-.groove {
+.recent-beats {
   position: absolute;
   bottom: 0.8rem;
   left: 50%;
@@ -39,7 +39,7 @@ li:not(.playing) { --pulse: 0; opacity: 0.3; filter: grayscale(1) brightness(0.8
   white-space: nowrap;
 }
 
-.groove p { min-width: 13.5em; margin: 0; font-size: 0.85rem; color: var(--quiet) }
+.recent-beats p { min-width: 13.5em; margin: 0; font-size: 0.85rem; color: var(--quiet) }
 .marks { display: flex; gap: 0.3rem }
 .marks span { width: 0.75rem; height: 0.75rem; border: 2px solid var(--red); border-radius: 50% }
 .marks .on_beat { border-color: var(--green); background: var(--green) }
@@ -48,12 +48,12 @@ li:not(.playing) { --pulse: 0; opacity: 0.3; filter: grayscale(1) brightness(0.8
 @media (max-width: 700px) and (orientation: portrait) {
   .band { bottom: 9rem; width: calc(100% - 1rem) }
   .name { font-size: 0.6rem; letter-spacing: 0 }
-  .groove { bottom: 6.8rem; gap: 0.6rem }
-  .groove p { font-size: 0.78rem }
+  .recent-beats { bottom: 6.8rem; gap: 0.6rem }
+  .recent-beats p { font-size: 0.78rem }
 }
 
 @media (max-height: 500px) {
   .band { bottom: 2.2rem; width: min(72vh, 100% - 18rem) }
   .name { display: block; font-size: 0.55rem; letter-spacing: 0 }
-  .groove { bottom: 0.2rem }
+  .recent-beats { bottom: 0.2rem }
 }

@@ -19,14 +19,14 @@ pub view Bandstand() {
   </ul>
 }
 
-pub view Groove() {
+pub view RecentBeats() {
   live recent = ride.show.band.recent()
 
-  <div class="groove">
+  <div class="recent-beats">
     <div
       class="marks"
       role="img"
-      aria-label="{ride.show.band.groove()} of the last 8 beats on time"
+      aria-label="{ride.show.band.kept_lately()} of the last 8 beats on time"
     >
       for _ in @recent.size..beats_remembered { <span class="waiting"></span> }
       for i, mark in @recent key i { <span class={mark.name}></span> }

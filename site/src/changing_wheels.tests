@@ -6,8 +6,8 @@ import ./helpers {
   FakeSpeaker, drums_drawn, finish_show, heard, open_small, open_workshop, pause_after_first_snare,
   picture_window, places, put, resize, shrink, store_wheel, unshrink,
 }
-import ./rules/grooves { Groove }
 import ./rules/hits { drums_in, hits_in }
+import ./rules/ready_made { ReadyMade }
 import ./rules/rim { standard }
 import ./rules/roadie
 import ./rules/show { Show }
@@ -109,7 +109,7 @@ test "a wheel that another tab saves isn't drawn in a show that's under way" {
   resize(tab, picture_window)
   tab.click("Start the show")
   wait(1s)
-  store_wheel(tab, Groove.disco.rim())
+  store_wheel(tab, ReadyMade.disco.rim())
   wait(600ms)
   expect drums_drawn(tab)[..4] == [:kick, none, :hat, none]
 }
@@ -211,7 +211,8 @@ test "a visit in mid-air changes only the drums, and the playback and the file h
   roadie.drive_to(edit unbroken, 999_000)
   entries = unbroken.tape.entries
   expect first_part == standard.play(entries.filter(entry => entry.at <= paused_at))
-  expect second_part == Groove.reggaeton.rim().play(entries.filter(entry => entry.at > paused_at))
+  expect second_part
+    == ReadyMade.reggaeton.rim().play(entries.filter(entry => entry.at > paused_at))
 
   show = first_part + second_part
   wait(32s)

@@ -2,8 +2,8 @@
 import storage
 import extra/undo
 import ./rules/rim { Rim, standard }
+import ./rules/rotation { Slot }
 import ./rules/sounds { Drum }
-import ./rules/wheel { Slot }
 
 var history = undo.History<Rim>.new(max_steps: Size.largest())
 

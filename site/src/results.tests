@@ -5,7 +5,6 @@ import ./helpers {
   FakeSpeaker, all_windows, attribute_of, expect_playback_fits, finger_reach, finish_show,
   open_small, open_touch_screen, race, resize, shrink, tap_at, upright_phone, wait_for_flag,
 }
-import ./rules/show
 
 with test_tabs, Speaker = FakeSpeaker {}
 

@@ -8,9 +8,9 @@ import ./my_wheel
 import ./picture/paint { Pen, color_of }
 import ./picture/rig
 import ./ride
-import ./rules/grooves { Groove }
+import ./rules/ready_made { ReadyMade }
+import ./rules/rotation { Slot, is_big, slot_count }
 import ./rules/sounds { Drum }
-import ./rules/wheel { Slot, is_big, slot_count }
 import ./workbench
 
 // The style sheet shrinks the picture to fit.
@@ -79,12 +79,12 @@ pub view Workshop() {
         for slot in 0..slot_count { <Place slot={slot}/> }
       </div>
       <div class="buttons" role="group" aria-label="Ready-made wheels">
-        for groove in Groove.all {
+        for ready_made in ReadyMade.all {
           <button
-            aria-pressed={my_wheel.rim == groove.rim()}
-            on.click={my_wheel.change_to(groove.rim())}
+            aria-pressed={my_wheel.rim == ready_made.rim()}
+            on.click={my_wheel.change_to(ready_made.rim())}
           >
-            {groove.title}
+            {ready_made.title}
           </button>
         }
       </div>

@@ -2,8 +2,8 @@
 import browser
 import math { tau }
 import ../rules/pose { Pose }
+import ../rules/rotation { Slot, slot_count, is_big }
 import ../rules/track { wheel_radius }
-import ../rules/wheel { Slot, slot_count, is_big }
 import ./paint { Pen, color_of, disc, fill_shape, glow, line, ring, scatter }
 
 // How far the middle of a drum is from the hub.

@@ -40,7 +40,7 @@ pub fn Band.recent(self) -> List<Mark> {
 }
 
 // How many of the recent beats were on time.
-pub fn Band.groove(self) -> Int { @recent().count(mark => mark == :on_beat) }
+pub fn Band.kept_lately(self) -> Int { @recent().count(mark => mark == :on_beat) }
 
 pub fn Band.hear(edit self, mark: Mark) {
   claim @marks == old @marks + [mark] and @lineup == old @lineup
@@ -63,9 +63,9 @@ pub fn Band.review(edit self) {
   // Nobody joins a drummer who has kept none of them.
   claim if not last_eight.has(:on_beat) { @lineup <= old @lineup }
 
-  if @groove() >= enough_to_join {
+  if @kept_lately() >= enough_to_join {
     @lineup = min(@lineup + 1, full_size)
-  } else if @groove() <= too_few_to_stay {
+  } else if @kept_lately() <= too_few_to_stay {
     @lineup = max(@lineup - 1, 1)
   }
 }

@@ -1,8 +1,8 @@
 // How the cage moves. Time is counted in beats here, and a pace of 1 is the band's tempo.
 import math { tau }
+import ./rotation { beat_ticks }
 import ./timing { Heading }
 import ./track { Track }
-import ./wheel { beat_ticks }
 
 // These are changes of pace in a beat. A full lean can just climb a wall.
 const lean_force = 0.68

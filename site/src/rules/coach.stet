@@ -1,9 +1,9 @@
 // What the page tells the player while the wheel rolls.
 import ./band { Band, Member, beats_remembered, enough_to_join, too_few_to_stay }
+import ./rotation { beat_ticks }
 import ./show { Show, curfew_ms }
 import ./snapshot { Snapshot }
 import ./timing
-import ./wheel { beat_ticks }
 
 // A spinning wheel needs about this long to settle back onto the beat.
 const settling_ticks = 3 * beat_ticks
@@ -89,7 +89,7 @@ pub fn seconds_to_curfew(show: Show, now: Size) -> Int? {
 
 // What the band will do if the recent beats stay as they are.
 pub fn outlook(band: Band) -> Text {
-  if band.lineup > 1 and band.groove() <= too_few_to_stay {
+  if band.lineup > 1 and band.kept_lately() <= too_few_to_stay {
     return "You're losing the {Member.all[band.lineup - 1].name}!"
   }
 

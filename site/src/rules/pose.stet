@@ -2,9 +2,9 @@
 import ./rehearsal { Rehearsal }
 import ./rim { Rim }
 import ./rims { Rims }
+import ./rotation { Slot, slot_count }
 import ./sounds { Drum }
 import ./tape { Entry }
-import ./wheel { Slot, slot_count }
 
 // A hit is forgotten after this long, by when its drum has stopped glowing.
 pub const afterglow_ms = 700
@@ -35,7 +35,7 @@ pub fn recent_hits(entries: [Entry], rims: Rims, now: Int) -> List<RecentHit> {
 
 // Where a place is, in laps clockwise from the top.
 pub fn Pose.place_of(self, slot: Slot) -> F64 {
-  F64(@turn) / F64(wheel.lap_ticks) - F64(slot) / F64(slot_count)
+  F64(@turn) / F64(rotation.lap_ticks) - F64(slot) / F64(slot_count)
 }
 
 // This is 1 as a drum sounds, and fades to 0.

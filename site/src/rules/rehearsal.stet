@@ -1,9 +1,9 @@
 // The wheel turning on the spot at a steady tempo, as it does under Listen. It may go on for hours,
 // so it keeps no tape. Times are in milliseconds.
+import ./rotation { beat_ticks }
 import ./tape { Entry }
 import ./timing { BeatLength, Heading }
 import ./tune { click }
-import ./wheel { beat_ticks }
 
 // `rolled` is how much longer the wheel has turned forward than backward.
 pub type Rehearsal {
@@ -39,7 +39,7 @@ fn Rehearsal.step(edit self) -> List<Entry> {
 
   // The places that cross the top are there once each, in order, and no others are.
   claim result.flat_map(entry => if entry.event is :crossing(slot) { [Int(slot)] } else { [] })
-    == wheel.pegs_crossed(old @turn(), @turn()).map(peg => Int(wheel.slot_of(peg)))
+    == rotation.pegs_crossed(old @turn(), @turn()).map(peg => Int(rotation.slot_of(peg)))
 
   // The click is on each beat, and there's no band.
   claim result.filter(entry => not entry.is_crossing()).map(entry => entry.event)
@@ -48,8 +48,8 @@ fn Rehearsal.step(edit self) -> List<Entry> {
   from = @turn()
   (@now, @rolled) = (@now + 1, @rolled + @heading.sign())
   at = @now
-  crossings =
-    wheel.pegs_crossed(from, @turn()).map(peg => Entry { at, event: :crossing(wheel.slot_of(peg)) })
+  crossings = rotation.pegs_crossed(from, @turn())
+    .map(peg => Entry { at, event: :crossing(rotation.slot_of(peg)) })
   if at % @beat != 0 { return crossings }
   crossings + [Entry { at, event: :note(click(at / @beat)) }]
 }

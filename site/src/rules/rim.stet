@@ -1,8 +1,8 @@
 // Which drum is in each place on the wheel, and so what a tape sounds like.
 import json { Json }
+import ./rotation { Slot, is_big, slot_count }
 import ./sounds { Cue, Drum }
 import ./tape { Entry }
-import ./wheel { Slot, is_big, slot_count }
 
 // An empty place is none. The big places are judged, so each of them always has a drum to hear.
 pub data Rim is Json { places: List<Drum?> }

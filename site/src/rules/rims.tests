@@ -1,6 +1,6 @@
 import ./cage { Push }
-import ./grooves { Groove }
 import ./hits { hits_in }
+import ./ready_made { ReadyMade }
 import ./rim { standard }
 import ./roadie
 import ./show { Show }
@@ -15,7 +15,7 @@ fn hits_with_change(time: Int, rim: Rim) -> List<(Int, Drum)> {
 }
 
 test "a new wheel is heard from the next crossing, and the earlier hits stay as they were" {
-  hits = hits_with_change(each(1_195, 1_200, 1_340), Groove.disco.rim())
+  hits = hits_with_change(each(1_195, 1_200, 1_340), ReadyMade.disco.rim())
   expect hits[..3] == [(560, :kick), (895, :hat), (1_195, :snare)]
   expect hits[3..7] == [(1_345, :hat), (1_495, :open_hat), (1_645, :hat), (1_795, :kick)]
 }
@@ -31,24 +31,24 @@ test "a place that has just crossed the top isn't heard again until its next lap
 
 test "the drums are those of each wheel that the show moved on with" {
   var show = Show(:soundcheck), rims = Rims(standard)
-  rims.change_to(Groove.rock.rim(), show.tape)
+  rims.change_to(ReadyMade.rock.rim(), show.tape)
   expect rims.drums() == [:kick, :hat, :snare]
   show.advance_to(5, :upright)
   rims.change_to(standard, show.tape)
-  rims.change_to(Groove.reggaeton.rim(), show.tape)
+  rims.change_to(ReadyMade.reggaeton.rim(), show.tape)
   show.advance_to(10, :upright)
-  rims.change_to(Groove.disco.rim(), show.tape)
+  rims.change_to(ReadyMade.disco.rim(), show.tape)
   expect rims.drums() == [:kick, :hat, :snare, :shaker, :open_hat]
 }
 
 // The model plays each stretch as it's ridden, on the one wheel that's on then.
 test "however often the wheel is changed, the song is what was heard along the way" (
-  stretches: List<(Groove?, Push, u8)>,
+  stretches: List<(ReadyMade?, Push, u8)>,
 ) {
   var show = Show(:soundcheck), rims = Rims(standard)
   var on_now = standard, heard = standard.play(show.tape.entries)
-  for (groove, push, length) in stretches {
-    if groove is some(chosen) {
+  for (change, push, length) in stretches {
+    if change is some(chosen) {
       on_now = chosen.rim()
       rims.change_to(on_now, show.tape)
     }

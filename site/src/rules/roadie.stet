@@ -1,8 +1,8 @@
 // The roadie can drive the cage, to show how it's done. The roadie has only the player's controls.
 import ./cage { Push }
+import ./rotation { beat_ticks }
 import ./show { Show }
 import ./tape { step_ms }
-import ./wheel { beat_ticks }
 
 pub fn choose_push(show: Show) -> Push {
   cage = show.cage

@@ -4,12 +4,12 @@ import ./band { Band, Lineup, is_off_stage }
 import ./cage { Cage, Push }
 import ./courses { Course }
 import ./fill { Landing }
+import ./rotation { peg_ticks }
 import ./sounds { Note }
 import ./tape { Entry, Tape, step_ms }
 import ./timing { BeatLength, Mark }
 import ./track { Track }
 import ./tune { Tune, click }
-import ./wheel { peg_ticks }
 
 // The first two bars aren't judged, to leave time to get rolling.
 pub const intro_beats = 8
@@ -172,7 +172,7 @@ pub fn Show.step(edit self, push: Push) {
 
   // The band changes at a bar line that finds the wheel on the ground, and only by recent timing.
   claim if @now() % @tune.bar() == 0 and @cage.flight is none and old @ending is none {
-    @band.lineup == lineup_after(old @band.lineup, @band.groove())
+    @band.lineup == lineup_after(old @band.lineup, @band.kept_lately())
   } else {
     @band.lineup == old @band.lineup
   }

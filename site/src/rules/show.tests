@@ -170,7 +170,7 @@ test "a wheel that rolls backward settles onto the beat too" {
   var show = driven(:soundcheck, until: 12_000)
   while show.cage.pace > -0.6 { show.step(:back) }
   show.advance_to(26_000, :upright)
-  expect show.cage.pace < 0.0 and show.band.groove() == 8 and show.lateness().abs() < 10
+  expect show.cage.pace < 0.0 and show.band.kept_lately() == 8 and show.lateness().abs() < 10
 }
 
 test "ground that has been covered earns nothing more" {
@@ -184,7 +184,7 @@ test "ground that has been covered earns nothing more" {
 test "rocking a drum over the top keeps the beat, but doesn't earn points" {
   var show = Show(:soundcheck)
   rock(edit show, 100, 3.0)
-  expect show.band.groove() == 8 and show.points == 0
+  expect show.band.kept_lately() == 8 and show.points == 0
 }
 
 test "with no beats left to count, a show is 0% on the beat" {

@@ -1,4 +1,4 @@
-import ./grooves { Groove }
+import ./ready_made { ReadyMade }
 import ./rim { Rim, standard }
 import ./roadie
 
@@ -35,7 +35,7 @@ test "the gauge has the lateness that the show goes by, whichever way the wheel 
 
 test "a changed wheel is drawn at once, but the hits before it keep their drums" {
   var show = Show(:soundcheck), rims = Rims(standard)
-  disco = Groove.disco.rim()
+  disco = ReadyMade.disco.rim()
 
   // As on the page, the show is kept a step ahead of the picture.
   time = each(1_200, 1_201, 1_204)

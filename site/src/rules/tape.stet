@@ -2,8 +2,8 @@
 //
 // It has the places that crossed the top, and not the drums in them, which rim.stet adds on the way
 // to the speaker. So no show can depend on what the wheel holds.
+import ./rotation { Slot }
 import ./sounds { Note }
-import ./wheel { Slot }
 
 // A show moves in steps of this many milliseconds, whatever the screen's frame rate.
 pub const step_ms = 5
@@ -45,8 +45,8 @@ spec fn crossings_in(entries: [Entry]) -> [(Int, Int)] {
 spec fn crossings_for(turns: [Int]) -> [(Int, Int)] {
   if turns.size < 2 { return [] }
   last = turns.size - 1
-  pegs = wheel.pegs_crossed(turns[last - 1], turns[last])
-  crossings_for(turns[..last]) + pegs.map(peg => (last * step_ms, Int(wheel.slot_of(peg))))
+  pegs = rotation.pegs_crossed(turns[last - 1], turns[last])
+  crossings_for(turns[..last]) + pegs.map(peg => (last * step_ms, Int(rotation.slot_of(peg))))
 }
 
 pub fn Tape.new(turn: Int) -> Tape { Tape { turns: [turn], entries: [] } }
@@ -62,9 +62,9 @@ pub fn Tape.roll(edit self, ticks: Int) {
   claim every entry in @entries[old @entries.size..] { entry.is_crossing() and entry.at == @now() }
 
   (from, at) = (@turn(), @now() + step_ms)
-  pegs = wheel.pegs_crossed(from, from + ticks)
+  pegs = rotation.pegs_crossed(from, from + ticks)
   @turns.push(from + ticks)
-  @entries.append(pegs.map(peg => Entry { at, event: :crossing(wheel.slot_of(peg)) }))
+  @entries.append(pegs.map(peg => Entry { at, event: :crossing(rotation.slot_of(peg)) }))
 }
 
 pub fn Tape.add(edit self, note: Note) {

@@ -1,6 +1,6 @@
 // How the wheel's timing is judged against the band's beat. Times are in milliseconds.
+import ./rotation
 import ./tape { Entry }
-import ./wheel
 
 // A big drum is on the beat if it's at most this far from it.
 pub const leeway = 90
@@ -34,7 +34,7 @@ fn belongs_to(entry: Entry, beat_at: Int, beat: BeatLength) -> Bool {
       and -beat <= 2 * (entry.at - beat_at) < beat)
 
   :crossing(slot) = entry.event else return false
-  wheel.is_big(slot) and -beat <= 2 * (entry.at - beat_at) < beat
+  rotation.is_big(slot) and -beat <= 2 * (entry.at - beat_at) < beat
 }
 
 // Judges the band's beat at `beat_at`. It needs just one big hit, so that a flurry of them can't
@@ -61,13 +61,13 @@ pub fn lateness(turn: Int, heading: Heading, now: Int, beat: BeatLength) -> Int 
 
   // With a big drum at the top, it's just the time since a beat, as it would be for that drum's
   // hit.
-  claim if turn % wheel.beat_ticks == 0 { (now - result) % beat == 0 }
+  claim if turn % rotation.beat_ticks == 0 { (now - result) % beat == 0 }
 
   // Anywhere else, the wheel is as far past a big drum as the band was past a beat that long ago.
   spec ticks_past_drum = (if heading == :forward { turn } else { -turn }).floor_mod(20_000)
   claim (now - result).floor_mod(beat) == ticks_past_drum * beat / 20_000
 
-  wheel_time = (turn * heading.sign()).floor_mod(wheel.beat_ticks) * beat / wheel.beat_ticks
+  wheel_time = (turn * heading.sign()).floor_mod(rotation.beat_ticks) * beat / rotation.beat_ticks
   (now - wheel_time + beat / 2).floor_mod(beat) - beat / 2
 }
 
@@ -79,6 +79,6 @@ pub fn is_on_the_one(turn: Int, now: Int, beat: BeatLength) -> Bool {
   claim result == (behind <= 90 or behind >= 4 * beat - 90)
 
   bar = 4 * beat
-  wheel_time = turn.floor_mod(wheel.lap_ticks) * beat / wheel.beat_ticks
+  wheel_time = turn.floor_mod(rotation.lap_ticks) * beat / rotation.beat_ticks
   ((now - wheel_time + bar / 2).floor_mod(bar) - bar / 2).abs() <= leeway
 }

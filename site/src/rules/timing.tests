@@ -1,5 +1,5 @@
+import ./rotation { Slot }
 import ./sounds { Note }
-import ./wheel { Slot }
 
 fn hit(slot: Slot, at: Int) -> Entry { Entry { at, event: :crossing(slot) } }
 

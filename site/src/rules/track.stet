@@ -3,7 +3,7 @@
 // A distance along it is in the wheel's ticks, so a wheel that rolls a tick also turns a tick.
 // Positions are in the picture's units, with y pointing up.
 import math { tau }
-import ./wheel { beat_ticks, lap_ticks }
+import ./rotation { beat_ticks, lap_ticks }
 
 pub const wheel_radius = 70.0
 pub const tick_length = tau * wheel_radius / F64(lap_ticks)

@@ -1,14 +1,14 @@
 // The ready-made wheels. Each row is a beat.
 import ./rim { Rim, standard }
 
-pub table Groove | title: Str {
-  standard       | "Standard"
-  rock           | "Rock"
-  disco          | "Disco"
-  reggaeton      | "Reggaeton"
+pub table ReadyMade | title: Str {
+  standard          | "Standard"
+  rock              | "Rock"
+  disco             | "Disco"
+  reggaeton         | "Reggaeton"
 }
 
-pub fn Groove.rim(self) -> Rim {
+pub fn ReadyMade.rim(self) -> Rim {
   match self {
     :standard => standard
     :rock => rock

@@ -1,4 +1,4 @@
-// The screen after a show, which plays it back and says how it went.
+// The panel beside a playback, which says how the show went and saves its song.
 import worker
 import ./audio/mixdown
 import ./game
@@ -6,7 +6,6 @@ import ./ride
 import ./rules/band { full_size }
 import ./rules/review { Review, three_star_percent, two_star_percent, verdict }
 import ./rules/sounds { Cue }
-import ./timeline { Timeline }
 import ./trophies { StarRow }
 
 // A stalled network may delay the file by five seconds at most, and a timer can be late.
@@ -35,10 +34,9 @@ fn mix_in_worker(cues: List<Cue>) -> List<u8>? {
   await mixer.run(kept => mixdown.song_file(kept))
 }
 
-pub view Encore() {
+pub view Results() {
   live summary = Review(ride.show)
 
-  <Timeline/>
   <section class="panel results" aria-label="How it went">
     <p class="kicker">
       if ride.driver == :roadie { "The roadie's song" } else { "Your song" }
