@@ -1,4 +1,5 @@
-// What's seen to turn and heard in the workshop.
+// What's seen to turn and heard in the workshop: Listen, which plays a Rehearsal, and the sample of
+// a drum that has just been put in a place.
 //
 // The speaker is hushed before Listen or a sample begins. That starts its clock afresh, and drops
 // anything that it held back when the sound was last lost.

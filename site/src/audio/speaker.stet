@@ -57,26 +57,21 @@ var has_stopped = false
 
 pub data WebAudio {}
 
+// Each call passes on to the function of the same name below.
 pub WebAudio is Speaker {
-  fn wake(self) { switch_on() }
-  fn is_asleep(self) -> Bool { is_card_asleep() }
-  fn was_interrupted(self) -> Bool { has_card_stopped() }
-
-  fn prepare(self, sound: Sound) {
-    if window.supports("AudioBuffer") { _ = buffer_for(sound) }
-  }
-
-  fn play(self, cues: [Cue], feed: Feed, now: Int) { schedule(cues, feed, now) }
-  fn hold(self) { take_back() }
-  fn hush(self) { replace_bus() }
-  fn set_aside(self) { set_held_aside() }
-  fn bring_back(self) { bring_held_back() }
-  fn set_muted(self, is_muted: Bool) {
-    set_level(if is_muted { 0.0 } else { 1.0 })
-  }
+  fn wake(self) { wake() }
+  fn is_asleep(self) -> Bool { is_asleep() }
+  fn was_interrupted(self) -> Bool { was_interrupted() }
+  fn prepare(self, sound: Sound) { prepare(sound) }
+  fn play(self, cues: [Cue], feed: Feed, now: Int) { play(cues, feed, now) }
+  fn hold(self) { hold() }
+  fn hush(self) { hush() }
+  fn set_aside(self) { set_aside() }
+  fn bring_back(self) { bring_back() }
+  fn set_muted(self, is_muted: Bool) { set_muted(is_muted) }
 }
 
-fn switch_on() {
+fn wake() {
   if @output is none and window.supports("AudioContext") { @output = open_output() }
   if @output is some(output) { resume(output.context) }
   check_card()
@@ -84,19 +79,19 @@ fn switch_on() {
   @clocks.interrupt()
 }
 
-fn is_card_asleep() -> Bool { @output is some(output) and output.context.state != :running }
+fn is_asleep() -> Bool { @output is some(output) and output.context.state != :running }
 
-fn has_card_stopped() -> Bool {
+fn was_interrupted() -> Bool {
   check_card()
   @has_stopped
 }
 
 // Sounds that are left on a stopped card would play whenever it came back, so they're taken off.
 fn check_card() {
-  is_running = @output is not none and not is_card_asleep()
+  is_running = @output is not none and not is_asleep()
   if @was_running and not is_running {
     @has_stopped = true
-    take_back()
+    hold()
   }
 
   @was_running = is_running
@@ -124,6 +119,10 @@ fn open_output() -> Output {
   Output { context, bus, volume }
 }
 
+fn prepare(sound: Sound) {
+  if window.supports("AudioBuffer") { _ = buffer_for(sound) }
+}
+
 fn buffer_for(sound: Sound) -> AudioBuffer {
   if @buffers.get(sound) is some(buffer) { return buffer }
   samples = synth.render(sound).map(sample => F32(sample))
@@ -137,7 +136,7 @@ fn card_time(context: AudioContext) -> Int {
   (context.current_time * 1000.0).ceil().to_int_clamped()
 }
 
-fn schedule(new_cues: [Cue], feed: Feed, now: Int) {
+fn play(new_cues: [Cue], feed: Feed, now: Int) {
   // The card's clock runs on while a sound is being made, so a reading from before that is stale.
   claim before synth.render(_) { card_time never called }
 
@@ -146,7 +145,7 @@ fn schedule(new_cues: [Cue], feed: Feed, now: Int) {
   cues = replace(edit @held, [])
 
   // The clock of a context that isn't running stands still, so its cues would all come at once.
-  if cues.is_empty() or is_card_asleep() { return }
+  if cues.is_empty() or is_asleep() { return }
   ready = cues.map(cue => buffer_for(cue.sound))
   card_now = card_time(context)
   @bookings.retain(booking => booking.starts_at > card_now)
@@ -158,11 +157,11 @@ fn schedule(new_cues: [Cue], feed: Feed, now: Int) {
   }
 }
 
-fn take_back() {
+fn hold() {
   Output { context, .. } = @output else return
 
   // Nothing is on its way out of a card that has stopped.
-  cutoff = card_time(context) + if is_card_asleep() { 0 } else { too_late_to_hold }
+  cutoff = card_time(context) + if is_asleep() { 0 } else { too_late_to_hold }
   for booking in @bookings.filter(it => it.starts_at > cutoff) {
     booking.source.stop()
     @held.push(booking.cue)
@@ -172,7 +171,7 @@ fn take_back() {
   (@bookings, @clocks) = ([], Sync())
 }
 
-fn replace_bus() {
+fn hush() {
   // No sound from the old place is left to be played at the new one.
   claim if old @output is not none { @held.is_empty() and @bookings.is_empty() }
 
@@ -184,19 +183,19 @@ fn replace_bus() {
   (@bookings, @held) = ([], [])
 }
 
-fn set_held_aside() {
-  take_back()
+fn set_aside() {
+  hold()
   @aside = replace(edit @held, [])
 }
 
-fn bring_held_back() {
-  replace_bus()
+fn bring_back() {
+  hush()
   @held = replace(edit @aside, [])
 }
 
-fn set_level(new_level: F64) {
-  @level = new_level
+fn set_muted(is_muted: Bool) {
+  @level = if is_muted { 0.0 } else { 1.0 }
   if @output is some(output) {
-    output.volume.gain.set_target_at_time(new_level, output.context.current_time, 0.015)
+    output.volume.gain.set_target_at_time(@level, output.context.current_time, 0.015)
   }
 }

@@ -1,5 +1,6 @@
 // Draws the stage that the wheel rolls on. The pen is in the stage's units here, with y up.
 import browser
+import ../rules/rotation { slot_count }
 import ../rules/snapshot { Snapshot }
 import ../rules/track { Point, Track, points_per_beat, wheel_radius }
 import ./camera { Camera }
@@ -9,6 +10,11 @@ const thickness = 14.0
 
 // The whole course stands on this, flames and all.
 pub const floor = -wheel_radius - thickness
+
+// A meter follows a pair of neighboring places. Standard leaves every other place empty, so with a
+// meter for each place, half of the wall would never answer a drum.
+const places_a_meter = 2
+const meters_a_lap = slot_count / places_a_meter
 
 pub fn draw(pen: Pen, track: Track, shot: Snapshot, camera: Camera, hue: Int) {
   first = track.points.find_where(point => camera.can_see(point.x, 250.0)) else return
@@ -52,7 +58,7 @@ fn draw_front(pen: Pen, shot: Snapshot, camera: Camera, hue: Int) {
 
   first = ((camera.x - reach / 2.0) / 26.0).to_int_clamped()
   for column in first..first + (1.3 * reach / 26.0).to_int_clamped() {
-    slot = 2 * column.floor_mod(8)
+    slot = places_a_meter * column.floor_mod(meters_a_lap)
     lit = max(shot.pose.glow_of(slot), shot.pose.glow_of(slot + 1))
     level = 0.2 + 0.8 * lit + 0.35 * scatter(column) * shot.pulse()
     for row in 0..(level * 5.0).to_int_clamped(1, 5) {

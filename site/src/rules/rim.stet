@@ -1,4 +1,5 @@
-// Which drum is in each place on the wheel, and so what a tape sounds like.
+// Which drum is in each place on the wheel, and so what a tape sounds like. The wheel that a player
+// builds and saves is a Rim.
 import json { Json }
 import ./rotation { Slot, is_big, slot_count }
 import ./sounds { Cue, Drum }

@@ -1,6 +1,8 @@
 // Which places pass the top as the wheel turns.
 //
-// A turn is a whole number of ticks from where the wheel started, and rises as it rolls forward.
+// A turn is a whole number of ticks, and rises as the wheel rolls forward. At 0, place 1 has just
+// reached the top. A show starts one place short of that, at `-peg_ticks`.
+//
 // Unroll the rim, and its places become an endless row of pegs, one at each multiple of
 // `peg_ticks`. Peg 0 is the first place, peg 1 is the second, and peg 16 is the first again, one
 // lap later.
