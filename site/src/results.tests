@@ -31,6 +31,10 @@ test "a flawless show gets full marks" {
   points = 8 * 10 + 4 * (20 + 30 + 40 + 50) + 87 * 60 + extra_hits * 60
   expect tab.texts(css(".results dd")) == [points.with_commas(), "100%", "6 of 6", "2 of 2"]
 
+  // README.md gives this show as its example.
+  expect points == 7_900 and tab.texts(css(".hits")) == ["275 hits"]
+  expect tab.texts(css(".clock"))[0].ends_with("/ 1:15")
+
   tab.click("Courses")
   expect tab.is_visible("Start the show")
 }
